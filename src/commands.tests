@@ -1,0 +1,9 @@
+expect parse("  HOST   Pub ") == :host("pub")
+expect parse("host") fails :usage("host ROOM")
+expect parse("host café") fails :bad_name
+expect parse("host seventeen-letters") fails :bad_name
+expect parse("dance") fails :unknown_command
+
+test "no line makes the parser panic" (line: List<u8>) {
+  _ = parse(line) catch _ { return }
+}

@@ -1,0 +1,13 @@
+// Why a command was refused. A refused command changes nothing, and only its sender hears of it.
+
+pub type Refusal = unknown_command | usage(Text) | bad_name | room_exists | server_full
+
+pub fn Refusal.explanation(self) -> Text {
+  match self {
+    :unknown_command => "that isn't a command."
+    :usage(form) => "write it as: {form}"
+    :bad_name => "a name is 1 to 16 of a-z, 0-9, - and _."
+    :room_exists => "there's already a room with that name."
+    :server_full => "the server is full. Try again later."
+  }
+}
