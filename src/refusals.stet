@@ -1,6 +1,15 @@
 // Why a command was refused. A refused command changes nothing, and only its sender hears of it.
 
-pub type Refusal = unknown_command | usage(Text) | bad_name | room_exists | server_full
+pub type Refusal =
+  | unknown_command
+  | usage(Text)
+  | bad_name
+  | room_exists
+  | server_full
+  | no_seat
+  | no_such_piece
+  | not_your_piece
+  | bad_cut
 
 pub fn Refusal.explanation(self) -> Text {
   match self {
@@ -9,5 +18,9 @@ pub fn Refusal.explanation(self) -> Text {
     :bad_name => "a name is 1 to 16 of a-z, 0-9, - and _."
     :room_exists => "there's already a room with that name."
     :server_full => "the server is full. Try again later."
+    :no_seat => "there's no seat left."
+    :no_such_piece => "there's no such piece. `board` lists them."
+    :not_your_piece => "that piece isn't yours."
+    :bad_cut => "cut after a number that's in the piece, and isn't its last."
   }
 }

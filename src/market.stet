@@ -1,0 +1,74 @@
+// Who holds which pieces and how many coins. Only this module can change either.
+import ./prizes { max_players }
+import ./ranges { Number, Range }
+import ./refusals { Refusal }
+
+pub const starting_coins = 500
+
+pub type Price = Int where 0 <= it
+
+// A piece has a price while it's for sale.
+pub data Piece { owner: Text, range: Range, price: Price? = none }
+
+pub type Market {
+  pub readonly coins: Map<Text, Int> = Map(),  // by player, in the order that they joined
+  pub readonly pieces: Map<Int, Piece> = Map(),
+  next_id: Int = 1,
+}
+  claim @coins.size <= max_players
+  claim every _, coins in @coins { coins >= 0 }
+  claim every id, piece in @pieces { id < @next_id and @coins.has(piece.owner) }
+
+pub fn Market.new() -> Market { Market {} }
+
+// How many of a player's pieces have this number in them.
+spec fn copies(pieces: Map<Int, Piece>, player: Text, number: Int) -> Int {
+  pieces.values()
+    .count(piece => piece.owner == player and piece.range.low <= number <= piece.range.high)
+}
+
+pub fn Market.add_player(edit self, player: Str) {
+  require not @coins.has(player)
+
+  if @coins.size >= max_players { fail Refusal.no_seat }
+  @coins[player] = starting_coins
+}
+
+// Gives a player a new piece, and returns its id.
+pub fn Market.deal(edit self, player: Str, range: Range) -> Int {
+  require @coins.has(player)
+
+  id = @next_id
+  @pieces[id] = Piece { owner: player, range }
+  @next_id += 1
+  id
+}
+
+fn Market.own_piece(self, player: Str, id: Int) -> Piece {
+  piece = @pieces.get(id) else fail Refusal.no_such_piece
+  if piece.owner != player { fail Refusal.not_your_piece }
+  piece
+}
+
+// Replaces a piece with its two parts, and returns their ids. Neither is for sale, and the old id
+// is retired, so a buyer who asked for the whole piece can't end up with a part of it.
+pub fn Market.cut(edit self, player: Str, id: Int, last: Number) -> (Int, Int) {
+  claim succeeds
+    == ((old @pieces).get(id) is some(piece)
+      and piece.owner == player
+      and piece.range.low <= last < piece.range.high)
+
+  // Nobody loses a number, or gains one, or holds one more often than before.
+  claim every anyone: Text {
+    every number: Int {
+      copies(@pieces, anyone, number) == copies(old @pieces, anyone, number)
+    }
+  }
+
+  claim identical(@coins, old @coins)
+  claim if fails { identical(self, old self) }
+
+  (left, right) = @own_piece(player, id).range.cut_after(last) else fail Refusal.bad_cut
+  @pieces.swap_remove(id)
+  (@deal(player, left), @deal(player, right))
+}
