@@ -72,3 +72,66 @@ pub fn Market.cut(edit self, player: Str, id: Int, last: Number) -> (Int, Int) {
   @pieces.swap_remove(id)
   (@deal(player, left), @deal(player, right))
 }
+
+// Puts a piece up for sale, or with no price, takes it off sale.
+pub fn Market.set_price(edit self, player: Str, id: Int, price: Price?) {
+  claim succeeds == ((old @pieces).get(id) is some(piece) and piece.owner == player)
+  claim if succeeds { @pieces[id] == Piece { ..(old @pieces)[id], price } }
+  claim every other: Int {
+    other == id or @pieces.get(other) == (old @pieces).get(other)
+  }
+
+  claim identical(@coins, old @coins)
+  claim if fails { identical(self, old self) }
+
+  @pieces[id] = Piece { ..@own_piece(player, id), price }
+}
+
+pub fn Market.withdraw_offers(edit self) {
+  for id in @pieces.keys() { @pieces[id].price = none }
+}
+
+// Returns the seller. The buyer names the price, so that a seller can't raise it just before the
+// sale.
+pub fn Market.buy(edit self, buyer: Str, id: Int, price: Price) -> Text {
+  require @coins.has(buyer)
+
+  claim succeeds
+    == ((old @pieces).get(id) is some(piece)
+      and piece.owner != buyer
+      and piece.price == price
+      and price <= (old @coins)[buyer])
+
+  // The piece and the payment move together, or neither does.
+  claim if succeeds {
+    result == (old @pieces)[id].owner
+      and @pieces[id] == Piece { owner: buyer, range: (old @pieces)[id].range }
+      and @coins[buyer] == (old @coins)[buyer] - price
+      and @coins[result] == (old @coins)[result] + price
+  }
+
+  claim if fails { identical(self, old self) }
+
+  // A sale makes no coins and destroys none, and touches nothing else.
+  claim @coins.values().sum() == (old @coins).values().sum()
+  claim every other: Int {
+    other == id or @pieces.get(other) == (old @pieces).get(other)
+  }
+
+  claim if succeeds {
+    every other: Text {
+      other == buyer or other == result or @coins.get(other) == (old @coins).get(other)
+    }
+  }
+
+  piece = @pieces.get(id) else fail Refusal.no_such_piece
+  if piece.owner == buyer { fail Refusal.already_yours }
+  asked = piece.price else fail Refusal.not_for_sale
+  if price != asked { fail Refusal.wrong_price(asked) }
+  if price > @coins[buyer] { fail Refusal.too_few_coins }
+
+  @coins[buyer] -= price
+  @coins[piece.owner] += price
+  @pieces[id] = Piece { owner: buyer, range: piece.range }
+  piece.owner
+}

@@ -30,3 +30,36 @@ test "there are twelve seats" {
   for seat in 0..12 { market.add_player("player-{seat}") }
   expect market.add_player("late") fails :no_seat
 }
+
+test "a sale moves the piece and the coins, and ends the offer" {
+  var market = two_players()
+  market.set_price("ann", 1, 500)
+  expect market.buy("bo", 1, 500) == "ann"
+  expect market.pieces[1] == Piece { owner: "bo", range: Range { low: 100, high: 199 } }
+  expect market.coins["ann"] == 1000 and market.coins["bo"] == 0
+  expect market.buy("ann", 1, 500) fails :not_for_sale
+}
+
+test "a sale that's refused moves nothing" {
+  var market = two_players()
+  market.set_price("ann", 1, 501)
+  before = market
+  expect market.buy("bo", 1, 501) fails :too_few_coins
+  expect market.buy("bo", 1, 40) fails :wrong_price(501)
+  expect market.buy("ann", 1, 501) fails :already_yours
+  expect market.buy("bo", 9, 501) fails :no_such_piece
+  expect market.set_price("bo", 1, 0) fails :not_your_piece
+  expect market == before
+}
+
+test "an offer ends when it's withdrawn, or its piece is cut" {
+  var market = two_players()
+  market.set_price("ann", 1, 40)
+  match each(0..3) {
+    0 => market.set_price("ann", 1, none)
+    1 => market.withdraw_offers()
+    else => _ = market.cut("ann", 1, 150)
+  }
+
+  for id in market.pieces.keys() { expect market.pieces[id].price is none }
+}

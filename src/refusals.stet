@@ -10,6 +10,10 @@ pub type Refusal =
   | no_such_piece
   | not_your_piece
   | bad_cut
+  | not_for_sale
+  | already_yours
+  | wrong_price(Int)
+  | too_few_coins
 
 pub fn Refusal.explanation(self) -> Text {
   match self {
@@ -22,5 +26,9 @@ pub fn Refusal.explanation(self) -> Text {
     :no_such_piece => "there's no such piece. `board` lists them."
     :not_your_piece => "that piece isn't yours."
     :bad_cut => "cut after a number that's in the piece, and isn't its last."
+    :not_for_sale => "that piece isn't for sale."
+    :already_yours => "that piece is already yours."
+    :wrong_price(price) => "the price of that piece is {price}."
+    :too_few_coins => "you don't have that many coins."
   }
 }
