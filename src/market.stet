@@ -1,5 +1,5 @@
 // Who holds which pieces and how many coins. Only this module can change either.
-import ./prizes { max_players }
+import ./prizes { Rivals, max_players }
 import ./ranges { Number, Range }
 import ./refusals { Refusal }
 
@@ -134,4 +134,67 @@ pub fn Market.buy(edit self, buyer: Str, id: Int, price: Price) -> Text {
   @coins[piece.owner] += price
   @pieces[id] = Piece { owner: buyer, range: piece.range }
   piece.owner
+}
+
+pub data Payout { piece: Piece, rivals: Rivals, prize: Int }
+
+// How many other players hold the answer. A rival with two correct pieces counts once.
+fn Market.rivals(self, player: Str, answer: Number) -> Rivals {
+  require @coins.has(player)
+
+  claim result
+    == @coins.keys().count(other => other != player and copies(@pieces, other, answer) > 0)
+
+  Rivals(@coins.keys().count(other => other != player and @holds(other, answer)))
+}
+
+fn Market.holds(self, player: Str, number: Int) -> Bool {
+  claim result == (copies(@pieces, player, number) > 0)
+
+  @pieces.values().any(piece => piece.owner == player and piece.range.has(number))
+}
+
+fn Market.payouts(self, answer: Number, bounds: Range) -> List<Payout> {
+  // Each correct piece is paid once, and no other piece is.
+  claim result.map(payout => payout.piece)
+    == @pieces.values().filter(piece => piece.range.low <= answer <= piece.range.high)
+  claim every payout in result {
+    payout.rivals == @rivals(payout.piece.owner, answer)
+      and payout.prize == prizes.prize(payout.piece.range, bounds, payout.rivals)
+  }
+
+  @pieces.values().filter(piece => piece.range.has(answer)).map(piece => {
+    rivals = @rivals(piece.owner, answer)
+    Payout { piece, rivals, prize: prizes.prize(piece.range, bounds, rivals) }
+  })
+}
+
+// Pays for the pieces that hold the answer, and clears the market for the next question.
+pub fn Market.settle(edit self, answer: Number, bounds: Range) -> List<Payout> {
+  claim result == (old self).payouts(answer, bounds)
+  claim every player, before in old @coins {
+    @coins.get(player) is some(after)
+      and after
+        == before
+          + result.sum(payout => if payout.piece.owner == player { payout.prize } else { 0 })
+  }
+
+  claim @pieces.is_empty()
+
+  // Of two equally contested pieces, the narrower one is never paid less.
+  claim every a in result {
+    every b in result {
+      if a.rivals == b.rivals and a.piece.range.width() <= b.piece.range.width() {
+        a.prize >= b.prize
+      }
+    }
+  } by {
+    prizes.narrower_never_pays_less(a.piece.range, b.piece.range, bounds, a.rivals)
+  }
+
+  payouts = @payouts(answer, bounds)
+  for payout in payouts { @coins[payout.piece.owner] += payout.prize }
+  @pieces.clear()
+  @next_id = 1
+  payouts
 }

@@ -63,3 +63,26 @@ test "an offer ends when it's withdrawn, or its piece is cut" {
 
   for id in market.pieces.keys() { expect market.pieces[id].price is none }
 }
+
+const thousand = Range { low: 1, high: 1000 }
+
+test "only correct pieces are paid, and a wrong one is no rival" {
+  var market = two_players()
+  expect market.settle(199, thousand).map(payout => payout.prize) == [347]
+  expect market.coins["ann"] == 847 and market.coins["bo"] == 500
+  expect market.settle(199, thousand) == []
+}
+
+test "a rival halves the prize" {
+  var market = two_players()
+  _ = market.settle(150, thousand)
+  expect market.coins["ann"] == 500 + 347 / 2 and market.coins["bo"] == 500 + 734 / 2
+}
+
+test "a player who buys the rival's piece is paid for both in full" {
+  var market = two_players()
+  market.set_price("ann", 1, 100)
+  _ = market.buy("bo", 1, 100)
+  _ = market.settle(150, thousand)
+  expect market.coins["ann"] == 600 and market.coins["bo"] == 400 + 347 + 734
+}

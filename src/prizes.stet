@@ -30,9 +30,9 @@ pub fn prize(piece: Range, bounds: Range, rivals: Rivals) -> Int {
 }
 
 pub proof fn narrower_never_pays_less(narrow: Range, wide: Range, bounds: Range, rivals: Rivals) {
-  require narrow.high - narrow.low <= wide.high - wide.low
-
-  claim prize(narrow, bounds, rivals) >= prize(wide, bounds, rivals)
+  claim if narrow.high - narrow.low <= wide.high - wide.low {
+    prize(narrow, bounds, rivals) >= prize(wide, bounds, rivals)
+  }
 }
 
 pub proof fn fewer_rivals_never_pay_less(piece: Range, bounds: Range, few: Rivals, many: Rivals) {
