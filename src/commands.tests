@@ -1,4 +1,4 @@
-expect parse("  HOST   Pub ") == :host("pub")
+expect parse("  HOST   Pub ") == :enter(Entrance { room: "pub", name: "host", role: :host })
 expect parse("host") fails :usage("host ROOM")
 expect parse("host café") fails :bad_name
 expect parse("host seventeen-letters") fails :bad_name

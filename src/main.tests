@@ -1,7 +1,7 @@
 // These tests run the real main on a simulated network and clock, so a wait takes no time and a
 // race can be repeated.
 import tasks
-import server/scenarios { checkpoint, send_sigterm, write_bytes }
+import server/scenarios { checkpoint, close, send_sigterm, write_bytes }
 
 fn with_server(scenario: fn()) {
   scenarios.run(main, settings: ["--listen", "127.0.0.1:8090"], scenario)
@@ -10,10 +10,52 @@ fn with_server(scenario: fn()) {
 // Sends a line on the named connection, which stays open, and returns what has arrived on it.
 fn send(client: Str, line: Str) -> Text { write_bytes(client, "{line}\n", 1s).bytes().utf8_lossy() }
 
+fn receive(client: Str) -> Text { write_bytes(client, "", 1s).bytes().utf8_lossy() }
+
+fn is_closed_by(client: Str, line: Str) -> Bool { write_bytes(client, "{line}\n", 1s).is_closed() }
+
+// Opens the room "pub", with each player on a connection of the same name.
+fn open_pub(players: [Str]) {
+  _ = send("host", "host pub")
+  for player in players { _ = send(player, "join pub {player}") }
+}
+
+test "a room hears who comes and goes, and another room doesn't" with scenarios {
+  with_server(() => {
+    _ = send("other", "host club")
+    open_pub(["ann", "bo"])
+    close("bo")
+    expect receive("ann") == "bo joins as a player.\nbo has left.\n"
+    expect is_closed_by("ann", "quit")
+    expect receive("host").ends_with("ann has left.\n")
+    expect send("other", "scores") == "Coins: nobody yet.\n"
+  })
+}
+
+test "a refused entrance leaves the client outside" with scenarios {
+  with_server(() => {
+    open_pub(["ann"])
+    expect send("cy", "join club cy").ends_with("No: there's no room with that name.\n")
+    expect send("cy", "join pub {each("ANN", "host")}") == "No: that name is taken.\n"
+    expect send("cy", "scores") == "No: you aren't in a room yet.\n"
+    expect send("ann", "host club") == "No: you're already in a room.\n"
+  })
+}
+
+test "nonsense closes a stranger's connection, but not a member's" with scenarios {
+  with_server(() => {
+    open_pub(["ann"])
+    nonsense = each("dance", "x".repeat(3000))
+    expect is_closed_by("stranger", nonsense)
+    expect send("ann", nonsense).starts_with("No: ")
+    expect send("ann", "scores").starts_with("Coins:")
+  })
+}
+
 test "of the hosts who open the same room at once, one gets it" with scenarios {
   with_server(() => {
     replies = simulate(only: [], () => tasks.map_index(3, i => send("host-{i}", "host pub")))
-    expect replies.count(reply => reply.contains("You're the host of pub.")) == 1
+    expect replies.count(reply => reply.contains("You're the host.")) == 1
     expect replies.count(reply => reply.contains("No: there's already a room")) == 2
   })
 }

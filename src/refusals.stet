@@ -14,6 +14,11 @@ pub type Refusal =
   | already_yours
   | wrong_price(Int)
   | too_few_coins
+  | no_such_room
+  | name_taken
+  | already_in_room
+  | not_in_room
+  | too_long
 
 pub fn Refusal.explanation(self) -> Text {
   match self {
@@ -30,5 +35,10 @@ pub fn Refusal.explanation(self) -> Text {
     :already_yours => "that piece is already yours."
     :wrong_price(price) => "the price of that piece is {price}."
     :too_few_coins => "you don't have that many coins."
+    :no_such_room => "there's no room with that name."
+    :name_taken => "that name is taken."
+    :already_in_room => "you're already in a room."
+    :not_in_room => "you aren't in a room yet."
+    :too_long => "that line is too long."
   }
 }

@@ -1,22 +1,124 @@
-// The state that all connections share. A change runs on a draft, so if it fails or panics, the
-// state stays as it was and the other connections carry on.
-import shared_state { SharedState, Table, Visitor }
-import ./commands { Name }
+// The state that all connections share: the rooms, and what each client has yet to be sent. A
+// change runs on a draft, so if it fails or panics, the state stays as it was and the other
+// connections carry on.
+import shared_state { Queue, SharedState, Table, Tx, Visitor }
+import tasks
+import ./commands { Command, Entrance }
 import ./refusals { Refusal }
+import ./room { ClientId, Message, Room }
 
 const max_rooms = 1000
+const max_outbox_size = 256 << 10  // A client that falls further behind than this is disconnected.
+const output_added = tasks.Notify.new()
 
-data Room {}
+data Seat { room: Text, name: Text }
+
+// Once `is_ending` is set, the client is sent what's in its outbox, and is no longer listened to.
+data Client {
+  seat: Seat? = none,
+  outbox: Queue<Frozen<Text>> = Queue(),
+  outbox_size: Int = 0,
+  is_ending: Bool = false,
+}
+
+pub data Output { text: Text, is_last: Bool, is_seated: Bool }
 
 pub shared port Shared = SharedState<State>
-pub type State { rooms: Table<Text, Room> = Table() }
 
-fn State.visit_tables(edit self, edit visitor: Visitor) { @rooms.visit(edit visitor) }
+pub type State {
+  rooms: Table<Text, Room> = Table(),
+  clients: Table<ClientId, Client> = Table(),
+  connections_made: Int = 0,
+}
+
+fn Client.visit_tables(edit self, edit visitor: Visitor) { @outbox.visit(edit visitor) }
+
+fn State.visit_tables(edit self, edit visitor: Visitor) {
+  @rooms.visit(edit visitor)
+  @clients.visit_with_rows(edit visitor, Client.visit_tables)
+}
 
 pub fn new() -> SharedState<State> { shared_state.new(State {}, State.visit_tables) }
 
-pub fn State.open_room(edit self, name: Name) {
+// ## Output
+
+pub fn output_notify(id: ClientId) -> tasks.Notify { output_added.derive(Int(id)) }
+
+fn State.deliver(edit self, edit tx: Tx, messages: [Message]) {
+  for message in messages {
+    text = Frozen.of("{message.text}\n")
+    for id in message.to {
+      edit client = @clients.at_to_edit(id)
+      if client.is_ending { continue }
+      client.outbox_size += text.size
+      client.is_ending = client.outbox_size > max_outbox_size
+      client.outbox.push_back(
+        if client.is_ending { Frozen.of("You fell too far behind.\n") } else { text }
+      )
+      tx.wake_all(output_notify(id))
+    }
+  }
+}
+
+pub fn State.tell(edit self, edit tx: Tx, id: ClientId, text: Str) {
+  @deliver(edit tx, [Message { to: [id], text }])
+}
+
+pub fn State.dismiss(edit self, edit tx: Tx, id: ClientId, text: Str) {
+  @tell(edit tx, id, text)
+  @clients.at_to_edit(id).is_ending = true
+}
+
+pub fn State.has_output(self, id: ClientId) -> Bool { not @clients.at(id).outbox.is_empty() }
+
+pub fn State.take_output(edit self, id: ClientId) -> Output {
+  edit client = @clients.at_to_edit(id)
+  var text = ""
+  while client.outbox.pop_front() is some(lines) { text.add(lines) }
+  client.outbox_size = 0
+  Output { text, is_last: client.is_ending, is_seated: client.seat is not none }
+}
+
+// ## Coming and going
+
+pub fn State.connect(edit self) -> ClientId {
+  @connections_made += 1
+  id = ClientId(@connections_made)
+  @clients.put(id, Client {})
+  id
+}
+
+// It's safe to call this twice, as an interrupted cleanup does.
+pub fn State.disconnect(edit self, edit tx: Tx, id: ClientId) {
+  seat = copy @clients.get(id)?.seat
+  @clients.remove(id)
+  Seat { room, name } = seat else return
+  @deliver(edit tx, @rooms.at_to_edit(room).disconnect(name))
+}
+
+fn State.open_room(edit self, name: Str) {
   if @rooms.has(name) { fail Refusal.room_exists }
   if @rooms.size() >= max_rooms { fail Refusal.server_full }
-  @rooms.put(name, Room {})
+  @rooms.put(name, Room())
+}
+
+fn State.enter(edit self, id: ClientId, entrance: Entrance) -> List<Message> {
+  if @clients.at(id).seat is not none { fail Refusal.already_in_room }
+  if entrance.role is :host { @open_room(entrance.room) }
+
+  edit room = @rooms.get_to_edit(entrance.room) else fail Refusal.no_such_room
+  @clients.at_to_edit(id).seat = Seat { room: entrance.room, name: entrance.name }
+  room.enter(entrance.name, entrance.role, id)
+}
+
+pub fn State.run(edit self, edit tx: Tx, id: ClientId, command: Command) {
+  if @clients.at(id).is_ending { return }
+  match command {
+    :enter(entrance) => @deliver(edit tx, @enter(id, entrance))
+    :quit => @dismiss(edit tx, id, "Goodbye.")
+    :act(action) => {
+      Seat { room, name } = copy @clients.at(id).seat else fail Refusal.not_in_room
+      @deliver(edit tx, @rooms.at_to_edit(room).act(name, action))
+    }
+  }
 }

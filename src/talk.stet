@@ -1,32 +1,70 @@
-// Handles one connection: it reads each line, runs its command, and sends the reply.
+// Handles one connection. Only its own task writes to its socket, so a slow client delays nobody.
 import net
 import shared_state
 import tasks
 import server/listener
 import ./commands
+import ./refusals { Refusal }
+import ./room { ClientId }
+import ./screens
 import ./state { Shared }
 
 const max_line_size = 2000
 
 pub const options: listener.Options = listener.Options {
+  idle_timeout: 5m,
   shutdown_timeout: 4s,
   files_per_connection: 0,
   limits: tasks.Limits { cpu: :per_slice(10s), memory: 8 << 20 },
 }
 
+// However the connection ends, even in a panic, its Presence is dropped, and that runs the cleanup.
+unique type Presence { id: ClientId } cleanup disconnect(id)
+
+fn disconnect(id: ClientId) {
+  shared_state.change(Shared, (shared, tx) => shared.disconnect(edit tx, id))
+}
+
 pub fn handle_connection(edit connection: listener.Connection) {
+  presence = Presence { id: shared_state.change(Shared, (shared, _) => shared.connect()) }
+  connection.send("{screens.greeting}\n")
   loop {
-    connection.mark_idle()  // A shutdown doesn't wait for a connection that is between requests.
-    line = connection.read_line(max_line_size)
-    reply = run(line) catch refusal { "No: {refusal.explanation()}" }
-    connection.send("{reply}\n")
+    output = shared_state.change(Shared, (shared, _) => shared.take_output(presence.id))
+    connection.send(output.text)
+    if output.is_last { return }
+
+    // A member may only listen for a long time. TCP keepalive drops a dead one.
+    if output.is_seated { connection.idle_timeout = forever }
+    connection.mark_idle()
+    serve_next_line(edit connection, presence.id) catch Refusal(refusal) {
+      refuse(presence.id, refusal, output.is_seated)
+    }
   }
 }
 
-fn run(line: [u8]) -> Text {
-  :host(room) = commands.parse(line)
-  shared_state.change(Shared, (state, _) => state.open_room(room))
-  "You're the host of {room}."
+// Returns early if the client has output waiting.
+fn serve_next_line(edit connection: listener.Connection, id: ClientId) {
+  received = connection.read_line_or(
+    max_line_size,
+    state.output_notify(id),
+    () => shared_state.read(Shared, shared => shared.has_output(id)),
+  ) catch :too_long {
+    connection.skip_line()
+    fail Refusal.too_long
+  }
+
+  line = received else return
+  command = commands.parse(line)
+  shared_state.change(Shared, (shared, tx) => shared.run(edit tx, id, command))
+}
+
+// A member's typing slips are forgiven, but a stranger may be speaking some other protocol.
+fn refuse(id: ClientId, refusal: Refusal, is_seated: Bool) {
+  text = "No: {refusal.explanation()}"
+  ends_connection = not is_seated and refusal is :unknown_command | :too_long
+  shared_state.change(Shared, (shared, tx) => {
+    if ends_connection { shared.dismiss(edit tx, id, text) } else { shared.tell(edit tx, id, text) }
+  })
 }
 
 // The listener calls this whenever a connection ends, unless handle_connection returned normally.

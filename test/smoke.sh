@@ -8,7 +8,7 @@ for _ in $(seq 200); do [ -s ready ] && break; sleep 0.1; done
 
 exec 3<> "/dev/tcp/127.0.0.1/$PORT"
 echo "host pub" >&3
-timeout 20 grep -q "You're the host of pub" <&3
+timeout 20 grep -q "You're the host" <&3
 
 kill $server
 wait $server
