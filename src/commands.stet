@@ -1,4 +1,6 @@
 // Turns a client's line into a command.
+import ./questions { Question, max_hints }
+import ./ranges { Number, Range }
 import ./refusals { Refusal }
 
 const name_bytes = ascii_set("abcdefghijklmnopqrstuvwxyz0123456789-_")
@@ -11,13 +13,15 @@ pub type Role = host | player
 pub data Entrance { room: Name, name: Name, role: Role }
 
 // What a member does in their room.
-pub type Action = scores
+pub type Action = host(HostAction) | scores
+pub type HostAction = load(Question)
 
 pub type Command = enter(Entrance) | act(Action) | quit
 
 table Verb | form: Str {
   host     | "host ROOM"
   join     | "join ROOM NAME"
+  question | "question TEXT | LOW HIGH | ANSWER | HINT | HINT ..."
   scores   | "scores"
   quit     | "quit"
 }
@@ -28,13 +32,55 @@ fn entrance(room: Str, name: Str, role: Role) -> Command {
   :enter(Entrance { room: parse_name(room), name: parse_name(name), role })
 }
 
-pub fn parse(line: [u8]) -> Command {
-  text = line.utf8() else fail Refusal.unknown_command
+// Commas have to be in the right places, so that a decimal comma, as in 3,14, isn't misread.
+fn parse_number(word: Str) -> Number {
+  number = word.replace(",", "").to_int() else fail Refusal.bad_number
+  if word.has(',') and word != number.with_commas() { fail Refusal.bad_number }
+  Number.of(number) else fail Refusal.bad_number
+}
+
+fn parse_range(words: [Str], verb: Verb) -> Range {
+  (low, high) = match words {
+    [only] => (parse_number(only), parse_number(only))
+    [first, last] | [first, "to", last] => (parse_number(first), parse_number(last))
+    else => fail Refusal.usage(verb.form)
+  }
+
+  if low > high { fail Refusal.backwards_range }
+  Range { low, high }
+}
+
+// A question is one line with its hints, so that a bad one in a pasted file is refused whole.
+fn parse_question(text: Str) -> Question {
+  fields = text.split('|').map(field => field.trim())
+  if fields.size < 4 or fields.has("") { fail Refusal.usage(Verb.question.form) }
+
+  bounds = parse_range(fields[1].words().list(), :question)
+  answer = parse_number(fields[2])
+  hints = fields[3..].map(hint => "{hint}")
+  if not bounds.has(answer) { fail Refusal.outside_bounds(bounds) }
+  if hints.size > max_hints { fail Refusal.too_many_hints }
+  Question { text: fields[0], bounds, answer, hints }
+}
+
+// Returns none for a blank line or a comment, which a file of questions may have.
+pub fn parse(line: [u8]) -> Command? {
+  text = (line.utf8() else fail Refusal.unprintable).replace("\t", " ")
+  if text.is_blank() or text.trim().starts_with("#") { return none }
+
+  // With a control character, a question could redraw other people's screens.
+  if text.char_list().any(char => char.is_unsafe_to_print()) { fail Refusal.unprintable }
+
   (first, rest) = text.trim().cut(' ')
   verb = Verb.from_name(first.lower_ascii()) else fail Refusal.unknown_command
-  match (verb, (rest else "").words().list()) {
+  parse_arguments(verb, rest else "")
+}
+
+fn parse_arguments(verb: Verb, text: Str) -> Command {
+  match (verb, text.words().list()) {
     (:host, [room]) => entrance(room, "host", :host)
     (:join, [room, name]) => entrance(room, name, :player)
+    (:question, _) => :act(:host(:load(parse_question(text))))
     (:scores, []) => :act(:scores)
     (:quit, []) => :quit
     else => fail Refusal.usage(verb.form)

@@ -3,6 +3,30 @@ expect parse("host") fails :usage("host ROOM")
 expect parse("host café") fails :bad_name
 expect parse("host seventeen-letters") fails :bad_name
 expect parse("dance") fails :unknown_command
+expect parse("") is none and parse(" # a comment") is none
+expect parse("question Up?\r | 1 9 | 5 | Odd") fails :unprintable
+expect parse([0xff]) fails :unprintable
+
+expect parse_number("-8,849") == -8849
+expect parse_number("1000000000000000") == 1_000_000_000_000_000
+
+test "a number that might be misread is refused" {
+  word = each("3,14", "3.5", "1e3", ",", "-1000000000000001", "99999999999999999999")
+  expect parse_number(word) fails :bad_number
+}
+
+expect parse_question("Bones?\t| 0 to 1,000 | 206 | Even | Over 100") == Question {
+  text: "Bones?",
+  bounds: Range { low: 0, high: 1000 },
+  answer: 206,
+  hints: ["Even", "Over 100"],
+}
+
+expect parse_question("No hints? | 1 9 | 5") fails :usage(_)
+expect parse_question("A blank hint? | 1 9 | 5 | ") fails :usage(_)
+expect parse_question("Backwards? | 9 1 | 5 | Odd") fails :backwards_range
+expect parse_question("Outside? | 1 9 | 10 | Even") fails :outside_bounds(_)
+expect parse_question("Nine hints? | 1 9 | 5{" | Odd".repeat(9)}") fails :too_many_hints
 
 test "no line makes the parser panic" (line: List<u8>) {
   _ = parse(line) catch _ { return }

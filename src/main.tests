@@ -52,6 +52,17 @@ test "nonsense closes a stranger's connection, but not a member's" with scenario
   })
 }
 
+const bones = "question How many bones? | 1 1000 | 206 | It's under 300. | It's even."
+
+test "only the host loads questions, up to a hundred, and nobody else sees them" with scenarios {
+  with_server(() => {
+    open_pub(["ann"])
+    replies = send("host", "# A file may have comments.\n\n" + "{bones}\n".repeat(101))
+    expect replies.contains("Loaded question 100: How many bones?\nNo: the room is full")
+    expect send("ann", bones) == "No: only the host can do that.\n"
+  })
+}
+
 test "of the hosts who open the same room at once, one gets it" with scenarios {
   with_server(() => {
     replies = simulate(only: [], () => tasks.map_index(3, i => send("host-{i}", "host pub")))

@@ -1,4 +1,6 @@
 // Why a command was refused. A refused command changes nothing, and only its sender hears of it.
+import ./questions { max_hints }
+import ./ranges { Range }
 
 pub type Refusal =
   | unknown_command
@@ -19,6 +21,13 @@ pub type Refusal =
   | already_in_room
   | not_in_room
   | too_long
+  | unprintable
+  | bad_number
+  | backwards_range
+  | outside_bounds(Range)
+  | too_many_hints
+  | too_many_questions
+  | host_only
 
 pub fn Refusal.explanation(self) -> Text {
   match self {
@@ -40,5 +49,12 @@ pub fn Refusal.explanation(self) -> Text {
     :already_in_room => "you're already in a room."
     :not_in_room => "you aren't in a room yet."
     :too_long => "that line is too long."
+    :unprintable => "a line has to be UTF-8, with no control characters."
+    :bad_number => "a number has to be whole, and no further than 10^15 from zero."
+    :backwards_range => "write the lower number first."
+    :outside_bounds(bounds) => "that has to be within {bounds.text()}."
+    :too_many_hints => "a question can have at most {max_hints} hints."
+    :too_many_questions => "the room is full of questions. Ask some first."
+    :host_only => "only the host can do that."
   }
 }

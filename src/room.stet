@@ -1,6 +1,6 @@
 // One room: who is in it, what each of them may do, and who is told what.
-import ./commands { Action, Name, Role }
-import ./market { Market }
+import ./commands { Action, HostAction, Name, Role }
+import ./game { Game }
 import ./refusals { Refusal }
 import ./screens
 
@@ -12,7 +12,7 @@ data Member { role: Role, client: ClientId? }
 // Some lines, without the last one's line ending.
 pub data Message { to: List<ClientId>, text: Text }
 
-pub type Room { members: Map<Text, Member> = Map(), market: Market = Market() }
+pub type Room { members: Map<Text, Member> = Map(), game: Game = Game() }
 
 pub fn Room.new() -> Room { Room {} }
 
@@ -26,7 +26,7 @@ fn Room.to_member(self, name: Str, take text: Text) -> Message {
 
 pub fn Room.enter(edit self, name: Name, role: Role, client: ClientId) -> List<Message> {
   if @members.has(name) { fail Refusal.name_taken }
-  if role is :player { @market.add_player(name) }
+  if role is :player { @game.add_player(name) }
 
   news = @to_everyone("{name} joins as a {role.name}.")
   @members[name] = Member { role, client }
@@ -40,6 +40,19 @@ pub fn Room.disconnect(edit self, name: Str) -> List<Message> {
 
 pub fn Room.act(edit self, name: Str, action: Action) -> List<Message> {
   match action {
-    :scores => [@to_member(name, screens.scores(@market.coins))]
+    :host(order) => {
+      if @members[name].role is not :host { fail Refusal.host_only }
+      @act_as_host(name, order)
+    }
+    :scores => [@to_member(name, screens.scores(@game.market.coins))]
+  }
+}
+
+fn Room.act_as_host(edit self, name: Str, action: HostAction) -> List<Message> {
+  match action {
+    :load(question) => {
+      number = @game.load(question)
+      [@to_member(name, "Loaded question {number}: {question.text}")]
+    }
   }
 }

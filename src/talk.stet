@@ -54,14 +54,14 @@ fn serve_next_line(edit connection: listener.Connection, id: ClientId) {
   }
 
   line = received else return
-  command = commands.parse(line)
+  command = commands.parse(line) else return
   shared_state.change(Shared, (shared, tx) => shared.run(edit tx, id, command))
 }
 
 // A member's typing slips are forgiven, but a stranger may be speaking some other protocol.
 fn refuse(id: ClientId, refusal: Refusal, is_seated: Bool) {
   text = "No: {refusal.explanation()}"
-  ends_connection = not is_seated and refusal is :unknown_command | :too_long
+  ends_connection = not is_seated and refusal is :unknown_command | :unprintable | :too_long
   shared_state.change(Shared, (shared, tx) => {
     if ends_connection { shared.dismiss(edit tx, id, text) } else { shared.tell(edit tx, id, text) }
   })
