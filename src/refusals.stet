@@ -28,6 +28,14 @@ pub type Refusal =
   | too_many_hints
   | too_many_questions
   | host_only
+  | already_started
+  | no_more_questions
+  | no_players
+  | no_question
+  | too_wide(Int)
+  | ranges_are_shown
+  | waiting_for(List<Text>)
+  | nobody_to_skip
 
 pub fn Refusal.explanation(self) -> Text {
   match self {
@@ -56,5 +64,13 @@ pub fn Refusal.explanation(self) -> Text {
     :too_many_hints => "a question can have at most {max_hints} hints."
     :too_many_questions => "the room is full of questions. Ask some first."
     :host_only => "only the host can do that."
+    :already_started => "the quiz has started, so it takes no more players."
+    :no_more_questions => "there's no question to ask. Load one with `question`."
+    :no_players => "no player has joined yet."
+    :no_question => "no question is open."
+    :too_wide(limit) => "your range can hold at most {limit.with_commas()} of the numbers."
+    :ranges_are_shown => "the ranges have been shown. You can still buy a piece."
+    :waiting_for(players) => "still waiting for {players.join(", ")}. `skip` goes on without them."
+    :nobody_to_skip => "nobody is being waited for. `next` goes on."
   }
 }

@@ -1,0 +1,55 @@
+fn range(low: Number, high: Number) -> Range { Range { low, high } }
+
+// Ann and Bo have been asked a question with two hints, whose answer is 206.
+fn asked_game() -> Game {
+  var game = Game()
+  game.add_player("ann")
+  game.add_player("bo")
+  hints: List<Text> = ["Under 300", "Even"]
+  _ = game.load(Question { text: "Bones?", bounds: range(1, 1000), answer: 206, hints })
+  expect game.next() == :question_asked
+  game
+}
+
+test "a quiz needs a question and a player, and then takes no more players" {
+  var game = Game()
+  expect game.next() fails :no_more_questions
+  _ = game.load(Question { text: "One?", bounds: range(1, 1), answer: 1, hints: ["Yes"] })
+  expect game.next() fails :no_players
+  game.add_player("ann")
+  expect game.guess("ann", range(1, 1)) fails :no_question
+  _ = game.next()
+  expect game.add_player("bo") fails :already_started
+  expect game.guess("ann", range(1, 1))
+}
+
+test "a range stays inside the bounds, and covers at most a quarter of them" {
+  var game = asked_game()
+  expect game.guess("ann", range(0, 9)) fails :outside_bounds(_)
+  expect game.guess("ann", range(1, 251)) fails :too_wide(250)
+  expect game.guess("ann", range(751, 1000))
+}
+
+test "the ranges are shown together, and a player's last one counts" {
+  var game = asked_game()
+  expect game.guess("bo", range(1, 2))
+  expect not game.guess("bo", range(200, 249))
+  expect game.next() fails :waiting_for(["ann"])
+  _ = game.guess("ann", range(300, 399))
+  expect game.market.pieces.is_empty()
+
+  expect game.next() == :ranges_shown
+  expect game.market.pieces.map((_, piece) => piece.range) == [range(300, 399), range(200, 249)]
+  expect game.guess("ann", range(200, 249)) fails :ranges_are_shown
+}
+
+test "the hints come one at a time, and then the answer, even if nobody guessed" {
+  var game = asked_game()
+  expect game.skip() == :ranges_shown
+  expect game.skip() fails :nobody_to_skip
+  expect game.next() == :hint_shown
+  expect game.view() is some(view) and view.hints == ["Under 300"]
+  expect game.next() == :hint_shown
+  expect game.next() is :answer_shown(verdict) and verdict.answer == 206
+  expect game.view() is none
+}
