@@ -13,8 +13,8 @@ pub type Role = host | player
 pub data Entrance { room: Name, name: Name, role: Role }
 
 // What a member does in their room.
-pub type Action = host(HostAction) | scores
-pub type HostAction = load(Question)
+pub type Action = host(HostAction) | guess(Range) | board | scores
+pub type HostAction = load(Question) | next | skip
 
 pub type Command = enter(Entrance) | act(Action) | quit
 
@@ -22,6 +22,10 @@ table Verb | form: Str {
   host     | "host ROOM"
   join     | "join ROOM NAME"
   question | "question TEXT | LOW HIGH | ANSWER | HINT | HINT ..."
+  next     | "next"
+  skip     | "skip"
+  guess    | "guess LOW HIGH"
+  board    | "board"
   scores   | "scores"
   quit     | "quit"
 }
@@ -81,6 +85,10 @@ fn parse_arguments(verb: Verb, text: Str) -> Command {
     (:host, [room]) => entrance(room, "host", :host)
     (:join, [room, name]) => entrance(room, name, :player)
     (:question, _) => :act(:host(:load(parse_question(text))))
+    (:next, []) => :act(:host(:next))
+    (:skip, []) => :act(:host(:skip))
+    (:guess, words) => :act(:guess(parse_range(words, verb)))
+    (:board, []) => :act(:board)
     (:scores, []) => :act(:scores)
     (:quit, []) => :quit
     else => fail Refusal.usage(verb.form)

@@ -63,6 +63,40 @@ test "only the host loads questions, up to a hundred, and nobody else sees them"
   })
 }
 
+// Asks the question about bones, and leaves the players with nothing to read.
+fn ask_bones(players: [Str]) {
+  open_pub(players)
+  _ = send("host", "{bones}\nnext")
+  for player in players { _ = receive(player) }
+}
+
+test "ranges are private until the host shows them together" with scenarios {
+  with_server(() => {
+    ask_bones(["ann", "bo"])
+    expect send("ann", "guess 151 250") == """
+      Sealed: 151 to 250, worth up to 347.
+      ann has guessed. Waiting for bo.
+
+      """
+    expect receive("bo") == "ann has guessed. Waiting for bo.\n"
+    expect not send("bo", "board").contains("151")
+    expect send("bo", "next") == "No: only the host can do that.\n"
+    expect send("host", "guess 206").ends_with("No: only a player can do that.\n")
+
+    _ = send("bo", "guess 201 to 210")
+    _ = send("host", "next")
+    expect receive("bo") == """
+
+      THE RANGES
+      piece  owner  range                                 worth
+          1  ann    151 to 250  ########################    347
+          2  bo     201 to 210  ............###.........    853
+      The host's `next` gives a hint.
+
+      """
+  })
+}
+
 test "of the hosts who open the same room at once, one gets it" with scenarios {
   with_server(() => {
     replies = simulate(only: [], () => tasks.map_index(3, i => send("host-{i}", "host pub")))

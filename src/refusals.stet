@@ -36,6 +36,7 @@ pub type Refusal =
   | ranges_are_shown
   | waiting_for(List<Text>)
   | nobody_to_skip
+  | players_only
 
 pub fn Refusal.explanation(self) -> Text {
   match self {
@@ -72,5 +73,6 @@ pub fn Refusal.explanation(self) -> Text {
     :ranges_are_shown => "the ranges have been shown. You can still buy a piece."
     :waiting_for(players) => "still waiting for {players.join(", ")}. `skip` goes on without them."
     :nobody_to_skip => "nobody is being waited for. `next` goes on."
+    :players_only => "only a player can do that."
   }
 }

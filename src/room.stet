@@ -1,6 +1,7 @@
 // One room: who is in it, what each of them may do, and who is told what.
 import ./commands { Action, HostAction, Name, Role }
-import ./game { Game }
+import ./game { Game, Step }
+import ./ranges { Range }
 import ./refusals { Refusal }
 import ./screens
 
@@ -44,6 +45,8 @@ pub fn Room.act(edit self, name: Str, action: Action) -> List<Message> {
       if @members[name].role is not :host { fail Refusal.host_only }
       @act_as_host(name, order)
     }
+    :guess(range) => @guess(name, range)
+    :board => [@to_member(name, screens.board(@game))]
     :scores => [@to_member(name, screens.scores(@game.market.coins))]
   }
 }
@@ -54,5 +57,17 @@ fn Room.act_as_host(edit self, name: Str, action: HostAction) -> List<Message> {
       number = @game.load(question)
       [@to_member(name, "Loaded question {number}: {question.text}")]
     }
+    :next => @announce(@game.next())
+    :skip => @announce(@game.skip())
   }
+}
+
+fn Room.announce(self, step: Step) -> List<Message> { [@to_everyone(screens.step(@game, step))] }
+
+fn Room.guess(edit self, name: Str, range: Range) -> List<Message> {
+  if @members[name].role is not :player { fail Refusal.players_only }
+  is_first = @game.guess(name, range)
+  receipt = @to_member(name, screens.sealed_range(@game, range))
+  if not is_first { return [receipt] }
+  [receipt, @to_everyone("{name} has guessed. {screens.prompt(@game)}")]
 }

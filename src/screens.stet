@@ -1,6 +1,12 @@
 // The text that people read.
+import unicode
 import ./commands { Role }
-import ./market { starting_coins }
+import ./game { Game, Step, Verdict, View, max_guess_width }
+import ./market { Market, starting_coins }
+import ./prizes
+import ./ranges { Range }
+
+const bar_size = 24
 
 pub const greeting = """
   THE NARROWEST ANSWER
@@ -30,3 +36,130 @@ fn ranking(title: Str, scores: Map<Text, Int>) -> Text {
 }
 
 pub fn scores(coins: Map<Text, Int>) -> Text { ranking("Coins", coins) }
+
+// ## A question
+
+fn open_view(game: Game) -> View { game.view() else panic("a question is open") }
+
+fn question(game: Game, view: View) -> Text {
+  "\nQUESTION {game.asked} of {game.total_questions()}: {view.text}\n"
+    + "The answer is somewhere in {view.bounds.text()}."
+}
+
+fn hint(view: View, index: Int) -> Text {
+  "HINT {index + 1} of {view.total_hints}: {view.hints[index]}"
+}
+
+// Says who has to do what now.
+pub fn prompt(game: Game) -> Text {
+  view = game.view() else {
+    if game.asked < game.total_questions() { return "The host's `next` asks a question." }
+    return if game.asked == 0 { "The host has yet to load a question." } else { winners(game) }
+  }
+
+  match view.stage {
+    :guessing([]) => "The host's `next` shows the ranges."
+    :guessing(awaited) => "Waiting for {awaited.join(", ")}."
+    :trading if view.hints.size < view.total_hints => "The host's `next` gives a hint."
+    :trading => "The host's `next` shows the answer."
+  }
+}
+
+fn winners(game: Game) -> Text {
+  most = game.market.coins.values().max() else panic("a quiz that has started has a player")
+  names = game.market.coins.keys().filter(player => game.market.coins[player] == most)
+  "THE END, unless the host loads more. First place: {names.join(", ")}."
+}
+
+fn guess_instructions(view: View) -> Text {
+  limit = max_guess_width(view.bounds).with_commas()
+  "Send `guess LOW HIGH`, at most {limit} wide. Narrower pays more."
+}
+
+pub fn sealed_range(game: Game, range: Range) -> Text {
+  "Sealed: {range.text()}, worth up to {prizes.worth(range, open_view(game).bounds)}."
+}
+
+// ## The pieces
+
+// Draws where `range` lies in `extent`. Even the narrowest range gets a mark.
+fn bar(range: Range, extent: Range) -> Text {
+  first = (range.low - extent.low) * bar_size / extent.width()
+  end = ((range.high + 1 - extent.low) * bar_size).ceil_div(extent.width())
+  ".".repeat(first) + "#".repeat(end - first) + ".".repeat(bar_size - end)
+}
+
+fn pieces(market: Market, bounds: Range) -> Text {
+  entries =
+    market.pieces.entry_list().sorted_by(entry => (entry.value.owner[..], entry.value.range.low))
+  low = entries.map(entry => entry.value.range.low).min() else return "Nobody holds a piece."
+  high = entries.map(entry => entry.value.range.high).max() else panic("there's a piece")
+
+  var rows: List<List<Text>> = [["piece", "owner", "range", "", "worth"]]
+  for entry in entries {
+    piece = entry.value
+    rows.push([
+      "{entry.key}",
+      piece.owner,
+      piece.range.text(),
+      bar(piece.range, Range { low, high }),
+      "{prizes.worth(piece.range, bounds)}",
+    ])
+  }
+
+  unicode.format_table(rows, [:right, :left, :left, :left, :right]).trim_end()
+}
+
+fn verdict(result: Verdict) -> Text {
+  var text = "\nTHE ANSWER IS {result.answer.with_commas()}."
+  if result.payouts.is_empty() { text.add("\nNo piece held it.") }
+  for payout in result.payouts.sorted_by(payout => -payout.prize) {
+    piece = payout.piece
+    rivals = if payout.rivals == 0 {
+      "no rival"
+    } else {
+      payout.rivals.with_noun("rival", "rivals")
+    }
+
+    text.add("\n{piece.owner} wins {payout.prize} for {piece.range.text()}")
+    text.add(" (worth {prizes.worth(piece.range, result.bounds)}, {rivals}).")
+  }
+
+  text
+}
+
+// ## Whole screens
+
+// What has just happened, for a game that has taken this step.
+pub fn step(game: Game, taken: Step) -> Text {
+  news = match taken {
+    :question_asked => {
+      view = open_view(game)
+      "{question(game, view)}\n{guess_instructions(view)}"
+    }
+    :ranges_shown => "\nTHE RANGES\n{pieces(game.market, open_view(game).bounds)}"
+    :hint_shown => {
+      view = open_view(game)
+      "\n{hint(view, view.hints.size - 1)}\n{pieces(game.market, view.bounds)}"
+    }
+    :answer_shown(result) => "{verdict(result)}\n{scores(game.market.coins)}"
+  }
+
+  "{news}\n{prompt(game)}"
+}
+
+// All that's public about the open question.
+pub fn board(game: Game) -> Text {
+  view = game.view() else return prompt(game)
+  var lines: List<Text> = [question(game, view)]
+  for index in 0..view.hints.size { lines.push(hint(view, index)) }
+  lines.push(
+    if view.stage is :guessing(_) {
+      guess_instructions(view)
+    } else {
+      pieces(game.market, view.bounds)
+    }
+  )
+  lines.push(prompt(game))
+  lines.join("\n")
+}
