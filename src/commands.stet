@@ -1,4 +1,6 @@
 // Turns a client's line into a command.
+import ./game { Move }
+import ./market { Price }
 import ./questions { Question, max_hints }
 import ./ranges { Number, Range }
 import ./refusals { Refusal }
@@ -13,8 +15,8 @@ pub type Role = host | player
 pub data Entrance { room: Name, name: Name, role: Role }
 
 // What a member does in their room.
-pub type Action = host(HostAction) | guess(Range) | board | scores
-pub type HostAction = load(Question) | next | skip
+pub type Action = host(HostAction) | guess(Range) | play(Move) | board | scores
+pub type HostAction = load(Question) | next | skip(Text?)
 
 pub type Command = enter(Entrance) | act(Action) | quit
 
@@ -23,8 +25,13 @@ table Verb | form: Str {
   join     | "join ROOM NAME"
   question | "question TEXT | LOW HIGH | ANSWER | HINT | HINT ..."
   next     | "next"
-  skip     | "skip"
+  skip     | "skip, or skip NAME"
   guess    | "guess LOW HIGH"
+  cut      | "cut PIECE NUMBER"
+  offer    | "offer PIECE PRICE"
+  withdraw | "withdraw PIECE"
+  buy      | "buy PIECE PRICE"
+  done     | "done"
   board    | "board"
   scores   | "scores"
   quit     | "quit"
@@ -41,6 +48,10 @@ fn parse_number(word: Str) -> Number {
   number = word.replace(",", "").to_int() else fail Refusal.bad_number
   if word.has(',') and word != number.with_commas() { fail Refusal.bad_number }
   Number.of(number) else fail Refusal.bad_number
+}
+
+fn parse_price(word: Str) -> Price {
+  Price.of(parse_number(word)) else fail Refusal.negative_price
 }
 
 fn parse_range(words: [Str], verb: Verb) -> Range {
@@ -86,8 +97,14 @@ fn parse_arguments(verb: Verb, text: Str) -> Command {
     (:join, [room, name]) => entrance(room, name, :player)
     (:question, _) => :act(:host(:load(parse_question(text))))
     (:next, []) => :act(:host(:next))
-    (:skip, []) => :act(:host(:skip))
+    (:skip, []) => :act(:host(:skip(none)))
+    (:skip, [name]) => :act(:host(:skip(parse_name(name))))
     (:guess, words) => :act(:guess(parse_range(words, verb)))
+    (:cut, [piece, last]) => :act(:play(:cut(parse_number(piece), parse_number(last))))
+    (:offer, [piece, price]) => :act(:play(:offer(parse_number(piece), parse_price(price))))
+    (:withdraw, [piece]) => :act(:play(:withdraw(parse_number(piece))))
+    (:buy, [piece, price]) => :act(:play(:buy(parse_number(piece), parse_price(price))))
+    (:done, []) => :act(:play(:done))
     (:board, []) => :act(:board)
     (:scores, []) => :act(:scores)
     (:quit, []) => :quit

@@ -2,6 +2,7 @@ expect parse("  HOST   Pub ") == :enter(Entrance { room: "pub", name: "host", ro
 expect parse("host") fails :usage("host ROOM")
 expect parse("host café") fails :bad_name
 expect parse("host seventeen-letters") fails :bad_name
+expect parse("offer 1 -5") fails :negative_price
 expect parse("dance") fails :unknown_command
 expect parse("") is none and parse(" # a comment") is none
 expect parse("question Up?\r | 1 9 | 5 | Odd") fails :unprintable

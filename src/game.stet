@@ -1,14 +1,19 @@
 // The course of a quiz. What's still secret is in private fields, and other modules see a question
 // only through `view`, until its answer is shown.
-import ./market { Market, Payout }
+import ./market { Market, Payout, Price }
 import ./questions { Question }
 import ./ranges { Number, Range }
 import ./refusals { Refusal }
 
 const max_upcoming = 100
 
-// `sealed` has the players' ranges until they're all shown, and is none after that.
-type Round { question: Frozen<Question>, sealed: Map<Text, Range>?, hints_shown: Size = 0 }
+type Round {
+  question: Frozen<Question>,
+  sealed: Map<Text, Range>?,  // the players' ranges until they're all shown, and then none
+  hints_shown: Size = 0,
+  turns: List<Text> = [],  // who has yet to finish a turn before the next hint, in order
+  has_cut: Bool = false,   // whether the first of those has made their cut
+}
 
 pub type Game {
   upcoming: List<Frozen<Question>> = [],  // Frozen, since every change copies its room.
@@ -23,9 +28,13 @@ pub fn Game.total_questions(self) -> Int { @asked + @upcoming.size }
 
 // ## What everyone may see
 
-pub type Stage = guessing(awaited: List<Text>) | trading
+// The market stays open after the last turn, so that the last player's offers can be bought too.
+pub type Stage = guessing(awaited: List<Text>) | turn(player: Text) | after_turns
 
 pub data View { text: Text, bounds: Range, hints: List<Text>, total_hints: Int, stage: Stage }
+
+// Whose turn it is.
+pub fn Game.turn(self) -> Text? { (try @round).turns.first() }
 
 // Returns none between questions.
 pub fn Game.view(self) -> View? {
@@ -37,7 +46,7 @@ pub fn Game.view(self) -> View? {
     total_hints: round.question.hints.size,
     stage: match round.sealed {
       some(sealed) => :guessing(@market.coins.keys().filter(player => not sealed.has(player)))
-      none => :trading
+      none => if @turn() is some(player) { :turn(player) } else { :after_turns }
     },
   }
 }
@@ -78,10 +87,85 @@ pub fn Game.guess(edit self, player: Str, range: Range) -> Bool {
   is_first
 }
 
+// ## Trading
+
+pub type Move =
+  | cut(piece: Int, last: Number)
+  | offer(piece: Int, price: Price)
+  | withdraw(piece: Int)
+  | buy(piece: Int, price: Price)
+  | done
+
+pub type Trade =
+  | was_cut(left: Int, right: Int)
+  | offered(piece: Int, price: Price)
+  | withdrawn(piece: Int)
+  | bought(piece: Int, price: Price, seller: Text)
+  | turn_ended
+
+// Anyone may buy at any time, and the other moves have to wait for the player's turn.
+pub fn Game.play(edit self, player: Str, move: Move) -> Trade {
+  claim if succeeds and move is not :buy(_, _) {
+    (old self).turn() is some(turn) and turn == player
+  }
+
+  claim if fails { identical(self, old self) }
+
+  if move is not :buy(_, _) and not (@turn() is some(turn) and turn == player) {
+    fail Refusal.not_your_turn
+  }
+
+  match move {
+    :cut(piece, last) => {
+      if @open_round().has_cut { fail Refusal.already_cut }
+      (left, right) = @market.cut(player, piece, last)
+      @open_round().has_cut = true
+      :was_cut(left, right)
+    }
+    :offer(piece, price) => {
+      @market.set_price(player, piece, price)
+      :offered(piece, price)
+    }
+    :withdraw(piece) => {
+      @market.set_price(player, piece, none)
+      :withdrawn(piece)
+    }
+    :buy(piece, price) => :bought(piece, price, @market.buy(player, piece, price))
+    :done => {
+      @end_turn()
+      :turn_ended
+    }
+  }
+}
+
+// Going first and going last both have their uses, so each hint and each question moves the start
+// on by one seat.
+fn Game.start_turns(edit self) {
+  players = @market.coins.keys()
+  first = (@asked - 1 + @open_round().hints_shown - 1) % players.size
+  @give_turns(players[first..] + players[..first])
+}
+
+fn Game.end_turn(edit self) { @give_turns(copy @open_round().turns[1..]) }
+
+// A player who holds no piece when their turn comes has nothing to do in it, and is passed over.
+fn Game.give_turns(edit self, players: [Text]) {
+  first = players.find_where(player => @market.pieces.any((_, piece) => piece.owner == player))
+  edit round = @open_round()
+  round.turns = players[(first else players.size)..]
+  round.has_cut = false
+}
+
 // ## The host's steps
 
 pub data Verdict { answer: Number, bounds: Range, payouts: List<Payout> }
-pub type Step = question_asked | ranges_shown | hint_shown | answer_shown(Verdict)
+
+pub type Step =
+  | question_asked
+  | ranges_shown
+  | hint_shown
+  | turn_skipped(Text)
+  | answer_shown(Verdict)
 
 // Moves the quiz on, unless somebody has yet to act.
 pub fn Game.next(edit self) -> Step {
@@ -89,15 +173,23 @@ pub fn Game.next(edit self) -> Step {
   match view.stage {
     :guessing([]) => @show_ranges()
     :guessing(awaited) => fail Refusal.waiting_for(awaited)
-    :trading => if view.hints.size < view.total_hints { @show_hint() } else { @show_answer() }
+    :turn(player) => fail Refusal.turn_is_open(player)
+    :after_turns => if view.hints.size < view.total_hints { @show_hint() } else { @show_answer() }
   }
 }
 
-// Goes on without whoever has yet to act.
-pub fn Game.skip(edit self) -> Step {
+// Goes on without whoever has yet to act. To end a turn the host has to name its player, or a skip
+// that crossed with that player's `done` would cost the next one their turn.
+pub fn Game.skip(edit self, named: Text? = none) -> Step {
   match @view()?.stage {
-    some(:guessing(_)) => @show_ranges()
-    some(:trading) | none => fail Refusal.nobody_to_skip
+    some(:guessing(_)) if named is none => @show_ranges()
+    some(:guessing(_)) => fail Refusal.usage("skip")
+    some(:turn(player)) => {
+      if named != player { fail Refusal.turn_is_open(player) }
+      @end_turn()
+      :turn_skipped(player)
+    }
+    some(:after_turns) | none => fail Refusal.nobody_to_skip
   }
 }
 
@@ -120,8 +212,11 @@ fn Game.show_ranges(edit self) -> Step {
   :ranges_shown
 }
 
+// The offers end, so that nobody is held to a price that they set before they knew the hint.
 fn Game.show_hint(edit self) -> Step {
   @open_round().hints_shown += 1
+  @market.withdraw_offers()
+  @start_turns()
   :hint_shown
 }
 

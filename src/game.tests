@@ -53,3 +53,51 @@ test "the hints come one at a time, and then the answer, even if nobody guessed"
   expect game.next() is :answer_shown(verdict) and verdict.answer == 206
   expect game.view() is none
 }
+
+// Ann holds piece 1 and Bo holds piece 2. The first hint is out, and it's Ann's turn.
+fn trading_game() -> Game {
+  var game = asked_game()
+  _ = game.guess("ann", range(101, 300))
+  _ = game.guess("bo", range(301, 400))
+  expect game.next() == :ranges_shown
+  expect game.play("ann", :cut(1, 200)) fails :not_your_turn
+  expect game.next() == :hint_shown
+  game
+}
+
+test "a player cuts once and offers in their turn, and buys at any time" {
+  var game = trading_game()
+  expect game.play("bo", each(:cut(2, 350), :offer(2, 5), :withdraw(2), :done)) fails :not_your_turn
+  expect game.play("ann", :cut(1, 999)) fails :bad_cut
+  expect game.play("ann", :cut(1, 200)) == :was_cut(3, 4)
+  expect game.play("ann", :cut(3, 150)) fails :already_cut
+  _ = game.play("ann", :offer(4, 60))
+  expect game.play("bo", :buy(4, 60)) == :bought(4, 60, "ann")
+  _ = game.play("ann", :done)
+  expect game.play("bo", :cut(4, 250)) == :was_cut(5, 6)
+}
+
+test "the next hint waits for every turn, ends the offers, and has another player go first" {
+  var game = trading_game()
+  _ = game.play("ann", :offer(1, 60))
+  _ = game.play("ann", :done)
+  expect game.next() fails :turn_is_open("bo")
+  expect game.skip(each(none, "ann")) fails :turn_is_open("bo")
+  expect game.skip("bo") == :turn_skipped("bo")
+
+  expect game.next() == :hint_shown
+  expect game.turn() == "bo"
+  expect game.play("bo", :buy(1, 60)) fails :not_for_sale
+}
+
+test "a player with no piece is passed over" {
+  var game = trading_game()
+  _ = game.play("ann", :offer(1, 0))
+  _ = game.play("ann", :done)
+  _ = game.play("bo", :buy(1, 0))
+  _ = game.play("bo", :done)
+  _ = game.next()
+  _ = game.play("bo", :done)
+  expect game.next() is :answer_shown(_)
+  expect game.market.coins["bo"] == 500 + 209
+}

@@ -88,12 +88,66 @@ test "ranges are private until the host shows them together" with scenarios {
     expect receive("bo") == """
 
       THE RANGES
-      piece  owner  range                                 worth
-          1  ann    151 to 250  ########################    347
-          2  bo     201 to 210  ............###.........    853
+      piece  owner  range                                 worth  price
+          1  ann    151 to 250  ########################    347      -
+          2  bo     201 to 210  ............###.........    853      -
       The host's `next` gives a hint.
 
       """
+  })
+}
+
+// The first hint is out, and it's Ann's turn. She holds piece 1, and nobody else holds any.
+fn start_trading(players: [Str]) {
+  ask_bones(players)
+  _ = send("ann", "guess 101 300")
+  _ = send("host", "skip\nnext")
+  for player in players { _ = receive(player) }
+}
+
+test "a piece is cut, sold and paid for" with scenarios {
+  with_server(() => {
+    start_trading(["ann", "bo"])
+    _ = send("ann", "cut 1 200\noffer 3 90\ndone")
+    expect receive("bo") == """
+      ann cuts: piece 2 (101 to 200, worth 347) and piece 3 (201 to 300, worth 347).
+      ann offers piece 3 (201 to 300, worth 347). To take it: `buy 3 90`.
+      ann is done. Last call to buy. The host's `next` gives a hint.
+
+      """
+    expect send("bo", "buy 3 90") == "bo buys piece 3 (201 to 300, worth 347) from ann for 90.\n"
+    _ = send("host", "next")
+    expect receive("bo").contains("It's bo's turn.\nYour turn, with 410 coins")
+    _ = send("bo", "cut 3 210\ndone")
+    _ = send("host", "skip ann")
+    expect send("host", "next") == """
+
+      THE ANSWER IS 206.
+      bo wins 853 for 201 to 210 (worth 853, no rival).
+      Coins:
+         1. bo                1,263
+         2. ann                 590
+      THE END, unless the host loads more. First place: bo.
+
+      """
+  })
+}
+
+test "of the players who buy a piece at once, one gets it and only that one pays" with scenarios {
+  with_server(() => {
+    buyers: List<Str> = ["bo", "cy", "di"]
+    start_trading(["ann", "bo", "cy", "di"])
+    _ = send("ann", "offer 1 90")
+    for buyer in buyers { _ = receive(buyer) }
+    replies = simulate(only: [], () => tasks.map(buyers, buyer => send(buyer, "buy 1 90")))
+
+    scores = send("host", "scores")
+    expect replies.count(reply => reply.contains("No: that piece isn't for sale.")) == 2
+    expect scores.contains("ann                 590")
+    for at, buyer in buyers {
+      coins = if replies[at].contains("{buyer} buys piece 1") { 410 } else { 500 }
+      expect scores.contains("{buyer}                  {coins}")
+    }
   })
 }
 

@@ -37,6 +37,10 @@ pub type Refusal =
   | waiting_for(List<Text>)
   | nobody_to_skip
   | players_only
+  | not_your_turn
+  | already_cut
+  | turn_is_open(Text)
+  | negative_price
 
 pub fn Refusal.explanation(self) -> Text {
   match self {
@@ -74,5 +78,9 @@ pub fn Refusal.explanation(self) -> Text {
     :waiting_for(players) => "still waiting for {players.join(", ")}. `skip` goes on without them."
     :nobody_to_skip => "nobody is being waited for. `next` goes on."
     :players_only => "only a player can do that."
+    :not_your_turn => "it isn't your turn."
+    :already_cut => "you get one cut in each turn."
+    :turn_is_open(player) => "it's {player}'s turn. `skip {player}` ends it."
+    :negative_price => "a price can't be negative."
   }
 }

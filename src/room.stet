@@ -1,6 +1,6 @@
 // One room: who is in it, what each of them may do, and who is told what.
 import ./commands { Action, HostAction, Name, Role }
-import ./game { Game, Step }
+import ./game { Game, Move, Step }
 import ./ranges { Range }
 import ./refusals { Refusal }
 import ./screens
@@ -46,6 +46,7 @@ pub fn Room.act(edit self, name: Str, action: Action) -> List<Message> {
       @act_as_host(name, order)
     }
     :guess(range) => @guess(name, range)
+    :play(move) => @play(name, move)
     :board => [@to_member(name, screens.board(@game))]
     :scores => [@to_member(name, screens.scores(@game.market.coins))]
   }
@@ -58,11 +59,25 @@ fn Room.act_as_host(edit self, name: Str, action: HostAction) -> List<Message> {
       [@to_member(name, "Loaded question {number}: {question.text}")]
     }
     :next => @announce(@game.next())
-    :skip => @announce(@game.skip())
+    :skip(named) => @announce(@game.skip(named))
   }
 }
 
-fn Room.announce(self, step: Step) -> List<Message> { [@to_everyone(screens.step(@game, step))] }
+fn Room.announce(self, step: Step) -> List<Message> {
+  [@to_everyone(screens.step(@game, step))] + @turn_notice()
+}
+
+fn Room.turn_notice(self) -> List<Message> {
+  player = @game.turn() else return []
+  [@to_member(player, screens.your_turn(@game, player))]
+}
+
+fn Room.play(edit self, name: Str, move: Move) -> List<Message> {
+  if @members[name].role is not :player { fail Refusal.players_only }
+  trade = @game.play(name, move)
+  news = @to_everyone(screens.trade(@game, name, trade))
+  if trade is :turn_ended { [news] + @turn_notice() } else { [news] }
+}
 
 fn Room.guess(edit self, name: Str, range: Range) -> List<Message> {
   if @members[name].role is not :player { fail Refusal.players_only }

@@ -1,7 +1,7 @@
 // The text that people read.
 import unicode
 import ./commands { Role }
-import ./game { Game, Step, Verdict, View, max_guess_width }
+import ./game { Game, Step, Trade, Verdict, View, max_guess_width }
 import ./market { Market, starting_coins }
 import ./prizes
 import ./ranges { Range }
@@ -60,8 +60,12 @@ pub fn prompt(game: Game) -> Text {
   match view.stage {
     :guessing([]) => "The host's `next` shows the ranges."
     :guessing(awaited) => "Waiting for {awaited.join(", ")}."
-    :trading if view.hints.size < view.total_hints => "The host's `next` gives a hint."
-    :trading => "The host's `next` shows the answer."
+    :turn(player) => "It's {player}'s turn."
+    :after_turns => {
+      coming = if view.hints.size < view.total_hints { "gives a hint" } else { "shows the answer" }
+      has_offers = game.market.pieces.any((_, piece) => piece.price is not none)
+      "{if has_offers { "Last call to buy. " } else { "" }}The host's `next` {coming}."
+    }
   }
 }
 
@@ -95,7 +99,7 @@ fn pieces(market: Market, bounds: Range) -> Text {
   low = entries.map(entry => entry.value.range.low).min() else return "Nobody holds a piece."
   high = entries.map(entry => entry.value.range.high).max() else panic("there's a piece")
 
-  var rows: List<List<Text>> = [["piece", "owner", "range", "", "worth"]]
+  var rows: List<List<Text>> = [["piece", "owner", "range", "", "worth", "price"]]
   for entry in entries {
     piece = entry.value
     rows.push([
@@ -104,10 +108,34 @@ fn pieces(market: Market, bounds: Range) -> Text {
       piece.range.text(),
       bar(piece.range, Range { low, high }),
       "{prizes.worth(piece.range, bounds)}",
+      piece.price.map(price => price.with_commas()) else "-",
     ])
   }
 
-  unicode.format_table(rows, [:right, :left, :left, :left, :right]).trim_end()
+  unicode.format_table(rows, [:right, :left, :left, :left, :right, :right]).trim_end()
+}
+
+fn piece_label(game: Game, id: Int) -> Text {
+  range = game.market.pieces[id].range
+  "piece {id} ({range.text()}, worth {prizes.worth(range, open_view(game).bounds)})"
+}
+
+pub fn your_turn(game: Game, player: Str) -> Text {
+  "Your turn, with {game.market.coins[player].with_noun("coin", "coins")}: "
+    + "`cut PIECE NUMBER` once, `offer PIECE PRICE`, then `done`."
+}
+
+// What a player has just done, for a game in which they've done it.
+pub fn trade(game: Game, player: Str, made: Trade) -> Text {
+  match made {
+    :was_cut(left, right) =>
+      "{player} cuts: {piece_label(game, left)} and {piece_label(game, right)}."
+    :offered(id, price) =>
+      "{player} offers {piece_label(game, id)}. To take it: `buy {id} {price}`."
+    :withdrawn(id) => "{player} takes piece {id} off sale."
+    :bought(id, price, seller) => "{player} buys {piece_label(game, id)} from {seller} for {price}."
+    :turn_ended => "{player} is done. {prompt(game)}"
+  }
 }
 
 fn verdict(result: Verdict) -> Text {
@@ -142,6 +170,7 @@ pub fn step(game: Game, taken: Step) -> Text {
       view = open_view(game)
       "\n{hint(view, view.hints.size - 1)}\n{pieces(game.market, view.bounds)}"
     }
+    :turn_skipped(player) => "The host skips {player}."
     :answer_shown(result) => "{verdict(result)}\n{scores(game.market.coins)}"
   }
 
