@@ -10,7 +10,7 @@ const name_bytes = ascii_set("abcdefghijklmnopqrstuvwxyz0123456789-_")
 // The name of a room or a person. Everyone sees it, so it mustn't be able to pass for a message.
 pub type Name = Text where 1 <= it.size <= 16 and it.bytes.all(byte => name_bytes.has(byte))
 
-pub type Role = host | player
+pub type Role = host | player | spectator
 
 pub data Entrance { room: Name, name: Name, role: Role }
 
@@ -23,6 +23,7 @@ pub type Command = enter(Entrance) | act(Action) | quit
 table Verb | form: Str {
   host     | "host ROOM"
   join     | "join ROOM NAME"
+  watch    | "watch ROOM NAME"
   question | "question TEXT | LOW HIGH | ANSWER | HINT | HINT ..."
   next     | "next"
   skip     | "skip, or skip NAME"
@@ -95,6 +96,7 @@ fn parse_arguments(verb: Verb, text: Str) -> Command {
   match (verb, text.words().list()) {
     (:host, [room]) => entrance(room, "host", :host)
     (:join, [room, name]) => entrance(room, name, :player)
+    (:watch, [room, name]) => entrance(room, name, :spectator)
     (:question, _) => :act(:host(:load(parse_question(text))))
     (:next, []) => :act(:host(:next))
     (:skip, []) => :act(:host(:skip(none)))

@@ -26,6 +26,11 @@ pub fn Game.new() -> Game { Game {} }
 
 pub fn Game.total_questions(self) -> Int { @asked + @upcoming.size }
 
+// The questions asked and still to come, the hints shown, and whether the ranges are sealed.
+pub spec fn Game.progress(self) -> (Int, Int, Int?, Bool) {
+  (@asked, @upcoming.size, @round?.hints_shown, @round is some(round) and round.sealed is not none)
+}
+
 // ## What everyone may see
 
 // The market stays open after the last turn, so that the last player's offers can be bought too.

@@ -81,7 +81,7 @@ test "ranges are private until the host shows them together" with scenarios {
     expect receive("bo") == "ann has guessed. Waiting for bo.\n"
     expect not send("bo", "board").contains("151")
     expect send("bo", "next") == "No: only the host can do that.\n"
-    expect send("host", "guess 206").ends_with("No: only a player can do that.\n")
+    expect send("host", "guess 206").ends_with("No: you know the answer.\n")
 
     _ = send("bo", "guess 201 to 210")
     _ = send("host", "next")
@@ -148,6 +148,26 @@ test "of the players who buy a piece at once, one gets it and only that one pays
       coins = if replies[at].contains("{buyer} buys piece 1") { 410 } else { 500 }
       expect scores.contains("{buyer}                  {coins}")
     }
+  })
+}
+
+test "a latecomer watches, and guesses for points but can't trade" with scenarios {
+  with_server(() => {
+    start_trading(["ann"])
+    _ = send("ann", "offer 1 0")
+    expect send("cy", "join pub cy").ends_with("so you can only `watch`.\n")
+    expect send("cy", "watch pub cy").contains("HINT 1 of 2: It's under 300.")
+    expect send("cy", "buy 1 0") == "No: only a player can do that.\n"
+    expect send("cy", "guess 0 5") == "No: that has to be within 1 to 1,000.\n"
+    expect send("cy", "guess 206") == "Sealed: 206, for 500 points.\n"
+    expect receive("ann") == "cy joins as a spectator.\n"
+
+    news = send("host", "skip ann\nnext\nskip ann\nnext")
+    expect news.contains("ann wins 209 for 101 to 300 (worth 209, no rival).")
+    expect news.contains("Spectators: 1 of 1 right. cy scores 500 for 206.")
+    expect receive("cy").contains("Your guess of 206 scores 500. Your total is 500.")
+    expect send("cy", "scores").ends_with("Spectators' points:\n   1. cy                  500\n")
+    expect send("cy", "guess 206") == "No: no question is open.\n"
   })
 }
 

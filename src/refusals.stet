@@ -41,6 +41,7 @@ pub type Refusal =
   | already_cut
   | turn_is_open(Text)
   | negative_price
+  | host_cannot_guess
 
 pub fn Refusal.explanation(self) -> Text {
   match self {
@@ -69,7 +70,7 @@ pub fn Refusal.explanation(self) -> Text {
     :too_many_hints => "a question can have at most {max_hints} hints."
     :too_many_questions => "the room is full of questions. Ask some first."
     :host_only => "only the host can do that."
-    :already_started => "the quiz has started, so it takes no more players."
+    :already_started => "the quiz has started, so you can only `watch`."
     :no_more_questions => "there's no question to ask. Load one with `question`."
     :no_players => "no player has joined yet."
     :no_question => "no question is open."
@@ -82,5 +83,6 @@ pub fn Refusal.explanation(self) -> Text {
     :already_cut => "you get one cut in each turn."
     :turn_is_open(player) => "it's {player}'s turn. `skip {player}` ends it."
     :negative_price => "a price can't be negative."
+    :host_cannot_guess => "you know the answer."
   }
 }

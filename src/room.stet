@@ -1,6 +1,7 @@
 // One room: who is in it, what each of them may do, and who is told what.
 import ./commands { Action, HostAction, Name, Role }
-import ./game { Game, Move, Step }
+import ./crowd { Crowd, Guess }
+import ./game { Game, Move, Step, Verdict }
 import ./ranges { Range }
 import ./refusals { Refusal }
 import ./screens
@@ -13,7 +14,7 @@ data Member { role: Role, client: ClientId? }
 // Some lines, without the last one's line ending.
 pub data Message { to: List<ClientId>, text: Text }
 
-pub type Room { members: Map<Text, Member> = Map(), game: Game = Game() }
+pub type Room { members: Map<Text, Member> = Map(), game: Game = Game(), crowd: Crowd = Crowd() }
 
 pub fn Room.new() -> Room { Room {} }
 
@@ -27,11 +28,15 @@ fn Room.to_member(self, name: Str, take text: Text) -> Message {
 
 pub fn Room.enter(edit self, name: Name, role: Role, client: ClientId) -> List<Message> {
   if @members.has(name) { fail Refusal.name_taken }
-  if role is :player { @game.add_player(name) }
+  match role {
+    :host => {}
+    :player => @game.add_player(name)
+    :spectator => @crowd.add_spectator(name)
+  }
 
   news = @to_everyone("{name} joins as a {role.name}.")
   @members[name] = Member { role, client }
-  [news, @to_member(name, screens.welcome(name, role))]
+  [news, @to_member(name, "{screens.welcome(name, role)}\n{screens.board(@game)}")]
 }
 
 pub fn Room.disconnect(edit self, name: Str) -> List<Message> {
@@ -40,15 +45,26 @@ pub fn Room.disconnect(edit self, name: Str) -> List<Message> {
 }
 
 pub fn Room.act(edit self, name: Str, action: Action) -> List<Message> {
+  claim if (old @members).get(name)?.role is some(:spectator) { identical(@game, old @game) }
+
+  // Only the host moves the quiz on.
+  claim if (old @members).get(name)?.role is not some(:host) {
+    @game.progress() == (old @game).progress()
+  }
+
   match action {
     :host(order) => {
       if @members[name].role is not :host { fail Refusal.host_only }
       @act_as_host(name, order)
     }
-    :guess(range) => @guess(name, range)
+    :guess(range) => match @members[name].role {
+      :host => fail Refusal.host_cannot_guess
+      :player => @guess_as_player(name, range)
+      :spectator => @guess_as_spectator(name, range)
+    }
     :play(move) => @play(name, move)
     :board => [@to_member(name, screens.board(@game))]
-    :scores => [@to_member(name, screens.scores(@game.market.coins))]
+    :scores => [@to_member(name, screens.scores(@game, @crowd))]
   }
 }
 
@@ -58,13 +74,22 @@ fn Room.act_as_host(edit self, name: Str, action: HostAction) -> List<Message> {
       number = @game.load(question)
       [@to_member(name, "Loaded question {number}: {question.text}")]
     }
-    :next => @announce(@game.next())
-    :skip(named) => @announce(@game.skip(named))
+    :next => @follow_step(@game.next())
+    :skip(named) => @follow_step(@game.skip(named))
   }
 }
 
-fn Room.announce(self, step: Step) -> List<Message> {
-  [@to_everyone(screens.step(@game, step))] + @turn_notice()
+fn Room.follow_step(edit self, step: Step) -> List<Message> {
+  var messages: List<Message> = [@to_everyone(screens.step(@game, step))]
+  if step is :answer_shown(verdict) { messages += @settle_crowd(verdict) }
+  messages + [@to_everyone(screens.prompt(@game))] + @turn_notice()
+}
+
+fn Room.settle_crowd(edit self, verdict: Verdict) -> List<Message> {
+  scores = @crowd.settle(verdict.answer, verdict.bounds)
+  if scores.is_empty() { return [] }
+  [@to_everyone(screens.crowd_result(scores))]
+    + scores.map(score => @to_member(score.name, screens.own_score(@crowd, score)))
 }
 
 fn Room.turn_notice(self) -> List<Message> {
@@ -79,8 +104,14 @@ fn Room.play(edit self, name: Str, move: Move) -> List<Message> {
   if trade is :turn_ended { [news] + @turn_notice() } else { [news] }
 }
 
-fn Room.guess(edit self, name: Str, range: Range) -> List<Message> {
-  if @members[name].role is not :player { fail Refusal.players_only }
+fn Room.guess_as_spectator(edit self, name: Str, range: Range) -> List<Message> {
+  view = @game.view() else fail Refusal.no_question
+  guess = Guess { range, hints_seen: view.hints.size }
+  @crowd.guess(name, guess, view.bounds)
+  [@to_member(name, "Sealed: {range.text()}, for {guess.points(view.bounds)} points.")]
+}
+
+fn Room.guess_as_player(edit self, name: Str, range: Range) -> List<Message> {
   is_first = @game.guess(name, range)
   receipt = @to_member(name, screens.sealed_range(@game, range))
   if not is_first { return [receipt] }

@@ -1,6 +1,7 @@
 // The text that people read.
 import unicode
 import ./commands { Role }
+import ./crowd { Crowd, Score }
 import ./game { Game, Step, Trade, Verdict, View, max_guess_width }
 import ./market { Market, starting_coins }
 import ./prizes
@@ -12,12 +13,14 @@ pub const greeting = """
   THE NARROWEST ANSWER
     host ROOM         open a room and run its quiz
     join ROOM NAME    play
+    watch ROOM NAME   spectate, and make your own guesses
   """
 
 pub fn welcome(name: Str, role: Role) -> Text {
   match role {
     :host => "You're the host."
     :player => "Welcome, {name}. You have {starting_coins} coins."
+    :spectator => "Welcome, {name}. You can `guess` until the answer, but sooner scores more."
   }
 }
 
@@ -35,7 +38,26 @@ fn ranking(title: Str, scores: Map<Text, Int>) -> Text {
   text
 }
 
-pub fn scores(coins: Map<Text, Int>) -> Text { ranking("Coins", coins) }
+pub fn scores(game: Game, crowd: Crowd) -> Text {
+  players = ranking("Coins", game.market.coins)
+  if crowd.points.is_empty() {
+    players
+  } else {
+    "{players}\n{ranking("Spectators' points", crowd.points)}"
+  }
+}
+
+// `best_first` may have hundreds of guesses, so only a few are named.
+pub fn crowd_result(best_first: [Score]) -> Text {
+  correct = best_first.filter(score => score.points > 0)
+  best = correct.first_items(3)
+    .map(score => " {score.name} scores {score.points} for {score.range.text()}.")
+  "Spectators: {correct.size} of {best_first.size} right.{best.join("")}"
+}
+
+pub fn own_score(crowd: Crowd, score: Score) -> Text {
+  "Your guess of {score.range.text()} scores {score.points}. Your total is {crowd.points[score.name]}."
+}
 
 // ## A question
 
@@ -160,7 +182,7 @@ fn verdict(result: Verdict) -> Text {
 
 // What has just happened, for a game that has taken this step.
 pub fn step(game: Game, taken: Step) -> Text {
-  news = match taken {
+  match taken {
     :question_asked => {
       view = open_view(game)
       "{question(game, view)}\n{guess_instructions(view)}"
@@ -171,10 +193,8 @@ pub fn step(game: Game, taken: Step) -> Text {
       "\n{hint(view, view.hints.size - 1)}\n{pieces(game.market, view.bounds)}"
     }
     :turn_skipped(player) => "The host skips {player}."
-    :answer_shown(result) => "{verdict(result)}\n{scores(game.market.coins)}"
+    :answer_shown(result) => "{verdict(result)}\n{ranking("Coins", game.market.coins)}"
   }
-
-  "{news}\n{prompt(game)}"
 }
 
 // All that's public about the open question.
