@@ -18,12 +18,13 @@ pub data Entrance { room: Name, name: Name, role: Role }
 pub type Action = host(HostAction) | guess(Range) | play(Move) | board | scores
 pub type HostAction = load(Question) | next | skip(Text?)
 
-pub type Command = enter(Entrance) | act(Action) | quit
+pub type Command = enter(Entrance) | resume(room: Name, key: Text) | act(Action) | quit
 
 table Verb | form: Str {
   host     | "host ROOM"
   join     | "join ROOM NAME"
   watch    | "watch ROOM NAME"
+  resume   | "resume ROOM KEY"
   question | "question TEXT | LOW HIGH | ANSWER | HINT | HINT ..."
   next     | "next"
   skip     | "skip, or skip NAME"
@@ -97,6 +98,7 @@ fn parse_arguments(verb: Verb, text: Str) -> Command {
     (:host, [room]) => entrance(room, "host", :host)
     (:join, [room, name]) => entrance(room, name, :player)
     (:watch, [room, name]) => entrance(room, name, :spectator)
+    (:resume, [room, key]) => :resume(parse_name(room), key)
     (:question, _) => :act(:host(:load(parse_question(text))))
     (:next, []) => :act(:host(:next))
     (:skip, []) => :act(:host(:skip(none)))

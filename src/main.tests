@@ -2,6 +2,7 @@
 // race can be repeated.
 import tasks
 import server/scenarios { checkpoint, close, send_sigterm, write_bytes }
+import ./refusals { Refusal }
 
 fn with_server(scenario: fn()) {
   scenarios.run(main, settings: ["--listen", "127.0.0.1:8090"], scenario)
@@ -36,7 +37,8 @@ test "a refused entrance leaves the client outside" with scenarios {
   with_server(() => {
     open_pub(["ann"])
     expect send("cy", "join club cy").ends_with("No: there's no room with that name.\n")
-    expect send("cy", "join pub {each("ANN", "host")}") == "No: that name is taken.\n"
+    expect send("cy", "join pub {each("ANN", "host")}")
+      == "No: {Refusal.name_taken.explanation()}\n"
     expect send("cy", "scores") == "No: you aren't in a room yet.\n"
     expect send("ann", "host club") == "No: you're already in a room.\n"
   })
@@ -168,6 +170,37 @@ test "a latecomer watches, and guesses for points but can't trade" with scenario
     expect receive("cy").contains("Your guess of 206 scores 500. Your total is 500.")
     expect send("cy", "scores").ends_with("Spectators' points:\n   1. cy                  500\n")
     expect send("cy", "guess 206") == "No: no question is open.\n"
+  })
+}
+
+// Enters a room, and returns the line that gets the place back.
+fn enter(client: Str, line: Str) -> Text {
+  rest = send(client, line).cut_text("If you're cut off, send: ").1 else panic("there's no key")
+  rest.cut('\n').0
+}
+
+test "a player who is cut off comes back to their pieces and their turn" with scenarios {
+  with_server(() => {
+    open_pub([])
+    resume = enter("ann", "join pub ann")
+    _ = send("host", "{bones}\nnext")
+    _ = send("ann", "guess 101 300")
+    _ = send("host", "next\nnext")
+    close("ann")
+
+    expect is_closed_by("thief", "resume pub {"0".repeat(32)}")
+    expect send("ann", resume).contains("Your turn, with 500 coins")
+    expect send("ann", "cut 1 200").starts_with("ann cuts")
+    expect not receive("host").contains(resume)
+  })
+}
+
+test "of the connections that resume one place at once, only one stays" with scenarios {
+  with_server(() => {
+    resume = enter("host-0", "host pub")
+    _ = simulate(only: [], () => tasks.map_index(2, i => send("host-{i + 1}", resume)))
+    loaded = List.filled_by(3, i => send("host-{i}", bones).contains("Loaded question 1"))
+    expect not loaded[0] and loaded[1] != loaded[2]
   })
 }
 

@@ -42,6 +42,7 @@ pub type Refusal =
   | turn_is_open(Text)
   | negative_price
   | host_cannot_guess
+  | wrong_key
 
 pub fn Refusal.explanation(self) -> Text {
   match self {
@@ -59,7 +60,7 @@ pub fn Refusal.explanation(self) -> Text {
     :wrong_price(price) => "the price of that piece is {price}."
     :too_few_coins => "you don't have that many coins."
     :no_such_room => "there's no room with that name."
-    :name_taken => "that name is taken."
+    :name_taken => "that name is taken. If it's yours, send the `resume` line that you were given."
     :already_in_room => "you're already in a room."
     :not_in_room => "you aren't in a room yet."
     :too_long => "that line is too long."
@@ -84,5 +85,6 @@ pub fn Refusal.explanation(self) -> Text {
     :turn_is_open(player) => "it's {player}'s turn. `skip {player}` ends it."
     :negative_price => "a price can't be negative."
     :host_cannot_guess => "you know the answer."
+    :wrong_key => "that key isn't for this room."
   }
 }

@@ -1,4 +1,5 @@
 // One room: who is in it, what each of them may do, and who is told what.
+import sha256
 import ./commands { Action, HostAction, Name, Role }
 import ./crowd { Crowd, Guess }
 import ./game { Game, Move, Step, Verdict }
@@ -8,8 +9,9 @@ import ./screens
 
 pub type ClientId = distinct Int
 
-// A member keeps their place when their connection ends, and then has no client.
-data Member { role: Role, client: ClientId? }
+// A member keeps their place when their connection ends, and then has no client. Their key gets the
+// place back, and only its hash is kept, so the time that a comparison takes gives nothing away.
+data Member { role: Role, key_hash: [u8; 32], client: ClientId? }
 
 // Some lines, without the last one's line ending.
 pub data Message { to: List<ClientId>, text: Text }
@@ -26,7 +28,7 @@ fn Room.to_member(self, name: Str, take text: Text) -> Message {
   Message { to: if @members[name].client is some(client) { [client] } else { [] }, text }
 }
 
-pub fn Room.enter(edit self, name: Name, role: Role, client: ClientId) -> List<Message> {
+pub fn Room.enter(edit self, name: Name, role: Role, key: Str, client: ClientId) -> List<Message> {
   if @members.has(name) { fail Refusal.name_taken }
   match role {
     :host => {}
@@ -35,8 +37,24 @@ pub fn Room.enter(edit self, name: Name, role: Role, client: ClientId) -> List<M
   }
 
   news = @to_everyone("{name} joins as a {role.name}.")
-  @members[name] = Member { role, client }
+  @members[name] = Member { role, key_hash: sha256.sha256(key), client }
   [news, @to_member(name, "{screens.welcome(name, role)}\n{screens.board(@game)}")]
+}
+
+pub fn Room.owner_of_key(self, key: Str) -> Text? {
+  hash = sha256.sha256(key)
+  @members.keys().first_where(name => @members[name].key_hash == hash)
+}
+
+pub fn Room.client_of(self, name: Str) -> ClientId? { @members[name].client }
+
+pub fn Room.reconnect(edit self, name: Str, client: ClientId) -> List<Message> {
+  @members[name].client = client
+  catch_up: List<Message> = [
+    @to_everyone("{name} is back."),
+    @to_member(name, screens.board(@game)),
+  ]
+  if @game.turn() is some(player) and player == name { catch_up + @turn_notice() } else { catch_up }
 }
 
 pub fn Room.disconnect(edit self, name: Str) -> List<Message> {

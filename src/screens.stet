@@ -14,6 +14,7 @@ pub const greeting = """
     host ROOM         open a room and run its quiz
     join ROOM NAME    play
     watch ROOM NAME   spectate, and make your own guesses
+    resume ROOM KEY   come back after being cut off
   """
 
 pub fn welcome(name: Str, role: Role) -> Text {

@@ -1,6 +1,7 @@
 // The state that all connections share: the rooms, and what each client has yet to be sent. A
 // change runs on a draft, so if it fails or panics, the state stays as it was and the other
 // connections carry on.
+import codec
 import shared_state { Queue, SharedState, Table, Tx, Visitor }
 import tasks
 import ./commands { Command, Entrance }
@@ -108,13 +109,30 @@ fn State.enter(edit self, id: ClientId, entrance: Entrance) -> List<Message> {
 
   edit room = @rooms.get_to_edit(entrance.room) else fail Refusal.no_such_room
   @clients.at_to_edit(id).seat = Seat { room: entrance.room, name: entrance.name }
-  room.enter(entrance.name, entrance.role, id)
+  key = codec.hex(Random.bytes(16))
+  [Message { to: [id], text: "If you're cut off, send: resume {entrance.room} {key}" }]
+    + room.enter(entrance.name, entrance.role, key, id)
+}
+
+// The member's old connection may still look alive, since a dead one takes a while to notice.
+fn State.resume(edit self, edit tx: Tx, id: ClientId, room: Str, key: Str) {
+  if @clients.at(id).seat is not none { fail Refusal.already_in_room }
+  if not @rooms.has(room) { fail Refusal.no_such_room }
+  name = @rooms.at(room).owner_of_key(key) else fail Refusal.wrong_key
+  if @rooms.at(room).client_of(name) is some(replaced) {
+    @dismiss(edit tx, replaced, "You've resumed on another connection.")
+    @clients.at_to_edit(replaced).seat = none
+  }
+
+  @clients.at_to_edit(id).seat = Seat { room, name }
+  @deliver(edit tx, @rooms.at_to_edit(room).reconnect(name, id))
 }
 
 pub fn State.run(edit self, edit tx: Tx, id: ClientId, command: Command) {
   if @clients.at(id).is_ending { return }
   match command {
     :enter(entrance) => @deliver(edit tx, @enter(id, entrance))
+    :resume(room, key) => @resume(edit tx, id, room, key)
     :quit => @dismiss(edit tx, id, "Goodbye.")
     :act(action) => {
       Seat { room, name } = copy @clients.at(id).seat else fail Refusal.not_in_room

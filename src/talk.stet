@@ -58,10 +58,12 @@ fn serve_next_line(edit connection: listener.Connection, id: ClientId) {
   shared_state.change(Shared, (shared, tx) => shared.run(edit tx, id, command))
 }
 
-// A member's typing slips are forgiven, but a stranger may be speaking some other protocol.
+// A member's typing slips are forgiven, but a stranger may be speaking some other protocol, or
+// guessing at keys.
 fn refuse(id: ClientId, refusal: Refusal, is_seated: Bool) {
   text = "No: {refusal.explanation()}"
-  ends_connection = not is_seated and refusal is :unknown_command | :unprintable | :too_long
+  ends_connection =
+    not is_seated and refusal is :unknown_command | :unprintable | :too_long | :wrong_key
   shared_state.change(Shared, (shared, tx) => {
     if ends_connection { shared.dismiss(edit tx, id, text) } else { shared.tell(edit tx, id, text) }
   })
