@@ -1,7 +1,7 @@
 // These tests run the real main on a simulated network and clock, so a wait takes no time and a
 // race can be repeated.
 import tasks
-import server/scenarios { checkpoint, close, send_sigterm, write_bytes }
+import server/scenarios { checkpoint, close, send_sigterm, wait, write_bytes }
 import ./refusals { Refusal }
 
 fn with_server(scenario: fn()) {
@@ -201,6 +201,21 @@ test "of the connections that resume one place at once, only one stays" with sce
     _ = simulate(only: [], () => tasks.map_index(2, i => send("host-{i + 1}", resume)))
     loaded = List.filled_by(3, i => send("host-{i}", bones).contains("Loaded question 1"))
     expect not loaded[0] and loaded[1] != loaded[2]
+  })
+}
+
+test "a room closes an hour after its last client leaves, and no sooner" with scenarios {
+  with_server(() => {
+    resume = enter("host", "host pub")
+    close("host")
+    wait(55m, jumps: 10)
+    expect send("host", resume).contains("host is back.")
+
+    wait(2h, jumps: 10)
+    expect send("host", "scores") == "Coins: nobody yet.\n"
+    close("host")
+    wait(70m, jumps: 10)
+    expect send("host", resume).ends_with("No: there's no room with that name.\n")
   })
 }
 

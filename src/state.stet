@@ -9,6 +9,7 @@ import ./refusals { Refusal }
 import ./room { ClientId, Message, Room }
 
 const max_rooms = 1000
+const deserted_room_life = 1h
 const max_outbox_size = 256 << 10  // A client that falls further behind than this is disconnected.
 const output_added = tasks.Notify.new()
 
@@ -28,6 +29,7 @@ pub shared port Shared = SharedState<State>
 
 pub type State {
   rooms: Table<Text, Room> = Table(),
+  deserted: Table<Text, MonotonicTime> = Table(),  // since when, for each room with no client
   clients: Table<ClientId, Client> = Table(),
   connections_made: Int = 0,
 }
@@ -36,6 +38,7 @@ fn Client.visit_tables(edit self, edit visitor: Visitor) { @outbox.visit(edit vi
 
 fn State.visit_tables(edit self, edit visitor: Visitor) {
   @rooms.visit(edit visitor)
+  @deserted.visit(edit visitor)
   @clients.visit_with_rows(edit visitor, Client.visit_tables)
 }
 
@@ -95,23 +98,46 @@ pub fn State.disconnect(edit self, edit tx: Tx, id: ClientId) {
   @clients.remove(id)
   Seat { room, name } = seat else return
   @deliver(edit tx, @rooms.at_to_edit(room).disconnect(name))
+  if @rooms.at(room).is_deserted() { @deserted.put(room, Clock.monotonic()) }
+}
+
+fn State.close_room(edit self, name: Str) {
+  @rooms.remove(name)
+  @deserted.remove(name)
+}
+
+pub fn State.close_old_rooms(edit self) {
+  now = Clock.monotonic()
+  for name in @deserted.keys_where((_, since) => now - since >= deserted_room_life) {
+    @close_room(name)
+  }
+}
+
+fn State.take_seat(edit self, id: ClientId, take seat: Seat) {
+  @deserted.remove(seat.room)
+  @clients.at_to_edit(id).seat = seat
 }
 
 fn State.open_room(edit self, name: Str) {
   if @rooms.has(name) { fail Refusal.room_exists }
-  if @rooms.size() >= max_rooms { fail Refusal.server_full }
+
+  // Otherwise one client could shut out every host, by opening rooms and leaving them.
+  if @rooms.size() >= max_rooms {
+    @close_room(@deserted.keys().min_by(room => @deserted.at(room)) else fail Refusal.server_full)
+  }
+
   @rooms.put(name, Room())
 }
 
 fn State.enter(edit self, id: ClientId, entrance: Entrance) -> List<Message> {
   if @clients.at(id).seat is not none { fail Refusal.already_in_room }
   if entrance.role is :host { @open_room(entrance.room) }
+  if not @rooms.has(entrance.room) { fail Refusal.no_such_room }
 
-  edit room = @rooms.get_to_edit(entrance.room) else fail Refusal.no_such_room
-  @clients.at_to_edit(id).seat = Seat { room: entrance.room, name: entrance.name }
+  @take_seat(id, Seat { room: entrance.room, name: entrance.name })
   key = codec.hex(Random.bytes(16))
   [Message { to: [id], text: "If you're cut off, send: resume {entrance.room} {key}" }]
-    + room.enter(entrance.name, entrance.role, key, id)
+    + @rooms.at_to_edit(entrance.room).enter(entrance.name, entrance.role, key, id)
 }
 
 // The member's old connection may still look alive, since a dead one takes a while to notice.
@@ -124,7 +150,7 @@ fn State.resume(edit self, edit tx: Tx, id: ClientId, room: Str, key: Str) {
     @clients.at_to_edit(replaced).seat = none
   }
 
-  @clients.at_to_edit(id).seat = Seat { room, name }
+  @take_seat(id, Seat { room, name })
   @deliver(edit tx, @rooms.at_to_edit(room).reconnect(name, id))
 }
 

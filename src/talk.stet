@@ -2,6 +2,7 @@
 import net
 import shared_state
 import tasks
+import server/config
 import server/listener
 import ./commands
 import ./refusals { Refusal }
@@ -55,6 +56,8 @@ fn serve_next_line(edit connection: listener.Connection, id: ClientId) {
 
   line = received else return
   command = commands.parse(line) else return
+  adds_data = command is :enter(_) | :act(:host(:load(_)))
+  if adds_data and not config.has_memory_for_growth() { fail Refusal.server_full }
   shared_state.change(Shared, (shared, tx) => shared.run(edit tx, id, command))
 }
 
