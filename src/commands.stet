@@ -18,25 +18,26 @@ pub data Entrance { room: Name, name: Name, role: Role }
 pub type Action = host(HostAction) | guess(Range) | play(Move) | board | scores
 pub type HostAction = load(Question) | next | skip(Text?)
 
-pub type Command = enter(Entrance) | resume(room: Name, key: Text) | act(Action) | quit
+pub type Command = enter(Entrance) | resume(room: Name, key: Text) | act(Action) | help | quit
 
-table Verb | form: Str {
-  host     | "host ROOM"
-  join     | "join ROOM NAME"
-  watch    | "watch ROOM NAME"
-  resume   | "resume ROOM KEY"
-  question | "question TEXT | LOW HIGH | ANSWER | HINT | HINT ..."
-  next     | "next"
-  skip     | "skip, or skip NAME"
-  guess    | "guess LOW HIGH"
-  cut      | "cut PIECE NUMBER"
-  offer    | "offer PIECE PRICE"
-  withdraw | "withdraw PIECE"
-  buy      | "buy PIECE PRICE"
-  done     | "done"
-  board    | "board"
-  scores   | "scores"
-  quit     | "quit"
+pub table Verb | form: Str                                      | purpose: Str {
+  host         | "host ROOM"                                    | "open a room, and run its quiz"
+  join         | "join ROOM NAME"                               | "play"
+  watch        | "watch ROOM NAME"                              | "spectate, and make your own guesses"
+  resume       | "resume ROOM KEY"                              | "come back after being cut off"
+  question     | "question TEXT | LOW HIGH | ANSWER | HINT ..." | "load a question"
+  next         | "next"                                         | "move the quiz on"
+  skip         | "skip [NAME]"                                  | "end the guessing, or NAME's turn"
+  guess        | "guess LOW HIGH"                               | "seal a range, or replace it"
+  cut          | "cut PIECE NUMBER"                             | "split a piece just after NUMBER"
+  offer        | "offer PIECE PRICE"                            | "put a piece up for sale"
+  withdraw     | "withdraw PIECE"                               | "take it off sale"
+  done         | "done"                                         | "end your turn"
+  buy          | "buy PIECE PRICE"                              | "take an offer, in anyone's turn"
+  board        | "board"                                        | "see the question, hints and pieces"
+  scores       | "scores"                                       | "see who's ahead"
+  help         | "help"                                         | "see the rules and your commands"
+  quit         | "quit"                                         | "leave"
 }
 
 fn parse_name(word: Str) -> Name { Name.of(word.lower_ascii()) else fail Refusal.bad_name }
@@ -111,6 +112,7 @@ fn parse_arguments(verb: Verb, text: Str) -> Command {
     (:done, []) => :act(:play(:done))
     (:board, []) => :act(:board)
     (:scores, []) => :act(:scores)
+    (:help, _) => :help
     (:quit, []) => :quit
     else => fail Refusal.usage(verb.form)
   }

@@ -219,6 +219,27 @@ test "a room closes an hour after its last client leaves, and no sooner" with sc
   })
 }
 
+test "help lists the commands for whoever asks" with scenarios {
+  with_server(() => {
+    expect receive("stranger").starts_with("THE NARROWEST ANSWER\n  host ROOM")
+    open_pub(["ann"])
+    for client, verb in Map.of_pairs([("stranger", "join"), ("host", "next"), ("ann", "cut")]) {
+      help = send(client, "help")
+      expect ["join", "next", "cut"].filter(word => help.contains("\n  {word} ")) == [verb]
+    }
+  })
+}
+
+const sample_quiz: [u8] = embed "../quizzes/sample.txt"
+
+test "the sample quiz loads" with scenarios {
+  with_server(() => {
+    open_pub([])
+    replies = send("host", sample_quiz.utf8_lossy()).lines().map(line => line.starts_with("Loaded"))
+    expect replies == List.filled(5, true)
+  })
+}
+
 test "of the hosts who open the same room at once, one gets it" with scenarios {
   with_server(() => {
     replies = simulate(only: [], () => tasks.map_index(3, i => send("host-{i}", "host pub")))

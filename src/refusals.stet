@@ -46,7 +46,7 @@ pub type Refusal =
 
 pub fn Refusal.explanation(self) -> Text {
   match self {
-    :unknown_command => "that isn't a command."
+    :unknown_command => "that isn't a command. `help` lists them."
     :usage(form) => "write it as: {form}"
     :bad_name => "a name is 1 to 16 of a-z, 0-9, - and _."
     :room_exists => "there's already a room with that name."

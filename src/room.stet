@@ -48,6 +48,8 @@ pub fn Room.owner_of_key(self, key: Str) -> Text? {
 
 pub fn Room.is_deserted(self) -> Bool { @members.all((_, member) => member.client is none) }
 
+pub fn Room.role_of(self, name: Str) -> Role { @members[name].role }
+
 pub fn Room.client_of(self, name: Str) -> ClientId? { @members[name].client }
 
 pub fn Room.reconnect(edit self, name: Str, client: ClientId) -> List<Message> {

@@ -1,6 +1,6 @@
 // The text that people read.
 import unicode
-import ./commands { Role }
+import ./commands { Role, Verb }
 import ./crowd { Crowd, Score }
 import ./game { Game, Step, Trade, Verdict, View, max_guess_width }
 import ./market { Market, starting_coins }
@@ -9,18 +9,37 @@ import ./ranges { Range }
 
 const bar_size = 24
 
-pub const greeting = """
-  THE NARROWEST ANSWER
-    host ROOM         open a room and run its quiz
-    join ROOM NAME    play
-    watch ROOM NAME   spectate, and make your own guesses
-    resume ROOM KEY   come back after being cut off
+const rules = """
+  Each player seals a range, and then all the ranges are shown as pieces. After
+  each hint, take turns to cut a piece and to offer pieces for sale. A piece that
+  holds the answer pays its worth, divided by the number of players who hold such
+  a piece. Narrower pieces are worth more, and whoever ends with most coins wins.
   """
+
+fn command_list(verbs: [Verb]) -> Text {
+  unicode.format_table(verbs.map(verb => ["  {verb.form}", "{verb.purpose}"]), []).trim_end()
+}
+
+pub fn greeting() -> Text {
+  "THE NARROWEST ANSWER\n{command_list([:host, :join, :watch, :resume, :help])}"
+}
+
+// Someone who isn't in a room has no role.
+pub fn help(role: Role?) -> Text {
+  verbs: List<Verb> = match role {
+    none => [:host, :join, :watch, :resume]
+    some(:host) => [:question, :next, :skip, :board, :scores]
+    some(:player) => [:guess, :cut, :offer, :withdraw, :done, :buy, :board, :scores]
+    some(:spectator) => [:guess, :board, :scores]
+  }
+
+  "{rules}\n{command_list(verbs + [:quit])}"
+}
 
 pub fn welcome(name: Str, role: Role) -> Text {
   match role {
-    :host => "You're the host."
-    :player => "Welcome, {name}. You have {starting_coins} coins."
+    :host => "You're the host. `help` lists your commands."
+    :player => "Welcome, {name}. You have {starting_coins} coins. `help` has the rules."
     :spectator => "Welcome, {name}. You can `guess` until the answer, but sooner scores more."
   }
 }

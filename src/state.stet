@@ -7,6 +7,7 @@ import tasks
 import ./commands { Command, Entrance }
 import ./refusals { Refusal }
 import ./room { ClientId, Message, Room }
+import ./screens
 
 const max_rooms = 1000
 const deserted_room_life = 1h
@@ -159,6 +160,10 @@ pub fn State.run(edit self, edit tx: Tx, id: ClientId, command: Command) {
   match command {
     :enter(entrance) => @deliver(edit tx, @enter(id, entrance))
     :resume(room, key) => @resume(edit tx, id, room, key)
+    :help => {
+      role = @clients.at(id).seat.map(seat => @rooms.at(seat.room).role_of(seat.name))
+      @tell(edit tx, id, screens.help(role))
+    }
     :quit => @dismiss(edit tx, id, "Goodbye.")
     :act(action) => {
       Seat { room, name } = copy @clients.at(id).seat else fail Refusal.not_in_room

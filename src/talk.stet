@@ -28,7 +28,7 @@ fn disconnect(id: ClientId) {
 
 pub fn handle_connection(edit connection: listener.Connection) {
   presence = Presence { id: shared_state.change(Shared, (shared, _) => shared.connect()) }
-  connection.send("{screens.greeting}\n")
+  connection.send("{screens.greeting()}\n")
   loop {
     output = shared_state.change(Shared, (shared, _) => shared.take_output(presence.id))
     connection.send(output.text)
