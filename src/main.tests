@@ -160,7 +160,7 @@ test "a latecomer watches, and guesses for points but can't trade" with scenario
     expect send("cy", "join pub cy").ends_with("so you can only `watch`.\n")
     expect send("cy", "watch pub cy").contains("HINT 1 of 2: It's under 300.")
     expect send("cy", "buy 1 0") == "No: only a player can do that.\n"
-    expect send("cy", "guess 0 5") == "No: that has to be within 1 to 1,000.\n"
+    expect send("cy", "guess 0 5") == "No: that has to be within 1 to 1000.\n"
     expect send("cy", "guess 206") == "Sealed: 206, for 500 points.\n"
     expect receive("ann") == "cy joins as a spectator.\n"
 

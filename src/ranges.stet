@@ -28,6 +28,11 @@ pub fn Range.cut_after(self, last: Number) -> (Range, Range)? {
   (Range { low: @low, high: last }, Range { low: last + 1, high: @high })
 }
 
+// Four digits get no comma, since they're often a year.
+pub fn number_text(number: Int) -> Text {
+  if -10_000 < number < 10_000 { "{number}" } else { number.with_commas() }
+}
+
 pub fn Range.text(self) -> Text {
-  if @low == @high { @low.with_commas() } else { "{@low.with_commas()} to {@high.with_commas()}" }
+  if @low == @high { number_text(@low) } else { "{number_text(@low)} to {number_text(@high)}" }
 }

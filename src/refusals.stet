@@ -1,6 +1,6 @@
 // Why a command was refused. A refused command changes nothing, and only its sender hears of it.
 import ./questions { max_hints }
-import ./ranges { Range }
+import ./ranges { Range, number_text }
 
 pub type Refusal =
   | unknown_command
@@ -75,7 +75,7 @@ pub fn Refusal.explanation(self) -> Text {
     :no_more_questions => "there's no question to ask. Load one with `question`."
     :no_players => "no player has joined yet."
     :no_question => "no question is open."
-    :too_wide(limit) => "your range can hold at most {limit.with_commas()} of the numbers."
+    :too_wide(limit) => "your range can cover at most {number_text(limit)} of the numbers."
     :ranges_are_shown => "the ranges have been shown. You can still buy a piece."
     :waiting_for(players) => "still waiting for {players.join(", ")}. `skip` goes on without them."
     :nobody_to_skip => "nobody is being waited for. `next` goes on."

@@ -5,7 +5,7 @@ import ./crowd { Crowd, Score }
 import ./game { Game, Step, Trade, Verdict, View, max_guess_width }
 import ./market { Market, starting_coins }
 import ./prizes
-import ./ranges { Range }
+import ./ranges { Range, number_text }
 
 const bar_size = 24
 
@@ -118,8 +118,8 @@ fn winners(game: Game) -> Text {
 }
 
 fn guess_instructions(view: View) -> Text {
-  limit = max_guess_width(view.bounds).with_commas()
-  "Send `guess LOW HIGH`, at most {limit} wide. Narrower pays more."
+  limit = number_text(max_guess_width(view.bounds))
+  "Send `guess LOW HIGH`, covering at most {limit} of those numbers. Narrower pays more."
 }
 
 pub fn sealed_range(game: Game, range: Range) -> Text {
@@ -181,7 +181,7 @@ pub fn trade(game: Game, player: Str, made: Trade) -> Text {
 }
 
 fn verdict(result: Verdict) -> Text {
-  var text = "\nTHE ANSWER IS {result.answer.with_commas()}."
+  var text = "\nTHE ANSWER IS {number_text(result.answer)}."
   if result.payouts.is_empty() { text.add("\nNo piece held it.") }
   for payout in result.payouts.sorted_by(payout => -payout.prize) {
     piece = payout.piece
