@@ -1,0 +1,195 @@
+// Whole games of generated commands, sent as text to a room with a host, three players and a
+// spectator.
+import ./commands
+
+type Who = host | ann | bo | cy | fan
+type Digit = Int where 0 <= it <= 9
+type Start = Int where 1 <= it <= 31
+
+// A pick is turned into one of the pieces that exist, and a few steps follow whoever has the turn,
+// so that most of a generated game is accepted.
+type Input =
+  | guess(Who, Start, Digit)
+  | move_on
+  | next(Who)
+  | cut(Who?, pick: Digit, offset: Digit)
+  | offer(Who?, pick: Digit, hundreds: Digit)
+  | withdraw(Who?, pick: Digit)
+  | done(Who?)
+  | buy(Who, pick: Digit, is_price_right: Bool)
+  | board(Who)
+
+const players: List<Who> = [:ann, :bo, :cy]
+
+// Returns what each member is told, or none if the line is refused.
+fn Room.hear(edit self, who: Who, line: Str) -> List<Message>? {
+  command = commands.parse(line) catch _ { return none }
+  some(:act(action)) = command else panic("it isn't an action")
+  before = self
+  @act(who.name, action) catch _ {
+    expect self == before
+    return none
+  }
+}
+
+// Two questions whose bounds are 1 to 40, of which the first has been asked.
+fn asked_room(answer: Int, hint: Str) -> Room {
+  var room = Room()
+  for who in Who.all {
+    role: Role = match who {
+      :host => :host
+      :fan => :spectator
+      else => :player
+    }
+
+    _ = room.enter(Name(who.name), role, "key", ClientId(Int(who)))
+  }
+
+  for _ in 0..2 {
+    _ = room.hear(:host, "question How many? | 1 40 | {answer} | First | {hint}")
+  }
+
+  _ = room.hear(:host, "next")
+  room
+}
+
+fn Room.actor(self, chosen: Who?) -> Who {
+  chosen else Who.from_name(@game.turn() else "") else :ann
+}
+
+fn Room.pick(self, pick: Digit) -> Int {
+  ids = @game.market.pieces.keys().sorted()
+  if ids.is_empty() { 1 } else { ids[pick % ids.size] }
+}
+
+fn Room.line_for(self, input: Input) -> (Who, Text) {
+  match input {
+    :guess(who, low, more) => (who, "guess {low} {low + more}")
+    :move_on => (
+      :host,
+      match @game.view()?.stage {
+        some(:guessing(_)) => "skip"
+        some(:turn(player)) => "skip {player}"
+        else => "next"
+      },
+    )
+    :next(who) => (who, "next")
+    :cut(who, pick, offset) => {
+      low = @game.market.pieces.get(@pick(pick))?.range.low else 1
+      (@actor(who), "cut {@pick(pick)} {low + offset}")
+    }
+    :offer(who, pick, hundreds) => (@actor(who), "offer {@pick(pick)} {hundreds * 100}")
+    :withdraw(who, pick) => (@actor(who), "withdraw {@pick(pick)}")
+    :done(who) => (@actor(who), "done")
+    :buy(who, pick, is_price_right) => {
+      price = @game.market.pieces.get(@pick(pick))?.price else 0
+      (who, "buy {@pick(pick)} {if is_price_right { price } else { price + 1 }}")
+    }
+    :board(who) => (who, "board")
+  }
+}
+
+// Every number in every piece, in order, with repeats.
+fn Room.numbers(self, owner: Who? = none) -> List<Int> {
+  var numbers = List<Int>()
+  for _, piece in @game.market.pieces {
+    if owner is some(who) and who.name != piece.owner { continue }
+    for number in piece.range.low..=piece.range.high { numbers.push(number) }
+  }
+
+  numbers.sorted()
+}
+
+// What README.md says a player wins, for bounds that hold 40 numbers.
+fn Room.winnings(self, player: Who, answer: Int) -> Int {
+  holders = players.count(who => @numbers(who).has(answer))
+  var total = 0
+  for _, piece in @game.market.pieces {
+    if piece.owner != player.name or not piece.range.low <= answer <= piece.range.high { continue }
+    total += 1000 * 40 / (40 + 19 * (piece.range.high - piece.range.low)) / holders
+  }
+
+  total
+}
+
+test "numbers and coins are accounted for, all through a game" (
+  lows: [Start; 3],
+  answer: Start,
+  inputs: List<Input>,
+) {
+  var room = asked_room(answer, "Second"), sealed = Map<Who, (Int, Int)>()
+  opening = players.map(who => Input.guess(who, lows[Int(who) - 1], 9)) + [:move_on, :move_on]
+  for input in opening + inputs + List.filled(9, Input.move_on) {
+    before = room
+    (who, line) = room.line_for(input)
+    if room.hear(who, line) is none { continue }
+
+    if who is :fan { expect room.game == before.game }
+    if input is :next(_) { expect who is :host }
+    if input is :cut(_, _, _) | :offer(_, _, _) | :withdraw(_, _) | :done(_) {
+      expect before.game.turn() == who.name
+    }
+
+    if input is :guess(_, low, more) and who is not :fan { sealed[who] = (low, low + more) }
+    is_answered = room.game.view() is none and before.game.view() is not none
+    if is_answered { sealed.clear() }
+
+    // The pieces on show are exactly the numbers that were submitted.
+    var submitted = List<Int>()
+    if room.game.view()?.stage is not some(:guessing(_)) {
+      for _, (low, high) in sealed {
+        for number in low..=high { submitted.push(number) }
+      }
+    }
+
+    expect room.numbers() == submitted.sorted()
+
+    for player in players {
+      var due = if is_answered { before.winnings(player, answer) } else { 0 }
+      if input is :buy(_, pick, is_price_right) {
+        sold = before.game.market.pieces[before.pick(pick)]
+        price = sold.price else panic("it was for sale")
+        expect is_price_right and room.game.market.pieces[before.pick(pick)].owner == who.name
+        if player == who { due -= price }
+        if player.name == sold.owner { due += price }
+      }
+
+      coins = room.game.market.coins[player.name]
+      expect coins == before.game.market.coins[player.name] + due and coins >= 0
+    }
+  }
+}
+
+// Leaves out what only `who` is told.
+fn told_to_others(messages: List<Message>?, who: Who) -> List<Message>? {
+  (try messages).filter(message => message.to != [ClientId(Int(who))])
+}
+
+test "until the ranges are shown, the others hear the same whatever Ann guesses" (
+  other_low: Start,
+  inputs: List<Input>,
+) {
+  var room = asked_room(7, "Second"), twin = asked_room(7, "Second")
+  for input in inputs {
+    (who, line) = room.line_for(input)
+    told = room.hear(who, line)
+    if room.game.view()?.stage is not some(:guessing(_)) { return }
+    twin_line = if input is :guess(:ann, _, _) { "guess {other_low}" } else { line }
+    expect told_to_others(told, :ann) == told_to_others(twin.hear(who, twin_line), :ann)
+  }
+}
+
+test "until a hint or the answer is shown, everyone hears the same whatever it is" (
+  other_answer: Start,
+  inputs: List<Input>,
+) {
+  (other_hint, hints_alike) = each(("Second", 2), ("Another", 1))
+  var room = asked_room(7, "Second"), twin = asked_room(other_answer, other_hint)
+  for input in inputs + List.filled(9, Input.move_on) {
+    (who, line) = room.line_for(input)
+    told = room.hear(who, line)
+    view = room.game.view() else return
+    if view.hints.size > hints_alike { return }
+    expect told == twin.hear(who, line)
+  }
+}
