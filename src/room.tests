@@ -1,6 +1,7 @@
 // Whole games of generated commands, sent as text to a room with a host, three players and a
 // spectator.
 import ./commands
+import ./market { Piece }
 
 type Who = host | ann | bo | cy | fan
 type Digit = Int where 0 <= it <= 9
@@ -57,10 +58,22 @@ fn Room.actor(self, chosen: Who?) -> Who {
   chosen else Who.from_name(@game.turn() else "") else :ann
 }
 
-fn Room.pick(self, pick: Digit) -> Int {
-  ids = @game.market.pieces.keys().sorted()
+// The last two picks choose among all the pieces, and the rest among the suitable ones.
+fn Room.pick(self, pick: Digit, is_suitable: fn(Piece) -> Bool) -> Int {
+  ids = @game.market.pieces.filter_map((id, piece) => if pick >= 8 or is_suitable(piece) {
+    id
+  } else {
+    none
+  })
+
   if ids.is_empty() { 1 } else { ids[pick % ids.size] }
 }
+
+fn Room.pick_own(self, who: Who?, pick: Digit) -> Int {
+  @pick(pick, piece => piece.owner == @actor(who).name)
+}
+
+fn Room.pick_offered(self, pick: Digit) -> Int { @pick(pick, piece => piece.price is not none) }
 
 fn Room.line_for(self, input: Input) -> (Who, Text) {
   match input {
@@ -75,15 +88,15 @@ fn Room.line_for(self, input: Input) -> (Who, Text) {
     )
     :next(who) => (who, "next")
     :cut(who, pick, offset) => {
-      low = @game.market.pieces.get(@pick(pick))?.range.low else 1
-      (@actor(who), "cut {@pick(pick)} {low + offset}")
+      low = @game.market.pieces.get(@pick_own(who, pick))?.range.low else 1
+      (@actor(who), "cut {@pick_own(who, pick)} {low + offset}")
     }
-    :offer(who, pick, hundreds) => (@actor(who), "offer {@pick(pick)} {hundreds * 100}")
-    :withdraw(who, pick) => (@actor(who), "withdraw {@pick(pick)}")
+    :offer(who, pick, hundreds) => (@actor(who), "offer {@pick_own(who, pick)} {hundreds * 100}")
+    :withdraw(who, pick) => (@actor(who), "withdraw {@pick_own(who, pick)}")
     :done(who) => (@actor(who), "done")
     :buy(who, pick, is_price_right) => {
-      price = @game.market.pieces.get(@pick(pick))?.price else 0
-      (who, "buy {@pick(pick)} {if is_price_right { price } else { price + 1 }}")
+      price = @game.market.pieces.get(@pick_offered(pick))?.price else 0
+      (who, "buy {@pick_offered(pick)} {if is_price_right { price } else { price + 1 }}")
     }
     :board(who) => (who, "board")
   }
@@ -112,14 +125,26 @@ fn Room.winnings(self, player: Who, answer: Int) -> Int {
   total
 }
 
+// Inputs in a random order seldom add up to a sale, so a game is generated a turn at a time.
+data Turn { pick: Digit, offset: Digit, hundreds: Digit, buyer: Who, others: List<Input> }
+
+fn Turn.inputs(self) -> List<Input> {
+  trade: List<Input> = [
+    :cut(none, @pick, @offset),
+    :offer(none, @pick, @hundreds),
+    :buy(@buyer, 0, true),
+  ]
+  trade + @others + [:move_on]
+}
+
 test "numbers and coins are accounted for, all through a game" (
   lows: [Start; 3],
   answer: Start,
-  inputs: List<Input>,
+  turns: List<Turn>,
 ) {
   var room = asked_room(answer, "Second"), sealed = Map<Who, (Int, Int)>()
   opening = players.map(who => Input.guess(who, lows[Int(who) - 1], 9)) + [:move_on, :move_on]
-  for input in opening + inputs + List.filled(9, Input.move_on) {
+  for input in opening + turns.flat_map(turn => turn.inputs()) + List.filled(9, Input.move_on) {
     before = room
     (who, line) = room.line_for(input)
     if room.hear(who, line) is none { continue }
@@ -147,9 +172,10 @@ test "numbers and coins are accounted for, all through a game" (
     for player in players {
       var due = if is_answered { before.winnings(player, answer) } else { 0 }
       if input is :buy(_, pick, is_price_right) {
-        sold = before.game.market.pieces[before.pick(pick)]
+        sold = before.game.market.pieces[before.pick_offered(pick)]
         price = sold.price else panic("it was for sale")
-        expect is_price_right and room.game.market.pieces[before.pick(pick)].owner == who.name
+        expect is_price_right
+          and room.game.market.pieces[before.pick_offered(pick)].owner == who.name
         if player == who { due -= price }
         if player.name == sold.owner { due += price }
       }
