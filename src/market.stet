@@ -88,6 +88,12 @@ pub fn Market.set_price(edit self, player: Str, id: Int, price: Price?) {
 }
 
 pub fn Market.withdraw_offers(edit self) {
+  claim every id: Int {
+    @pieces.get(id) == (old @pieces).get(id).map(piece => Piece { ..piece, price: none })
+  }
+
+  claim identical(@coins, old @coins)
+
   for id in @pieces.keys() { @pieces[id].price = none }
 }
 

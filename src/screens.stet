@@ -119,7 +119,7 @@ fn winners(game: Game) -> Text {
 
 fn guess_instructions(view: View) -> Text {
   limit = number_text(max_guess_width(view.bounds))
-  "Send `guess LOW HIGH`, covering at most {limit} of those numbers. Narrower pays more."
+  "Send `guess LOW HIGH`. A player may cover up to {limit} numbers. Fewer pay more."
 }
 
 pub fn sealed_range(game: Game, range: Range) -> Text {
