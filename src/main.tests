@@ -240,6 +240,16 @@ test "the sample quiz loads" with scenarios {
   })
 }
 
+test "a silent stranger is sent away after five minutes, and a silent member isn't" with scenarios {
+  with_server(() => {
+    open_pub(["ann"])
+    _ = receive("stranger")
+    wait(6m)
+    expect receive("stranger") == "You didn't enter a room in time. Goodbye.\n"
+    expect send("ann", "scores").starts_with("Coins:")
+  })
+}
+
 test "of the hosts who open the same room at once, one gets it" with scenarios {
   with_server(() => {
     replies = simulate(only: [], () => tasks.map_index(3, i => send("host-{i}", "host pub")))

@@ -64,11 +64,13 @@ fn serve_next_line(edit connection: listener.Connection, id: ClientId) {
 // A member's typing slips are forgiven, but a stranger may be speaking some other protocol, or
 // guessing at keys.
 fn refuse(id: ClientId, refusal: Refusal, is_seated: Bool) {
-  text = "No: {refusal.explanation()}"
   ends_connection =
     not is_seated and refusal is :unknown_command | :unprintable | :too_long | :wrong_key
   shared_state.change(Shared, (shared, tx) => {
-    if ends_connection { shared.dismiss(edit tx, id, text) } else { shared.tell(edit tx, id, text) }
+    shared.tell(edit tx, id, "No: {refusal.explanation()}")
+    if ends_connection {
+      shared.dismiss(edit tx, id, "Goodbye. Connect again to start over.")
+    }
   })
 }
 
@@ -77,6 +79,7 @@ pub fn send_goodbye(socket: net.Conn, reason: listener.EndReason) {
   match reason {
     :full => _ = Net.write(socket, "The server is full. Try again later.\n")
     :draining => _ = Net.write(socket, "The server is shutting down.\n")
-    :idle | :too_long | :stopped(_) | :closed | :aborted => {}
+    :idle => _ = Net.write(socket, "You didn't enter a room in time. Goodbye.\n")
+    :too_long | :stopped(_) | :closed | :aborted => {}
   }
 }
