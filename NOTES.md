@@ -20,3 +20,28 @@
 5. Nobody sees my range until all are shown together, or a hint or the answer before its time.
 6. Only I can cut or offer my pieces, and only in my turn. Only the host moves the quiz on.
 7. Nothing that a spectator does changes the players' game.
+
+## Other rules
+- A room holds 12 players, 200 spectators and 100 questions that have yet to be asked. The host may
+  load more at any time, even after the last answer.
+- Players can join only before the first question, so that a newcomer can't hand their starting
+  coins to a friend. Nothing stops one person from taking several seats before then.
+- Someone who quits or is cut off keeps their name, place, pieces and offers. The game waits for
+  them until the host skips them. Resuming closes their old connection.
+- A player who didn't guess has no piece, but may buy. One who holds no piece when their turn comes
+  is passed over. The first turn moves on by one seat with each hint and each question.
+- Trading starts at the first hint, and there are turns after the last hint too.
+- A price may be 0. Cutting a piece ends its offer, and gives both parts new numbers.
+- A player with several correct pieces is paid for each, and counts as one rival to the others.
+- The quarter that a range may cover is rounded up. Players who are level share a place.
+- A spectator's guess counts from when it was last replaced.
+- Numbers are whole, within 10^15 of zero, and may have commas between thousands. A range may also
+  be written `LOW to HIGH`.
+- A name is 1 to 16 of a-z, 0-9, `-` and `_`. Case is ignored in names and commands, and the host's
+  name is `host`.
+- A line is at most 2,000 bytes of UTF-8, with no control characters but tabs. Blank lines and lines
+  that start with `#` are ignored. A question's text and hints can't contain `|`.
+- Before a client is in a room, a line that isn't a command, a wrong key or five minutes of silence
+  closes its connection. Any client that falls 256 KB behind is disconnected.
+- A room closes an hour after its last client leaves. The server holds 1,000 rooms, and when it's
+  full, a new one replaces the one that has been deserted longest, if any is.
