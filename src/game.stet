@@ -109,11 +109,31 @@ pub type Trade =
   | turn_ended
 
 // Anyone may buy at any time, and the other moves have to wait for the player's turn.
-pub fn Game.play(edit self, player: Str, move: Move) -> Trade {
-  claim if succeeds and move is not :buy(_, _) {
-    (old self).turn() is some(turn) and turn == player
+pub spec fn Game.allows(self, player: Str, move: Move) -> Bool {
+  is_turn = @round?.turns.first() is some(first) and first == player
+  match move {
+    :cut(piece, last) =>
+      is_turn and @round?.has_cut == false and @market.may_cut(player, piece, last)
+    :offer(piece, _) | :withdraw(piece) => is_turn and @market.may_price(player, piece)
+    :buy(piece, price) => @market.may_buy(player, piece, price)
+    :done => is_turn
   }
+}
 
+// The move has done all that it should to the pieces and the coins, and nothing else.
+pub spec fn Game.follows_move(self, before: Game, player: Str, move: Move) -> Bool {
+  match move {
+    :cut(piece, last) => @market.follows_cut(before.market, piece, last)
+    :offer(piece, price) => @market.follows_pricing(before.market, piece, price)
+    :withdraw(piece) => @market.follows_pricing(before.market, piece, none)
+    :buy(piece, price) => @market.follows_sale(before.market, player, piece, price)
+    :done => identical(@market, before.market)
+  }
+}
+
+pub fn Game.play(edit self, player: Str, move: Move) -> Trade {
+  claim succeeds == (old self).allows(player, move)
+  claim if succeeds { @follows_move(old self, player, move) }
   claim if fails { identical(self, old self) }
 
   if move is not :buy(_, _) and not (@turn() is some(turn) and turn == player) {

@@ -77,6 +77,15 @@ test "a player cuts once and offers in their turn, and buys at any time" {
   expect game.play("bo", :cut(4, 250)) == :was_cut(5, 6)
 }
 
+test "a cut ends the offer of that piece alone" {
+  var game = trading_game()
+  _ = game.play("ann", :offer(1, 60))
+  _ = game.play("ann", :done)
+  _ = game.play("bo", :offer(2, 70))
+  _ = game.play("bo", :cut(2, 350))
+  expect game.market.pieces.map((id, piece) => (id, piece.price)) == [(1, 60), (3, none), (4, none)]
+}
+
 test "the next hint waits for every turn, ends the offers, and has another player go first" {
   var game = trading_game()
   _ = game.play("ann", :offer(1, 60))

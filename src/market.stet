@@ -50,22 +50,43 @@ fn Market.own_piece(self, player: Str, id: Int) -> Piece {
   piece
 }
 
+pub spec fn Market.may_cut(self, player: Str, id: Int, last: Int) -> Bool {
+  @pieces.get(id) is some(piece)
+    and piece.owner == player
+    and piece.range.low <= last < piece.range.high
+}
+
+// Nobody has lost a number, or gained one, or holds one more often than before.
+spec fn Market.has_numbers_of(self, before: Market) -> Bool {
+  every anyone: Text {
+    every number: Int {
+      copies(@pieces, anyone, number) == copies(before.pieces, anyone, number)
+    }
+  }
+}
+
+spec fn is_part(part: Piece, whole: Piece, last: Int) -> Bool {
+  part.owner == whole.owner
+    and part.price is none
+    and ((part.range.low == whole.range.low and part.range.high == last)
+      or (part.range.low == last + 1 and part.range.high == whole.range.high))
+}
+
+// The piece has given way to its two parts. No other piece, offer or purse has changed.
+pub spec fn Market.follows_cut(self, before: Market, id: Int, last: Int) -> Bool {
+  before.pieces.get(id) is some(whole)
+    and not @pieces.has(id)
+    and @has_numbers_of(before)
+    and identical(@coins, before.coins)
+    and (every other, piece in before.pieces { other == id or @pieces.get(other) == piece })
+    and (every other, piece in @pieces { before.pieces.has(other) or is_part(piece, whole, last) })
+}
+
 // Replaces a piece with its two parts, and returns their ids. Neither is for sale, and the old id
 // is retired, so a buyer who asked for the whole piece can't end up with a part of it.
 pub fn Market.cut(edit self, player: Str, id: Int, last: Number) -> (Int, Int) {
-  claim succeeds
-    == ((old @pieces).get(id) is some(piece)
-      and piece.owner == player
-      and piece.range.low <= last < piece.range.high)
-
-  // Nobody loses a number, or gains one, or holds one more often than before.
-  claim every anyone: Text {
-    every number: Int {
-      copies(@pieces, anyone, number) == copies(old @pieces, anyone, number)
-    }
-  }
-
-  claim identical(@coins, old @coins)
+  claim succeeds == (old self).may_cut(player, id, last)
+  claim if succeeds { @follows_cut(old self, id, last) }
   claim if fails { identical(self, old self) }
 
   (left, right) = @own_piece(player, id).range.cut_after(last) else fail Refusal.bad_cut
@@ -73,15 +94,24 @@ pub fn Market.cut(edit self, player: Str, id: Int, last: Number) -> (Int, Int) {
   (@deal(player, left), @deal(player, right))
 }
 
+pub spec fn Market.may_price(self, player: Str, id: Int) -> Bool {
+  @pieces.get(id) is some(piece) and piece.owner == player
+}
+
+// The piece has this price. No other piece, offer or purse has changed.
+pub spec fn Market.follows_pricing(self, before: Market, id: Int, price: Price?) -> Bool {
+  before.pieces.get(id) is some(piece)
+    and @pieces.get(id) == Piece { ..piece, price }
+    and identical(@coins, before.coins)
+    and (every other: Int {
+      other == id or @pieces.get(other) == before.pieces.get(other)
+    })
+}
+
 // Puts a piece up for sale, or with no price, takes it off sale.
 pub fn Market.set_price(edit self, player: Str, id: Int, price: Price?) {
-  claim succeeds == ((old @pieces).get(id) is some(piece) and piece.owner == player)
-  claim if succeeds { @pieces[id] == Piece { ..(old @pieces)[id], price } }
-  claim every other: Int {
-    other == id or @pieces.get(other) == (old @pieces).get(other)
-  }
-
-  claim identical(@coins, old @coins)
+  claim succeeds == (old self).may_price(player, id)
+  claim if succeeds { @follows_pricing(old self, id, price) }
   claim if fails { identical(self, old self) }
 
   @pieces[id] = Piece { ..@own_piece(player, id), price }
@@ -97,38 +127,46 @@ pub fn Market.withdraw_offers(edit self) {
   for id in @pieces.keys() { @pieces[id].price = none }
 }
 
+pub spec fn Market.may_buy(self, buyer: Str, id: Int, price: Price) -> Bool {
+  @pieces.get(id) is some(piece)
+    and piece.owner != buyer
+    and piece.price == price
+    and @coins.get(buyer) is some(coins)
+    and price <= coins
+}
+
+// The piece and the payment have moved together. No coins were made or destroyed, and no other
+// piece, offer or purse has changed.
+pub spec fn Market.follows_sale(self, before: Market, buyer: Str, id: Int, price: Price) -> Bool {
+  before.pieces.get(id) is some(piece)
+    and @pieces.get(id) == Piece { owner: buyer, range: piece.range }
+    and @gain(before, buyer) == -price
+    and @gain(before, piece.owner) == price
+    and @coins.values().sum() == before.coins.values().sum()
+    and (every other: Int {
+      other == id or @pieces.get(other) == before.pieces.get(other)
+    })
+    and (every other: Text {
+      other == buyer or other == piece.owner or @coins.get(other) == before.coins.get(other)
+    })
+}
+
+// It's none unless they're a player in both.
+spec fn Market.gain(self, before: Market, player: Str) -> Int? {
+  (try @coins.get(player)) - (try before.coins.get(player))
+}
+
 // Returns the seller. The buyer names the price, so that a seller can't raise it just before the
 // sale.
 pub fn Market.buy(edit self, buyer: Str, id: Int, price: Price) -> Text {
   require @coins.has(buyer)
 
-  claim succeeds
-    == ((old @pieces).get(id) is some(piece)
-      and piece.owner != buyer
-      and piece.price == price
-      and price <= (old @coins)[buyer])
-
-  // The piece and the payment move together, or neither does.
+  claim succeeds == (old self).may_buy(buyer, id, price)
   claim if succeeds {
-    result == (old @pieces)[id].owner
-      and @pieces[id] == Piece { owner: buyer, range: (old @pieces)[id].range }
-      and @coins[buyer] == (old @coins)[buyer] - price
-      and @coins[result] == (old @coins)[result] + price
+    @follows_sale(old self, buyer, id, price) and result == (old @pieces)[id].owner
   }
 
   claim if fails { identical(self, old self) }
-
-  // A sale makes no coins and destroys none, and touches nothing else.
-  claim @coins.values().sum() == (old @coins).values().sum()
-  claim every other: Int {
-    other == id or @pieces.get(other) == (old @pieces).get(other)
-  }
-
-  claim if succeeds {
-    every other: Text {
-      other == buyer or other == result or @coins.get(other) == (old @coins).get(other)
-    }
-  }
 
   piece = @pieces.get(id) else fail Refusal.no_such_piece
   if piece.owner == buyer { fail Refusal.already_yours }

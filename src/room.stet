@@ -74,6 +74,20 @@ pub fn Room.act(edit self, name: Str, action: Action) -> List<Message> {
     @game.progress() == (old @game).progress()
   }
 
+  // A player's move is accepted just when the rules allow it, and does just what they say.
+  claim if action is :play(move) {
+    succeeds == ((old @members).get(name)?.role is some(:player) and (old @game).allows(name, move))
+  }
+
+  claim if succeeds and action is :play(move) { @game.follows_move(old @game, name, move) }
+
+  // Apart from moves, only the host's steps change a piece or a purse.
+  claim if action is :host(:load(_)) | :guess(_) | :board | :scores {
+    identical(@game.market, old @game.market)
+  }
+
+  claim if fails { identical(self, old self) }
+
   match action {
     :host(order) => {
       if @members[name].role is not :host { fail Refusal.host_only }

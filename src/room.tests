@@ -125,6 +125,13 @@ fn Room.winnings(self, player: Who, answer: Int) -> Int {
   total
 }
 
+fn named_piece(move: Move) -> Int? {
+  match move {
+    :cut(id, _) | :offer(id, _) | :withdraw(id) | :buy(id, _) => id
+    :done => none
+  }
+}
+
 // Inputs in a random order seldom add up to a sale, so a game is generated a turn at a time.
 data Turn { pick: Digit, offset: Digit, hundreds: Digit, buyer: Who, others: List<Input> }
 
@@ -153,6 +160,13 @@ test "numbers and coins are accounted for, all through a game" (
     if input is :next(_) { expect who is :host }
     if input is :cut(_, _, _) | :offer(_, _, _) | :withdraw(_, _) | :done(_) {
       expect before.game.turn() == who.name
+    }
+
+    // A move leaves alone every piece but the one that it names, and their offers.
+    if commands.parse(line) is some(:act(:play(move))) {
+      for id, piece in before.game.market.pieces {
+        expect named_piece(move) == id or room.game.market.pieces.get(id) == piece
+      }
     }
 
     if input is :guess(_, low, more) and who is not :fan { sealed[who] = (low, low + more) }
