@@ -195,6 +195,42 @@ test "a player who is cut off comes back to their pieces and their turn" with sc
   })
 }
 
+test "a key gets back its own place and role, and the old connection loses them" with scenarios {
+  with_server(() => {
+    places: List<(Str, Str, Str)> = [
+      ("host", "host pub", "next"),
+      ("ann", "join pub ann", "cut"),
+      ("bo", "join pub bo", "cut"),
+      ("di", "watch pub di", "guess"),
+    ]
+    resumes = places.map(((name, line, _)) => enter(name, line))
+    at = each(0..4)
+    (name, _, verb) = places[at]
+    expect send("new", resumes[at]).contains("\n{name} is back.\n")
+    help = send("new", "help")
+    expect ["next", "cut", "guess"].first_where(word => help.contains("\n  {word} ")) == verb
+    expect receive(name).ends_with("You've resumed on another connection.\n")
+    expect send(name, "scores").ends_with("No: you aren't in a room yet.\n")
+  })
+}
+
+test "a key is no good in part, in another room, or once its room has closed" with scenarios {
+  with_server(() => {
+    stale = enter("host", "host pub")
+    close("host")
+    wait(70m, jumps: 10)
+    resume = enter("host", "host pub")
+    elsewhere = enter("other", "host club").replace("club", "pub")
+    for line in [stale, elsewhere, resume.first_bytes(resume.size - 1), "{resume}0"] {
+      expect send("thief", line)
+        .ends_with("No: that key isn't for this room.\nGoodbye. Connect again to start over.\n")
+      close("thief")
+    }
+
+    expect send("host", "scores") == "Coins: nobody yet.\n"
+  })
+}
+
 test "of the connections that resume one place at once, only one stays" with scenarios {
   with_server(() => {
     resume = enter("host-0", "host pub")

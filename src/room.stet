@@ -29,6 +29,18 @@ fn Room.to_member(self, name: Str, take text: Text) -> Message {
 }
 
 pub fn Room.enter(edit self, name: Name, role: Role, key: Str, client: ClientId) -> List<Message> {
+  // A newcomer gets a place of their own, and never someone else's.
+  claim if succeeds {
+    not (old @members).has(name)
+      and @members.get(name) == Member { role, key_hash: sha256.sha256(key), client }
+  }
+
+  claim every other: Text {
+    other == name or @members.get(other) == (old @members).get(other)
+  }
+
+  claim if fails { identical(self, old self) }
+
   if @members.has(name) { fail Refusal.name_taken }
   match role {
     :host => {}
@@ -41,7 +53,17 @@ pub fn Room.enter(edit self, name: Name, role: Role, key: Str, client: ClientId)
   [news, @to_member(name, "{screens.welcome(name, role)}\n{screens.board(@game)}")]
 }
 
+// The whole of the key's hash has to match.
+pub spec fn Room.is_key_of(self, name: Str, key: Str) -> Bool {
+  @members.get(name)?.key_hash == sha256.sha256(key)
+}
+
 pub fn Room.owner_of_key(self, key: Str) -> Text? {
+  claim if result is some(name) { @is_key_of(name, key) }
+  claim if result is none {
+    every name, _ in @members { not @is_key_of(name, key) }
+  }
+
   hash = sha256.sha256(key)
   @members.keys().first_where(name => @members[name].key_hash == hash)
 }
@@ -52,7 +74,19 @@ pub fn Room.role_of(self, name: Str) -> Role { @members[name].role }
 
 pub fn Room.client_of(self, name: Str) -> ClientId? { @members[name].client }
 
+// The member has this client. Their role and key, the other places and the quiz are as they were.
+spec fn Room.follows_connection(self, before: Room, name: Str, client: ClientId?) -> Bool {
+  before.members.get(name) is some(member)
+    and @members.get(name) == Member { ..member, client }
+    and (every other: Text {
+      other == name or @members.get(other) == before.members.get(other)
+    })
+    and identical(self, Room { ..before, members: @members })
+}
+
 pub fn Room.reconnect(edit self, name: Str, client: ClientId) -> List<Message> {
+  claim @follows_connection(old self, name, client)
+
   @members[name].client = client
   catch_up: List<Message> = [
     @to_everyone("{name} is back."),
@@ -62,6 +96,8 @@ pub fn Room.reconnect(edit self, name: Str, client: ClientId) -> List<Message> {
 }
 
 pub fn Room.disconnect(edit self, name: Str) -> List<Message> {
+  claim @follows_connection(old self, name, none)
+
   @members[name].client = none
   [@to_everyone("{name} has left.")]
 }
@@ -86,6 +122,7 @@ pub fn Room.act(edit self, name: Str, action: Action) -> List<Message> {
     identical(@game.market, old @game.market)
   }
 
+  claim identical(@members, old @members)
   claim if fails { identical(self, old self) }
 
   match action {

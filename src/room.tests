@@ -233,3 +233,12 @@ test "until a hint or the answer is shown, everyone hears the same whatever it i
     expect told == twin.hear(who, line)
   }
 }
+
+// Nobody can find a key whose hash is nearly right, so this spoils the stored hash instead.
+test "a key opens no place whose hash differs from its own, even by one bit" {
+  var room = Room()
+  _ = room.enter("host", :host, "key", ClientId(1))
+  expect room.owner_of_key("key") == "host"
+  room.members["host"].key_hash[each(0..32)] ^= each(1, 128)
+  expect room.owner_of_key("key") is none
+}

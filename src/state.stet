@@ -156,6 +156,41 @@ fn State.resume(edit self, edit tx: Tx, id: ClientId, room: Str, key: Str) {
 }
 
 pub fn State.run(edit self, edit tx: Tx, id: ClientId, command: Command) {
+  // A place is only handed to a client that has just sent its key, and named its room.
+  claim before Room.reconnect(room, name, client) {
+    command is :resume(room_name, key)
+      and client == id
+      and identical((old @rooms).get(room_name), some(room))
+      and room.is_key_of(name, key)
+  }
+
+  // A newcomer's key is 16 fresh random bytes, so it can't be worked out from anything else.
+  claim before Room.enter(_, name, role, key, client) {
+    command is :enter(entrance)
+      and (name, role, client) == (entrance.name, entrance.role, id)
+      and last Random.bytes(16) returned bytes
+      and key == codec.hex(bytes)
+  }
+
+  // An action is done as it was sent, in the room and under the name of the sender's seat.
+  claim before Room.act(room, name, action) {
+    command == :act(action)
+      and (old @clients).get(id)?.seat is some(seat)
+      and name == seat.name
+      and identical((old @rooms).get(seat.room), some(room))
+  }
+
+  // A seat is only given to the sender, for the place that they've asked for or have the key to.
+  claim before State.take_seat(_, client, seat) {
+    client == id and match command {
+      :enter(entrance) => seat.room == entrance.room and seat.name == entrance.name
+      :resume(room_name, key) => seat.room == room_name
+        and (old @rooms).get(room_name) is some(room)
+        and room.is_key_of(seat.name, key)
+      else => false
+    }
+  }
+
   if @clients.at(id).is_ending { return }
   match command {
     :enter(entrance) => @deliver(edit tx, @enter(id, entrance))
