@@ -28,6 +28,14 @@ fn Room.to_member(self, name: Str, take text: Text) -> Message {
   Message { to: if @members[name].client is some(client) { [client] } else { [] }, text }
 }
 
+spec fn Room.is_just_for(self, name: Str, message: Message) -> Bool {
+  if @members.get(name)?.client is some(client) {
+    message.to == [client]
+  } else {
+    message.to.is_empty()
+  }
+}
+
 pub fn Room.enter(edit self, name: Name, role: Role, key: Str, client: ClientId) -> List<Message> {
   // A newcomer gets a place of their own, and never someone else's.
   claim if succeeds {
@@ -39,6 +47,7 @@ pub fn Room.enter(edit self, name: Name, role: Role, key: Str, client: ClientId)
     other == name or @members.get(other) == (old @members).get(other)
   }
 
+  claim if role is not :player { identical(@game, old @game) }
   claim if fails { identical(self, old self) }
 
   if @members.has(name) { fail Refusal.name_taken }
@@ -104,6 +113,14 @@ pub fn Room.disconnect(edit self, name: Str) -> List<Message> {
 
 pub fn Room.act(edit self, name: Str, action: Action) -> List<Message> {
   claim if (old @members).get(name)?.role is some(:spectator) { identical(@game, old @game) }
+
+  // Nobody else hears of what a spectator does, of a question being loaded, or of a look at the
+  // board or the scores.
+  claim if succeeds
+      and ((old @members).get(name)?.role is some(:spectator)
+        or action is :host(:load(_)) | :board | :scores) {
+    result is [reply] and @is_just_for(name, reply)
+  }
 
   // Only the host moves the quiz on.
   claim if (old @members).get(name)?.role is not some(:host) {

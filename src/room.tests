@@ -144,14 +144,19 @@ fn Turn.inputs(self) -> List<Input> {
   trade + @others + [:move_on]
 }
 
+// Everyone guesses, the turns are played, and then the host moves on past the answer.
+fn whole_game(lows: [Start; 3], turns: [Turn]) -> List<Input> {
+  opening = players.map(who => Input.guess(who, lows[Int(who) - 1], 9)) + [:move_on, :move_on]
+  opening + turns.flat_map(turn => turn.inputs()) + List.filled(9, Input.move_on)
+}
+
 test "numbers and coins are accounted for, all through a game" (
   lows: [Start; 3],
   answer: Start,
   turns: List<Turn>,
 ) {
   var room = asked_room(answer, "Second"), sealed = Map<Who, (Int, Int)>()
-  opening = players.map(who => Input.guess(who, lows[Int(who) - 1], 9)) + [:move_on, :move_on]
-  for input in opening + turns.flat_map(turn => turn.inputs()) + List.filled(9, Input.move_on) {
+  for input in whole_game(lows, turns) {
     before = room
     (who, line) = room.line_for(input)
     if room.hear(who, line) is none { continue }
@@ -241,4 +246,23 @@ test "a key opens no place whose hash differs from its own, even by one bit" {
   expect room.owner_of_key("key") == "host"
   room.members["host"].key_hash[each(0..32)] ^= each(1, 128)
   expect room.owner_of_key("key") is none
+}
+
+test "only a spectator hears of what they do, at any point in a game" (
+  turns: List<Turn>,
+  low: Start,
+) {
+  var room = asked_room(7, "Second")
+  for input in whole_game([1, 5, 9], turns) {
+    for line in ["guess {low}", "board", "scores"] {
+      told = room.hear(:fan, line)
+      expect (told is none) == (line.starts_with("guess") and room.game.view() is none)
+      if told is some(messages) {
+        expect messages.map(message => message.to) == [[ClientId(Int(Who.fan))]]
+      }
+    }
+
+    (who, line) = room.line_for(input)
+    _ = room.hear(who, line)
+  }
 }

@@ -50,6 +50,12 @@ pub fn new() -> SharedState<State> { shared_state.new(State {}, State.visit_tabl
 pub fn output_notify(id: ClientId) -> tasks.Notify { output_added.derive(Int(id)) }
 
 fn State.deliver(edit self, edit tx: Tx, messages: [Message]) {
+  // A message reaches nobody but those that it's addressed to.
+  claim every id: ClientId {
+    messages.any(message => message.to.has(id))
+      or identical(@clients.get(id), (old @clients).get(id))
+  }
+
   for message in messages {
     text = Frozen.of("{message.text}\n")
     for id in message.to {
@@ -178,6 +184,11 @@ pub fn State.run(edit self, edit tx: Tx, id: ClientId, command: Command) {
       and (old @clients).get(id)?.seat is some(seat)
       and name == seat.name
       and identical((old @rooms).get(seat.room), some(room))
+  }
+
+  // Nothing is sent for an action but what the room returned.
+  claim before State.deliver(_, _, messages) {
+    if command is :act(_) { last Room.act returned told and messages == told }
   }
 
   // A seat is only given to the sender, for the place that they've asked for or have the key to.
