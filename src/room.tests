@@ -11,6 +11,7 @@ type Start = Int where 1 <= it <= 31
 // so that most of a generated game is accepted.
 type Input =
   | guess(Who, Start, Digit)
+  | guess_too_widely(Who, Start, Digit)
   | move_on
   | next(Who)
   | cut(Who?, pick: Digit, offset: Digit)
@@ -19,18 +20,20 @@ type Input =
   | done(Who?)
   | buy(Who, pick: Digit, is_price_right: Bool)
   | board(Who)
+  | scores(Who)
 
 const players: List<Who> = [:ann, :bo, :cy]
 
-// Returns what each member is told, or none if the line is refused.
-fn Room.hear(edit self, who: Who, line: Str) -> List<Message>? {
-  command = commands.parse(line) catch _ { return none }
+type Heard = told(List<Message>) | refused(Refusal)
+
+fn Room.hear(edit self, who: Who, line: Str) -> Heard {
+  command = commands.parse(line) catch refusal { return :refused(refusal) }
   some(:act(action)) = command else panic("it isn't an action")
   before = self
-  @act(who.name, action) catch _ {
+  :told(@act(who.name, action) catch refusal {
     expect self == before
-    return none
-  }
+    return :refused(refusal)
+  })
 }
 
 // Two questions whose bounds are 1 to 40, of which the first has been asked.
@@ -78,6 +81,7 @@ fn Room.pick_offered(self, pick: Digit) -> Int { @pick(pick, piece => piece.pric
 fn Room.line_for(self, input: Input) -> (Who, Text) {
   match input {
     :guess(who, low, more) => (who, "guess {low} {low + more}")
+    :guess_too_widely(who, high, more) => (who, "guess {max(high - more - 10, 1)} {max(high, 11)}")
     :move_on => (
       :host,
       match @game.view()?.stage {
@@ -99,6 +103,7 @@ fn Room.line_for(self, input: Input) -> (Who, Text) {
       (who, "buy {@pick_offered(pick)} {if is_price_right { price } else { price + 1 }}")
     }
     :board(who) => (who, "board")
+    :scores(who) => (who, "scores")
   }
 }
 
@@ -159,7 +164,7 @@ test "numbers and coins are accounted for, all through a game" (
   for input in whole_game(lows, turns) {
     before = room
     (who, line) = room.line_for(input)
-    if room.hear(who, line) is none { continue }
+    if room.hear(who, line) is :refused(_) { continue }
 
     if who is :fan { expect room.game == before.game }
     if input is :next(_) { expect who is :host }
@@ -205,9 +210,10 @@ test "numbers and coins are accounted for, all through a game" (
   }
 }
 
-// Leaves out what only `who` is told.
-fn told_to_others(messages: List<Message>?, who: Who) -> List<Message>? {
-  (try messages).filter(message => message.to != [ClientId(Int(who))])
+// Leaves out the messages that only `who` is sent.
+fn told_to_others(heard: Heard, who: Who) -> Heard {
+  :told(messages) = heard else return heard
+  :told(messages.filter(message => message.to != [ClientId(Int(who))]))
 }
 
 test "until the ranges are shown, the others hear the same whatever Ann guesses" (
@@ -256,8 +262,8 @@ test "only a spectator hears of what they do, at any point in a game" (
   for input in whole_game([1, 5, 9], turns) {
     for line in ["guess {low}", "board", "scores"] {
       told = room.hear(:fan, line)
-      expect (told is none) == (line.starts_with("guess") and room.game.view() is none)
-      if told is some(messages) {
+      expect (told is :refused(_)) == (line.starts_with("guess") and room.game.view() is none)
+      if told is :told(messages) {
         expect messages.map(message => message.to) == [[ClientId(Int(Who.fan))]]
       }
     }
