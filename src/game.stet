@@ -1,5 +1,7 @@
 // The course of a quiz. What's still secret is in private fields, and other modules see a question
 // only through `view`, until its answer is shown.
+part game_secrets
+
 import ./market { Market, Payout, Price }
 import ./questions { Question }
 import ./ranges { Number, Range }
@@ -14,6 +16,7 @@ type Round {
   turns: List<Text> = [],  // who has yet to finish a turn before the next hint, in order
   has_cut: Bool = false,   // whether the first of those has made their cut
 }
+  claim @hints_shown <= @question.hints.size
 
 pub type Game {
   upcoming: List<Frozen<Question>> = [],  // Frozen, since every change copies its room.
@@ -230,15 +233,14 @@ fn Game.ask(edit self) -> Step {
 
 fn Game.show_ranges(edit self) -> Step {
   sealed = @open_round().sealed.take() else panic("the ranges are sealed")
-  for player in @market.coins.keys() {
-    if sealed.get(player) is some(range) { _ = @market.deal(player, range) }
-  }
-
+  @market.deal_all(sealed)
   :ranges_shown
 }
 
 // The offers end, so that nobody is held to a price that they set before they knew the hint.
 fn Game.show_hint(edit self) -> Step {
+  proved require @round is some(round) and round.hints_shown < round.question.hints.size
+
   @open_round().hints_shown += 1
   @market.withdraw_offers()
   @start_turns()

@@ -35,13 +35,20 @@ pub fn Market.add_player(edit self, player: Str) {
 }
 
 // Gives a player a new piece, and returns its id.
-pub fn Market.deal(edit self, player: Str, range: Range) -> Int {
+fn Market.deal(edit self, player: Str, range: Range) -> Int {
   require @coins.has(player)
 
   id = @next_id
   @pieces[id] = Piece { owner: player, range }
   @next_id += 1
   id
+}
+
+// Gives each player their range as a piece, in the order that they joined.
+pub fn Market.deal_all(edit self, ranges: Map<Text, Range>) {
+  for player in @coins.keys() {
+    if ranges.get(player) is some(range) { _ = @deal(player, range) }
+  }
 }
 
 fn Market.own_piece(self, player: Str, id: Int) -> Piece {

@@ -1,4 +1,6 @@
 // One room: who is in it, what each of them may do, and who is told what.
+part secrecy, secrecy_cases
+
 import sha256
 import ./commands { Action, HostAction, Name, Role }
 import ./crowd { Crowd, Guess }

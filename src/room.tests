@@ -24,16 +24,13 @@ type Input =
 
 const players: List<Who> = [:ann, :bo, :cy]
 
-type Heard = told(List<Message>) | refused(Refusal)
-
 fn Room.hear(edit self, who: Who, line: Str) -> Heard {
   command = commands.parse(line) catch refusal { return :refused(refusal) }
   some(:act(action)) = command else panic("it isn't an action")
   before = self
-  :told(@act(who.name, action) catch refusal {
-    expect self == before
-    return :refused(refusal)
-  })
+  heard = @hear_action(who.name, action)
+  if heard is :refused(_) { expect self == before }
+  heard
 }
 
 // Two questions whose bounds are 1 to 40, of which the first has been asked.

@@ -1,0 +1,137 @@
+// Proves that what a room says doesn't depend on its secrets. Nothing calls this code. Each proof
+// does the same thing in two rooms that differ only in their secrets, and shows that they say the
+// same and still differ only in their secrets. So it holds all through a game.
+part of room
+
+// The rooms differ only in their games' secrets, and in their spectators' guesses.
+pub spec fn Room.looks_like(self, twin: Room) -> Bool {
+  identical(@members, twin.members)
+    and @game.looks_like(twin.game)
+    and identical(@crowd.points, twin.crowd.points)
+}
+
+// Two rooms start out alike, and `sealing_keeps_secrets` then gives them any secrets at all.
+pub proof fn looks_like_itself(room: Room) { claim room.looks_like(room) }
+
+// The secret that this action is meant to show, if any.
+fn Room.due(self, name: Str, action: Action) -> game.Secret? {
+  if @members.get(name)?.role is not some(:host) { return none }
+  match action {
+    :host(:next) => @game.due_at_next()
+    :host(:skip(none)) => @game.due_at_skip()
+    else => none
+  }
+}
+
+// They look alike, and share whichever secret this action is meant to show. The spectators' guesses
+// are shown with the answer.
+pub spec fn Room.is_twin_for(self, twin: Room, name: Str, action: Action) -> Bool {
+  if not @looks_like(twin) { return false }
+  secret = @due(name, action) else return true
+  @game.shares(twin.game, secret) and (secret is not :answer or identical(@crowd, twin.crowd))
+}
+
+// A refusal can give a secret away too, so it's compared like any other reply.
+type Heard = told(List<Message>) | refused(Refusal)
+
+fn Room.hear_action(edit self, name: Str, action: Action) -> Heard {
+  :told(@act(name, action) catch refusal { return :refused(refusal) })
+}
+
+fn Room.hear_entrance(edit self, name: Name, role: Role, key: Str, client: ClientId) -> Heard {
+  :told(@enter(name, role, key, client) catch refusal { return :refused(refusal) })
+}
+
+// No action shows a secret, apart from the one whose time has come.
+pub fn acting_keeps_secrets(
+  edit room: Room,
+  edit twin: Room,
+  name: Str,
+  action: Action,
+) -> ProofOnly<Bool> fails nothing {
+  proved require room.is_twin_for(twin, name, action)
+  claim result
+
+  match room.due(name, action) {
+    some(:next_question) => check_question(edit room, edit twin, name, action)
+    some(:ranges) => check_ranges(edit room, edit twin, name, action)
+    some(:next_hint) => check_hint(edit room, edit twin, name, action)
+    some(:answer) => check_answer(edit room, edit twin, name, action)
+    none => match action {
+      :host(_) => check_order(edit room, edit twin, name, action)
+      :play(_) => check_move(edit room, edit twin, name, action)
+      :guess(_) => check_guess(edit room, edit twin, name, action)
+      :board | :scores => check_look(edit room, edit twin, name, action)
+    }
+  }
+}
+
+pub fn entering_keeps_secrets(
+  edit room: Room,
+  edit twin: Room,
+  name: Name,
+  role: Role,
+  key: Str,
+  client: ClientId,
+) -> ProofOnly<Bool> fails nothing {
+  proved require room.looks_like(twin)
+  claim result
+
+  heard = room.hear_entrance(name, role, key, client)
+  twin_heard = twin.hear_entrance(name, role, key, client)
+  prove room.looks_like(twin)
+  proof same_board(room.game, twin.game)
+  proof_only(heard == twin_heard and room.looks_like(twin))
+}
+
+pub fn resuming_keeps_secrets(
+  edit room: Room,
+  edit twin: Room,
+  name: Str,
+  client: ClientId,
+) -> ProofOnly<Bool> fails nothing {
+  proved require room.looks_like(twin)
+  claim result
+
+  heard = room.reconnect(name, client)
+  twin_heard = twin.reconnect(name, client)
+  proof same_board(room.game, twin.game)
+  proof_only(heard == twin_heard and room.looks_like(twin))
+}
+
+pub fn leaving_keeps_secrets(edit room: Room, edit twin: Room, name: Str) -> ProofOnly<Bool>
+    fails nothing {
+  proved require room.looks_like(twin)
+  claim result
+
+  heard = room.disconnect(name)
+  twin_heard = twin.disconnect(name)
+  proof_only(heard == twin_heard and room.looks_like(twin))
+}
+
+// Whichever range someone seals, or whichever question the host loads, only their own receipt shows
+// it.
+pub fn sealing_keeps_secrets(
+  edit room: Room,
+  edit twin: Room,
+  name: Str,
+  action: Action,
+  twin_action: Action,
+) -> ProofOnly<Bool> fails nothing {
+  proved require room.looks_like(twin)
+  proved require (action, twin_action) is (:guess(_), :guess(_))
+    | (:host(:load(_)), :host(:load(_)))
+  claim result
+
+  // Only its sender hears of a refusal, which changes nothing.
+  told = room.act(name, action) catch _ { return proof_only(true) }
+  twin_told = twin.act(name, twin_action) catch _ { return proof_only(true) }
+  proof game.same_view(room.game, twin.game)
+  proof_only(
+    told.size > 0
+      and twin_told.size > 0
+      and room.is_just_for(name, told[0])
+      and told[1..] == twin_told[1..]
+      and room.looks_like(twin)
+  )
+}

@@ -1,0 +1,109 @@
+// The steps of the proofs in secrecy.stet. A reader can skip this file. Each kind of action has a
+// function of its own, since a proof of several at once is beyond the prover's search.
+part of room
+
+proof fn same_board(one: Game, twin: Game) {
+  require one.looks_like(twin)
+
+  claim if screens.board(one) returns board and screens.board(twin) returns twin_board {
+    board == twin_board
+  }
+
+  game.same_view(one, twin)
+}
+
+fn check_question(edit room: Room, edit twin: Room, name: Str, action: Action) -> ProofOnly<Bool> {
+  proved require room.is_twin_for(twin, name, action)
+  proved require room.due(name, action) is some(:next_question)
+  claim result
+
+  proof game.same_view(room.game, twin.game)
+  is_same = room.hear_action(name, action) == twin.hear_action(name, action)
+  prove room.looks_like(twin)
+  proof game.same_view(room.game, twin.game)
+  proof_only(is_same and room.looks_like(twin))
+}
+
+fn check_ranges(edit room: Room, edit twin: Room, name: Str, action: Action) -> ProofOnly<Bool> {
+  proved require room.is_twin_for(twin, name, action)
+  proved require room.due(name, action) is some(:ranges)
+  claim result
+
+  proof game.same_view(room.game, twin.game)
+  is_same = room.hear_action(name, action) == twin.hear_action(name, action)
+  prove room.looks_like(twin)
+  proof game.same_view(room.game, twin.game)
+  proof_only(is_same and room.looks_like(twin))
+}
+
+fn check_hint(edit room: Room, edit twin: Room, name: Str, action: Action) -> ProofOnly<Bool> {
+  proved require room.is_twin_for(twin, name, action)
+  proved require room.due(name, action) is some(:next_hint)
+  claim result
+
+  proof game.same_view(room.game, twin.game)
+  is_same = room.hear_action(name, action) == twin.hear_action(name, action)
+  prove room.looks_like(twin)
+  proof game.same_view(room.game, twin.game)
+  proof_only(is_same and room.looks_like(twin))
+}
+
+fn check_answer(edit room: Room, edit twin: Room, name: Str, action: Action) -> ProofOnly<Bool> {
+  proved require room.is_twin_for(twin, name, action)
+  proved require room.due(name, action) is some(:answer)
+  claim result
+
+  proof game.same_view(room.game, twin.game)
+  is_same = room.hear_action(name, action) == twin.hear_action(name, action)
+  prove room.looks_like(twin)
+  proof game.same_view(room.game, twin.game)
+  proof_only(is_same and room.looks_like(twin))
+}
+
+fn check_order(edit room: Room, edit twin: Room, name: Str, action: Action) -> ProofOnly<Bool> {
+  proved require room.is_twin_for(twin, name, action)
+  proved require action is :host(_) and room.due(name, action) is none
+  claim result
+
+  proof game.same_view(room.game, twin.game)
+  is_same = room.hear_action(name, action) == twin.hear_action(name, action)
+  prove room.looks_like(twin)
+  proof game.same_view(room.game, twin.game)
+  proof_only(is_same and room.looks_like(twin))
+}
+
+fn check_move(edit room: Room, edit twin: Room, name: Str, action: Action) -> ProofOnly<Bool> {
+  proved require room.is_twin_for(twin, name, action)
+  proved require action is :play(_)
+  claim result
+
+  proof game.same_view(room.game, twin.game)
+  is_same = room.hear_action(name, action) == twin.hear_action(name, action)
+  prove room.looks_like(twin)
+  proof game.same_view(room.game, twin.game)
+  proof_only(is_same and room.looks_like(twin))
+}
+
+fn check_guess(edit room: Room, edit twin: Room, name: Str, action: Action) -> ProofOnly<Bool> {
+  proved require room.is_twin_for(twin, name, action)
+  proved require action is :guess(_)
+  claim result
+
+  proof game.same_view(room.game, twin.game)
+  is_same = room.hear_action(name, action) == twin.hear_action(name, action)
+  prove room.looks_like(twin)
+  proof game.same_view(room.game, twin.game)
+  proof_only(is_same and room.looks_like(twin))
+}
+
+fn check_look(edit room: Room, edit twin: Room, name: Str, action: Action) -> ProofOnly<Bool> {
+  proved require room.is_twin_for(twin, name, action)
+  proved require action is :board | :scores
+  claim result
+
+  proof game.same_view(room.game, twin.game)
+  is_same = room.hear_action(name, action) == twin.hear_action(name, action)
+  prove room.looks_like(twin)
+  proof same_board(room.game, twin.game)
+  proof_only(is_same and room.looks_like(twin))
+}
