@@ -24,6 +24,8 @@ pub type Game {
   round: Round? = none,
   pub readonly market: Market = Market(),
 }
+  // There are pieces only from when the ranges are shown until the answer is.
+  claim (@round is some(round) and round.sealed is none) or @market.pieces.is_empty()
 
 pub fn Game.new() -> Game { Game {} }
 
@@ -195,8 +197,23 @@ pub type Step =
   | turn_skipped(Text)
   | answer_shown(Verdict)
 
+// A host's step has done all that it should to the pieces and the coins, and nothing else.
+pub spec fn Game.follows_step(self, before: Game) -> Bool {
+  opaque
+  round = before.round else return identical(@market, before.market)
+  if round.sealed is some(sealed) { return @market.follows_dealing(before.market, sealed) }
+  if not round.turns.is_empty() { return identical(@market, before.market) }
+  if round.hints_shown < round.question.hints.size {
+    return @market.follows_withdrawal(before.market)
+  }
+
+  @market.follows_settling(before.market, round.question.answer, round.question.bounds)
+}
+
 // Moves the quiz on, unless somebody has yet to act.
 pub fn Game.next(edit self) -> Step {
+  claim if succeeds { @follows_step(old self) }
+
   view = @view() else return @ask()
   match view.stage {
     :guessing([]) => @show_ranges()
@@ -209,6 +226,8 @@ pub fn Game.next(edit self) -> Step {
 // Goes on without whoever has yet to act. To end a turn the host has to name its player, or a skip
 // that crossed with that player's `done` would cost the next one their turn.
 pub fn Game.skip(edit self, named: Text? = none) -> Step {
+  claim if succeeds { @follows_step(old self) }
+
   match @view()?.stage {
     some(:guessing(_)) if named is none => @show_ranges()
     some(:guessing(_)) => fail Refusal.usage("skip")
@@ -224,6 +243,8 @@ pub fn Game.skip(edit self, named: Text? = none) -> Step {
 fn Game.open_round(self) -> edit Round { @round else panic("a question is open") }
 
 fn Game.ask(edit self) -> Step {
+  proved require @round is none
+
   if @upcoming.is_empty() { fail Refusal.no_more_questions }
   if @market.coins.is_empty() { fail Refusal.no_players }
   @round = Round { question: @upcoming.remove(0), sealed: Map() }

@@ -30,6 +30,13 @@ spec fn copies(pieces: Map<Int, Piece>, player: Text, number: Int) -> Int {
 pub fn Market.add_player(edit self, player: Str) {
   require not @coins.has(player)
 
+  claim if succeeds { @coins.get(player) == starting_coins }
+  claim every other: Text {
+    other == player or @coins.get(other) == (old @coins).get(other)
+  }
+
+  claim identical(@pieces, old @pieces)
+
   if @coins.size >= max_players { fail Refusal.no_seat }
   @coins[player] = starting_coins
 }
@@ -44,9 +51,35 @@ fn Market.deal(edit self, player: Str, range: Range) -> Int {
   id
 }
 
+// Each player who sealed a range holds it as one piece, which isn't for sale, and nothing else.
+pub spec fn Market.follows_dealing(self, before: Market, ranges: Map<Text, Range>) -> Bool {
+  identical(@coins, before.coins)
+    and (every _, piece in @pieces {
+      ranges.get(piece.owner) == piece.range and piece.price is none
+    })
+    and (every player, _ in @coins { @count_pieces(player) == Int(ranges.has(player)) })
+}
+
+spec fn Market.count_pieces(self, player: Text) -> Int {
+  @pieces.values().count(piece => piece.owner == player)
+}
+
 // Gives each player their range as a piece, in the order that they joined.
 pub fn Market.deal_all(edit self, ranges: Map<Text, Range>) {
-  for player in @coins.keys() {
+  proved require @pieces.is_empty()
+  claim @follows_dealing(old self, ranges)
+
+  players = @coins.keys()
+  for at, player in players {
+    invariant identical(@coins, old @coins)
+    invariant every _, piece in @pieces {
+      ranges.get(piece.owner) == piece.range and piece.price is none
+    }
+
+    invariant every seat in 0..players.size {
+      @count_pieces(players[seat]) == Int(seat < at and ranges.has(players[seat]))
+    }
+
     if ranges.get(player) is some(range) { _ = @deal(player, range) }
   }
 }
@@ -124,12 +157,16 @@ pub fn Market.set_price(edit self, player: Str, id: Int, price: Price?) {
   @pieces[id] = Piece { ..@own_piece(player, id), price }
 }
 
-pub fn Market.withdraw_offers(edit self) {
-  claim every id: Int {
-    @pieces.get(id) == (old @pieces).get(id).map(piece => Piece { ..piece, price: none })
-  }
+// Nothing is for sale, and that's all that has changed.
+pub spec fn Market.follows_withdrawal(self, before: Market) -> Bool {
+  identical(@coins, before.coins)
+    and (every id: Int {
+      @pieces.get(id) == before.pieces.get(id).map(piece => Piece { ..piece, price: none })
+    })
+}
 
-  claim identical(@coins, old @coins)
+pub fn Market.withdraw_offers(edit self) {
+  claim @follows_withdrawal(old self)
 
   for id in @pieces.keys() { @pieces[id].price = none }
 }
@@ -220,17 +257,20 @@ fn Market.payouts(self, answer: Number, bounds: Range) -> List<Payout> {
   })
 }
 
+// Each player has gained the prizes of their own correct pieces, and the pieces are gone.
+pub spec fn Market.follows_settling(self, before: Market, answer: Number, bounds: Range) -> Bool {
+  payouts = before.payouts(answer, bounds)
+  @pieces.is_empty()
+    and (every player, _ in before.coins {
+      @gain(before, player)
+        == payouts.sum(payout => if payout.piece.owner == player { payout.prize } else { 0 })
+    })
+}
+
 // Pays for the pieces that hold the answer, and clears the market for the next question.
 pub fn Market.settle(edit self, answer: Number, bounds: Range) -> List<Payout> {
   claim result == (old self).payouts(answer, bounds)
-  claim every player, before in old @coins {
-    @coins.get(player) is some(after)
-      and after
-        == before
-          + result.sum(payout => if payout.piece.owner == player { payout.prize } else { 0 })
-  }
-
-  claim @pieces.is_empty()
+  claim @follows_settling(old self, answer, bounds)
 
   // Of two equally contested pieces, the narrower one is never paid less.
   claim every a in result {

@@ -137,6 +137,7 @@ pub fn Room.act(edit self, name: Str, action: Action) -> List<Message> {
   claim if succeeds and action is :play(move) { @game.follows_move(old @game, name, move) }
 
   // Apart from moves, only the host's steps change a piece or a purse.
+  claim if succeeds and action is :host(:next | :skip(_)) { @game.follows_step(old @game) }
   claim if action is :host(:load(_)) | :guess(_) | :board | :scores {
     identical(@game.market, old @game.market)
   }
