@@ -81,8 +81,23 @@ pub fn Game.load(edit self, take question: Question) -> Int {
 // A player's first range can't cover everything, or they'd never need to buy.
 pub fn max_guess_width(bounds: Range) -> Int { bounds.width().ceil_div(4) }
 
+pub spec fn Game.sealed_range(self, player: Str) -> Range? { (try (try @round).sealed).get(player) }
+
+// The ranges are still sealed, and this one is in bounds and covers at most a quarter, rounded up.
+pub spec fn Game.allows_guess(self, range: Range) -> Bool {
+  round = @round else return false
+  bounds = round.question.bounds
+  round.sealed is not none
+    and bounds.low <= range.low
+    and range.high <= bounds.high
+    and 4 * (range.high - range.low) <= bounds.high - bounds.low
+}
+
 // A later guess replaces an earlier one. Returns true for the first.
 pub fn Game.guess(edit self, player: Str, range: Range) -> Bool {
+  claim succeeds == (old self).allows_guess(range)
+  claim if succeeds { @sealed_range(player) == range }
+
   // The market is what everyone sees.
   claim identical(@market, old @market)
 
@@ -136,9 +151,36 @@ pub spec fn Game.follows_move(self, before: Game, player: Str, move: Move) -> Bo
   }
 }
 
+// Only `done` ends a turn, and only a cut uses up the turn's cut.
+pub spec fn Game.keeps_turns(self, before: Game, move: Move) -> Bool {
+  opaque
+  if move is :done { return @follows_turn(before) }
+  @round?.turns == before.round?.turns
+    and @round?.has_cut == if move is :cut(_, _) { some(true) } else { before.round?.has_cut }
+}
+
+// The turn has gone to the next in line who holds a piece, and they have yet to cut.
+spec fn Game.follows_turn(self, before: Game) -> Bool {
+  round = @round else return false
+  line = before.round?.turns else return false
+  passed = line.size - round.turns.size
+  passed >= 1
+    and round.turns == line[passed..]
+    and not round.has_cut
+    and (every at in 1..passed { not @has_piece(line[at]) })
+    and (round.turns.is_empty() or @has_piece(round.turns[0]))
+}
+
+spec fn Game.has_piece(self, player: Text) -> Bool {
+  any _, piece in @market.pieces { piece.owner == player }
+}
+
 pub fn Game.play(edit self, player: Str, move: Move) -> Trade {
   claim succeeds == (old self).allows(player, move)
-  claim if succeeds { @follows_move(old self, player, move) }
+  claim if succeeds {
+    @follows_move(old self, player, move) and @keeps_turns(old self, move)
+  }
+
   claim if fails { identical(self, old self) }
 
   if move is not :buy(_, _) and not (@turn() is some(turn) and turn == player) {

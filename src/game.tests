@@ -110,3 +110,31 @@ test "a player with no piece is passed over" {
   expect game.next() is :answer_shown(_)
   expect game.market.coins["bo"] == 500 + 209
 }
+
+test "the first turn moves on by one seat with each hint and each question" {
+  var game = Game(), order = ""
+  for player in ["a", "b", "c"] { game.add_player(player) }
+  for answer in 1..=3 {
+    _ = game.load(Question { text: "?", bounds: range(1, 9), answer, hints: ["One", "Two"] })
+  }
+
+  for answer in 1..=3 {
+    expect game.next() == :question_asked
+    for player in ["c", "b", "a"] { _ = game.guess(player, range(1, 2)) }
+    expect game.next() == :ranges_shown
+    for _ in 0..2 {
+      expect game.next() == :hint_shown
+      while game.turn() is some(player) {
+        order.add(player)
+        if player == "b" { _ = game.skip(player) } else { _ = game.play(player, :done) }
+      }
+
+      order.add(" ")
+    }
+
+    // The questions come in the order that they were loaded.
+    expect game.next() is :answer_shown(verdict) and verdict.answer == answer
+  }
+
+  expect order == "abc bca bca cab cab abc "
+}

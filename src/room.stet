@@ -134,7 +134,21 @@ pub fn Room.act(edit self, name: Str, action: Action) -> List<Message> {
     succeeds == ((old @members).get(name)?.role is some(:player) and (old @game).allows(name, move))
   }
 
-  claim if succeeds and action is :play(move) { @game.follows_move(old @game, name, move) }
+  claim if succeeds and action is :play(move) {
+    @game.follows_move(old @game, name, move) and @game.keeps_turns(old @game, move)
+  }
+
+  // A player's range is accepted just when the rules allow it, and sealed as they sent it.
+  claim if action is :guess(range) and (old @members).get(name)?.role is some(:player) {
+    succeeds == (old @game).allows_guess(range) and (fails or @game.sealed_range(name) == range)
+  }
+
+  // Until the host moves on, nobody changes another player's sealed range.
+  claim if action is not :host(:next | :skip(_)) {
+    every other: Text {
+      other == name or @game.sealed_range(other) == (old @game).sealed_range(other)
+    }
+  }
 
   // Apart from moves, only the host's steps change a piece or a purse.
   claim if succeeds and action is :host(:next | :skip(_)) { @game.follows_step(old @game) }
