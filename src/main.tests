@@ -167,6 +167,7 @@ test "a latecomer watches, and guesses for points but can't trade" with scenario
     news = send("host", "skip ann\nnext\nskip ann\nnext")
     expect news.contains("ann wins 209 for 101 to 300 (worth 209, no rival).")
     expect news.contains("Spectators: 1 of 1 right. cy scores 500 for 206.")
+    expect not news.contains("Your guess")
     expect receive("cy").contains("Your guess of 206 scores 500. Your total is 500.")
     expect send("cy", "scores").ends_with("Spectators' points:\n   1. cy                  500\n")
     expect send("cy", "guess 206") == "No: no question is open.\n"

@@ -269,3 +269,37 @@ test "only a spectator hears of what they do, at any point in a game" (
     _ = room.hear(who, line)
   }
 }
+
+// What README.md says a spectator's guess scores, for bounds that hold 40 numbers.
+fn points_for(guess: Guess, answer: Int) -> Int {
+  Range { low, high } = guess.range
+  if low <= answer <= high {
+    1000 * 40 / (40 + 19 * (high - low)) / (guess.hints_seen + 1)
+  } else {
+    0
+  }
+}
+
+// Each question is open for four steps, and at each the spectator may guess around the answer.
+test "a spectator's points add up from their last guess at each question, as of when they made it" (
+  guesses: [(Digit, Digit)?; 8],
+) {
+  var room = asked_room(7, "Second"), total = 0
+  for question in 0..2 {
+    var points = 0
+    for step in 0..4 {
+      if guesses[question * 4 + step] is some((start, more)) {
+        range = Range { low: start + 1, high: start + 1 + more * 3 }
+        _ = room.hear(:fan, "guess {range.text()}")
+        points = points_for(Guess { range, hints_seen: max(step - 1, 0) }, 7)
+      }
+
+      expect room.crowd.points["fan"] == total
+      _ = room.hear(:host, room.line_for(:move_on).1)
+    }
+
+    total += points
+    expect room.crowd.points["fan"] == total
+    _ = room.hear(:host, "next")
+  }
+}
