@@ -99,6 +99,20 @@ test "ranges are private until the host shows them together" with scenarios {
   })
 }
 
+test "only its sender hears of a refusal" with scenarios {
+  with_server(() => {
+    ask_bones(["ann", "bo"])
+    _ = receive("host")
+    for line in [
+      "guess 1 500", "guess 0 5", "guess 9 5", "gues 1 5", "cut 1 5", "buy 1 5", "next",
+    ] {
+      expect send("ann", line).starts_with("No: ")
+    }
+
+    expect receive("bo") == "" and receive("host") == ""
+  })
+}
+
 // The first hint is out, and it's Ann's turn. She holds piece 1, and nobody else holds any.
 fn start_trading(players: [Str]) {
   ask_bones(players)
@@ -238,6 +252,21 @@ test "of the connections that resume one place at once, only one stays" with sce
     _ = simulate(only: [], () => tasks.map_index(2, i => send("host-{i + 1}", resume)))
     loaded = List.filled_by(3, i => send("host-{i}", bones).contains("Loaded question 1"))
     expect not loaded[0] and loaded[1] != loaded[2]
+  })
+}
+
+test "a room stays open while any one member is connected" with scenarios {
+  with_server(() => {
+    open_pub(["ann"])
+    _ = send("di", "watch pub di")
+    members: List<Str> = ["host", "ann", "di"]
+    last = members[each(0..3)]
+    for member in members {
+      if member != last { close(member) }
+    }
+
+    wait(2h, jumps: 10)
+    expect send(last, "scores").contains("Coins:")
   })
 }
 

@@ -72,6 +72,10 @@ fn State.deliver(edit self, edit tx: Tx, messages: [Message]) {
 }
 
 pub fn State.tell(edit self, edit tx: Tx, id: ClientId, text: Str) {
+  claim every other: ClientId {
+    other == id or identical(@clients.get(other), (old @clients).get(other))
+  }
+
   @deliver(edit tx, [Message { to: [id], text }])
 }
 
@@ -181,7 +185,9 @@ pub fn State.run(edit self, edit tx: Tx, id: ClientId, command: Command) {
   // An action is done as it was sent, in the room and under the name of the sender's seat.
   claim before Room.act(room, name, action) {
     command == :act(action)
-      and (old @clients).get(id)?.seat is some(seat)
+      and (old @clients).get(id) is some(client)
+      and not client.is_ending
+      and client.seat is some(seat)
       and name == seat.name
       and identical((old @rooms).get(seat.room), some(room))
   }

@@ -27,3 +27,14 @@ test "a client that stops reading is dropped, and its outbox stops growing" {
   expect output.is_last and output.text.ends_with("x\nYou fell too far behind.\n")
   expect output.text.size < max_outbox_size + 100
 }
+
+test "a client that has been sent away is no longer listened to" {
+  var state = State {}, tx = Tx.for_test()
+  host = state.open("pub")
+  before = copy state.rooms.at("pub")
+  for line in ["quit", "question One? | 1 9 | 1 | Odd"] {
+    state.run(edit tx, host, commands.parse(line) else panic("it's a command"))
+  }
+
+  expect state.rooms.at("pub") == before
+}
