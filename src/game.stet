@@ -24,6 +24,7 @@ pub type Game {
   round: Round? = none,
   pub readonly market: Market = Market(),
 }
+  claim @asked >= 0
   // There are pieces only from when the ranges are shown until the answer is.
   claim (@round is some(round) and round.sealed is none) or @market.pieces.is_empty()
 
@@ -71,6 +72,8 @@ pub fn Game.add_player(edit self, name: Str) {
 
 // Returns the question's number.
 pub fn Game.load(edit self, take question: Question) -> Int {
+  claim identical(self, Game { ..old self, upcoming: @upcoming })
+
   if @upcoming.size >= max_upcoming { fail Refusal.too_many_questions }
   @upcoming.push(Frozen.of(question))
   @total_questions()
@@ -239,12 +242,16 @@ pub type Step =
   | turn_skipped(Text)
   | answer_shown(Verdict)
 
-// A host's step has done all that it should to the pieces and the coins, and nothing else.
+// A host's step has done all that it should to the pieces and the coins, and nothing else. Skipping
+// a player is just like their `done`.
 pub spec fn Game.follows_step(self, before: Game) -> Bool {
   opaque
   round = before.round else return identical(@market, before.market)
   if round.sealed is some(sealed) { return @market.follows_dealing(before.market, sealed) }
-  if not round.turns.is_empty() { return identical(@market, before.market) }
+  if not round.turns.is_empty() {
+    return identical(@market, before.market) and @follows_turn(before)
+  }
+
   if round.hints_shown < round.question.hints.size {
     return @market.follows_withdrawal(before.market)
   }

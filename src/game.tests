@@ -43,6 +43,13 @@ test "the ranges are shown together, and a player's last one counts" {
   expect game.guess("ann", range(200, 249)) fails :ranges_are_shown
 }
 
+test "nobody can join between questions" {
+  var game = asked_game()
+  _ = game.skip()
+  while game.view() is not none { _ = game.next() }
+  expect game.add_player("cy") fails :already_started
+}
+
 test "the hints come one at a time, and then the answer, even if nobody guessed" {
   var game = asked_game()
   expect game.skip() == :ranges_shown
@@ -97,6 +104,13 @@ test "the next hint waits for every turn, ends the offers, and has another playe
   expect game.next() == :hint_shown
   expect game.turn() == "bo"
   expect game.play("bo", :buy(1, 60)) fails :not_for_sale
+}
+
+test "a player who is skipped doesn't use up the next one's cut" {
+  var game = trading_game()
+  _ = game.play("ann", :cut(1, 200))
+  _ = game.skip("ann")
+  expect game.play("bo", :cut(2, 350)) == :was_cut(5, 6)
 }
 
 test "a player with no piece is passed over" {

@@ -30,6 +30,7 @@ spec fn copies(pieces: Map<Int, Piece>, player: Text, number: Int) -> Int {
 pub fn Market.add_player(edit self, player: Str) {
   require not @coins.has(player)
 
+  claim succeeds == ((old @coins).size < max_players)
   claim if succeeds { @coins.get(player) == starting_coins }
   claim every other: Text {
     other == player or @coins.get(other) == (old @coins).get(other)

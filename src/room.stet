@@ -49,6 +49,14 @@ pub fn Room.enter(edit self, name: Name, role: Role, key: Str, client: ClientId)
     other == name or @members.get(other) == (old @members).get(other)
   }
 
+  // Players join only before the first question, and no number of spectators takes their seats.
+  claim if role is :player {
+    succeeds
+      == (not (old @members).has(name)
+        and old @game.asked == 0
+        and (old @game).market.coins.size < 12)
+  }
+
   claim if role is not :player { identical(@game, old @game) }
   claim if fails { identical(self, old self) }
 
