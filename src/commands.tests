@@ -8,6 +8,28 @@ expect parse("") is none and parse(" # a comment") is none
 expect parse("question Up?\r | 1 9 | 5 | Odd") fails :unprintable
 expect parse([0xff]) fails :unprintable
 
+test "each move and guess is read with the numbers that were written" (
+  piece: Number,
+  number: Number,
+  range: Range,
+) {
+  expect parse("cut {piece} {number}") == :act(:play(:cut(piece, number)))
+  expect parse("withdraw {piece}") == :act(:play(:withdraw(piece)))
+  expect parse("guess {range.low} {range.high}") == :act(:guess(range))
+  expect parse("guess {range.text()}") == :act(:guess(range))
+
+  price = number.abs()
+  expect parse("offer {piece} {price}") == :act(:play(:offer(piece, price)))
+  expect parse("buy {piece} {price.with_commas()}") == :act(:play(:buy(piece, price)))
+}
+
+test "only `host` asks for the host's role, and only `join` for a player's" {
+  name = Name(each("a", "host", "sixteen-letters_"))
+  expect parse("join pub {name}") == :enter(Entrance { room: "pub", name, role: :player })
+  expect parse("watch pub {name}") == :enter(Entrance { room: "pub", name, role: :spectator })
+  expect parse("host pub {name}") fails :usage(_)
+}
+
 expect parse_number("-8,849") == -8849
 expect parse_number("1000000000000000") == 1_000_000_000_000_000
 

@@ -149,6 +149,29 @@ test "a piece is cut, sold and paid for" with scenarios {
   })
 }
 
+test "rivals are told the prizes that they're paid, and can share first place" with scenarios {
+  with_server(() => {
+    ask_bones(["ann", "bo", "cy"])
+    _ = send("ann", "guess 197 206")
+    _ = send("bo", "guess 206 215")
+    _ = send("cy", "guess 101 300")
+    _ = send("host", "next\nnext\nskip ann\nskip bo\nskip cy\nnext\nskip bo\nskip cy\nskip ann")
+    expect send("host", "next") == """
+
+      THE ANSWER IS 206.
+      ann wins 284 for 197 to 206 (worth 853, 2 rivals).
+      bo wins 284 for 206 to 215 (worth 853, 2 rivals).
+      cy wins 69 for 101 to 300 (worth 209, 2 rivals).
+      Coins:
+         1. ann                 784
+         1. bo                  784
+         3. cy                  569
+      THE END, unless the host loads more. First place: ann, bo.
+
+      """
+  })
+}
+
 test "of the players who buy a piece at once, one gets it and only that one pays" with scenarios {
   with_server(() => {
     buyers: List<Str> = ["bo", "cy", "di"]
