@@ -247,8 +247,19 @@ test "a key gets back its own place and role, and the old connection loses them"
     expect send("new", resumes[at]).contains("\n{name} is back.\n")
     help = send("new", "help")
     expect ["next", "cut", "guess"].first_where(word => help.contains("\n  {word} ")) == verb
-    expect receive(name).ends_with("You've resumed on another connection.\n")
+    farewell = write_bytes(name, "", 1s)
+    expect farewell.bytes().ends_with("You've resumed on another connection.\n")
+    expect farewell.is_closed()
     expect send(name, "scores").ends_with("No: you aren't in a room yet.\n")
+  })
+}
+
+test "a member can't use a key to take a second seat" with scenarios {
+  with_server(() => {
+    resumes = [enter("host", "host pub"), enter("other", "host club"), enter("ann", "join pub ann")]
+    expect send("ann", resumes[each(0..3)]) == "No: you're already in a room.\n"
+    expect send("ann", bones) == "No: only the host can do that.\n"
+    expect receive("host") == "ann joins as a player.\n" and receive("other") == ""
   })
 }
 

@@ -56,6 +56,15 @@ fn State.deliver(edit self, edit tx: Tx, messages: [Message]) {
       or identical(@clients.get(id), (old @clients).get(id))
   }
 
+  // It moves nobody's seat, and brings back nobody who has been sent away.
+  claim every id: ClientId {
+    if (old @clients).get(id) is some(before) {
+      @clients.get(id) is some(client)
+        and client.seat == before.seat
+        and (client.is_ending or not before.is_ending)
+    }
+  }
+
   for message in messages {
     text = Frozen.of("{message.text}\n")
     for id in message.to {
@@ -153,6 +162,15 @@ fn State.enter(edit self, id: ClientId, entrance: Entrance) -> List<Message> {
 
 // The member's old connection may still look alive, since a dead one takes a while to notice.
 fn State.resume(edit self, edit tx: Tx, id: ClientId, room: Str, key: Str) {
+  // Whoever had the place loses their seat, and is sent away.
+  claim if succeeds
+      and (old @rooms).get(room) is some(resumed)
+      and resumed.owner_of_key(key) is some(owner)
+      and resumed.client_of(owner) is some(ousted)
+      and ousted != id {
+    @clients.get(ousted) is some(client) and client.seat is none and client.is_ending
+  }
+
   if @clients.at(id).seat is not none { fail Refusal.already_in_room }
   if not @rooms.has(room) { fail Refusal.no_such_room }
   name = @rooms.at(room).owner_of_key(key) else fail Refusal.wrong_key
@@ -206,6 +224,11 @@ pub fn State.run(edit self, edit tx: Tx, id: ClientId, command: Command) {
         and room.is_key_of(seat.name, key)
       else => false
     }
+  }
+
+  // A connection never gets a second seat, or it would hear what's meant for both.
+  claim before State.take_seat(_, _, _) {
+    (old @clients).get(id) is some(client) and client.seat is none
   }
 
   if @clients.at(id).is_ending { return }
