@@ -45,6 +45,11 @@ expect parse_question("Bones?\t| 0 to 1,000 | 206 | Even | Over 100") == Questio
   hints: ["Even", "Over 100"],
 }
 
+test "a question's hints are read in the order that they were written" {
+  hints = List.filled_by(each(1..=8), at => "Hint {at + 1}")
+  expect parse_question("Ordered? | 1 9 | 5 | {hints.join(" | ")}").hints == hints
+}
+
 expect parse_question("No hints? | 1 9 | 5") fails :usage(_)
 expect parse_question("A blank hint? | 1 9 | 5 | ") fails :usage(_)
 expect parse_question("Backwards? | 9 1 | 5 | Odd") fails :backwards_range

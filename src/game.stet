@@ -37,6 +37,11 @@ pub spec fn Game.progress(self) -> (Int, Int, Int?, Bool) {
   (@asked, @upcoming.size, @round?.hints_shown, @round is some(round) and round.sealed is not none)
 }
 
+// The open question and those still to come, with their answers and hints.
+pub spec fn Game.has_questions_of(self, before: Game) -> Bool {
+  @upcoming == before.upcoming and @round?.question == before.round?.question
+}
+
 // ## What everyone may see
 
 // The market stays open after the last turn, so that the last player's offers can be bought too.
@@ -70,9 +75,16 @@ pub fn Game.add_player(edit self, name: Str) {
   @market.add_player(name)
 }
 
+// The question has gone to the back of the queue, and that's all that has changed.
+pub spec fn Game.follows_loading(self, before: Game, question: Question) -> Bool {
+  @upcoming == before.upcoming + [Frozen.of(question)]
+    and identical(self, Game { ..before, upcoming: @upcoming })
+}
+
 // Returns the question's number.
 pub fn Game.load(edit self, take question: Question) -> Int {
-  claim identical(self, Game { ..old self, upcoming: @upcoming })
+  claim succeeds == ((old @upcoming).size < 100)
+  claim if succeeds { @follows_loading(old self, old question) } else { identical(self, old self) }
 
   if @upcoming.size >= max_upcoming { fail Refusal.too_many_questions }
   @upcoming.push(Frozen.of(question))
@@ -218,7 +230,13 @@ pub fn Game.play(edit self, player: Str, move: Move) -> Trade {
 fn Game.start_turns(edit self) {
   players = @market.coins.keys()
   first = (@asked - 1 + @open_round().hints_shown - 1) % players.size
-  @give_turns(players[first..] + players[..first])
+  @give_turns(starting_from(players, first))
+}
+
+fn starting_from(players: [Text], first: Int) -> List<Text> {
+  claim every player in players { result.has(player) }
+
+  players[first..] + players[..first]
 }
 
 fn Game.end_turn(edit self) { @give_turns(copy @open_round().turns[1..]) }
@@ -259,9 +277,48 @@ pub spec fn Game.follows_step(self, before: Game) -> Bool {
   @market.follows_settling(before.market, round.question.answer, round.question.bounds)
 }
 
+// There's a question to ask and someone to ask it of, or nobody is being waited for.
+pub spec fn Game.allows_next(self) -> Bool {
+  opaque
+  round = @round else return not @upcoming.is_empty() and not @market.coins.is_empty()
+  sealed = round.sealed else return round.turns.is_empty()
+  every player, _ in @market.coins { sealed.has(player) }
+}
+
+// A skip names the player whose turn it is, or nobody if it's to end the guessing.
+pub spec fn Game.allows_skip(self, named: Text?) -> Bool {
+  opaque
+  round = @round else return false
+  if round.sealed is not none { named is none } else { named is not none and named == @turn() }
+}
+
+// The quiz has gone on by one step. The questions are asked in order, each with no ranges sealed,
+// and each shows its ranges, then every hint in order, and then its answer. After a hint, everyone
+// who holds a piece is in line for a turn.
+pub spec fn Game.follows_course(self, before: Game) -> Bool {
+  opaque
+  earlier = before.round
+    else return @round is some(first)
+      and [first.question] + @upcoming == before.upcoming
+      and first.sealed is some(sealed)
+      and sealed.is_empty()
+      and first.hints_shown == 0
+      and first.turns.is_empty()
+
+  if @upcoming != before.upcoming { return false }
+  is_hint_due = earlier.sealed is none and earlier.turns.is_empty()
+  if is_hint_due and earlier.hints_shown == earlier.question.hints.size { return @round is none }
+  @round is some(round)
+    and round.question == earlier.question
+    and round.sealed is none
+    and round.hints_shown == earlier.hints_shown + Int(is_hint_due)
+    and (not is_hint_due or every _, piece in @market.pieces { round.turns.has(piece.owner) })
+}
+
 // Moves the quiz on, unless somebody has yet to act.
 pub fn Game.next(edit self) -> Step {
-  claim if succeeds { @follows_step(old self) }
+  claim succeeds == (old self).allows_next()
+  claim if succeeds { @follows_step(old self) and @follows_course(old self) }
 
   view = @view() else return @ask()
   match view.stage {
@@ -275,7 +332,8 @@ pub fn Game.next(edit self) -> Step {
 // Goes on without whoever has yet to act. To end a turn the host has to name its player, or a skip
 // that crossed with that player's `done` would cost the next one their turn.
 pub fn Game.skip(edit self, named: Text? = none) -> Step {
-  claim if succeeds { @follows_step(old self) }
+  claim succeeds == (old self).allows_skip(named)
+  claim if succeeds { @follows_step(old self) and @follows_course(old self) }
 
   match @view()?.stage {
     some(:guessing(_)) if named is none => @show_ranges()

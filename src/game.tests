@@ -152,3 +152,20 @@ test "the first turn moves on by one seat with each hint and each question" {
 
   expect order == "abc bca bca cab cab abc "
 }
+
+test "a question that's loaded in the middle of a quiz goes last, and takes an asked one's room" {
+  var game = asked_game()
+  for answer in 1..=100 {
+    question = Question { text: "?", bounds: range(1, 100), answer, hints: ["One"] }
+    expect game.load(question) == answer + 1
+  }
+
+  while game.view() is not none {
+    _ = game.skip() catch _ { game.next() }
+  }
+
+  for answer in 1..=100 {
+    expect [game.next(), game.skip(), game.next()] == [:question_asked, :ranges_shown, :hint_shown]
+    expect game.next() is :answer_shown(verdict) and verdict.answer == answer
+  }
+}

@@ -132,9 +132,9 @@ pub fn Room.act(edit self, name: Str, action: Action) -> List<Message> {
     result is [reply] and @is_just_for(name, reply)
   }
 
-  // Only the host moves the quiz on.
+  // Only the host moves the quiz on, or changes its questions.
   claim if (old @members).get(name)?.role is not some(:host) {
-    @game.progress() == (old @game).progress()
+    @game.progress() == (old @game).progress() and @game.has_questions_of(old @game)
   }
 
   // A player's move is accepted just when the rules allow it, and does just what they say.
@@ -156,6 +156,20 @@ pub fn Room.act(edit self, name: Str, action: Action) -> List<Message> {
     every other: Text {
       other == name or @game.sealed_range(other) == (old @game).sealed_range(other)
     }
+  }
+
+  // The host's step is accepted just when the rules allow it, and is the next in the quiz's course.
+  claim if (old @members).get(name)?.role is some(:host) {
+    match action {
+      :host(:next) => succeeds == (old @game).allows_next()
+      :host(:skip(named)) => succeeds == (old @game).allows_skip(named)
+      else => true
+    }
+  }
+
+  claim if succeeds and action is :host(:next | :skip(_)) { @game.follows_course(old @game) }
+  claim if succeeds and action is :host(:load(question)) {
+    @game.follows_loading(old @game, question)
   }
 
   // Apart from moves, only the host's steps change a piece or a purse.
