@@ -24,14 +24,38 @@ pub fn Crowd.add_spectator(edit self, name: Str) {
 
 // A later guess replaces an earlier one.
 pub fn Crowd.guess(edit self, name: Str, guess: Guess, bounds: Range) {
+  claim succeeds == (bounds.low <= guess.range.low and guess.range.high <= bounds.high)
+  claim if succeeds { @guesses.get(name) == guess }
+
+  // Nobody else's guess changes, and nothing scores yet.
+  claim every other: Text {
+    other == name or @guesses.get(other) == (old @guesses).get(other)
+  }
+
+  claim identical(@points, old @points)
+
   if not guess.range.is_within(bounds) { fail Refusal.outside_bounds(bounds) }
   @guesses[name] = guess
 }
 
 pub data Score { name: Text, range: Range, points: Int }
 
+spec fn Crowd.points_due(self, name: Text, answer: Int, bounds: Range) -> Int {
+  guess = @guesses.get(name) else return 0
+  if not guess.range.low <= answer <= guess.range.high { return 0 }
+  prizes.stated_worth(guess.range, bounds) / (guess.hints_seen + 1)
+}
+
 // Returns a score for each guess, best first.
 pub fn Crowd.settle(edit self, answer: Number, bounds: Range) -> List<Score> {
+  // Each spectator scores for their own guess, if it's correct, and only once.
+  claim every name, points in old @points {
+    @points.get(name) is some(total)
+      and total == points + (old self).points_due(name, answer, bounds)
+  }
+
+  claim @guesses.is_empty()
+
   scores = @guesses.map((name, guess) => {
     Score {
       name,
@@ -40,7 +64,19 @@ pub fn Crowd.settle(edit self, answer: Number, bounds: Range) -> List<Score> {
     }
   })
 
-  for score in scores { @points[score.name] += score.points }
+  prove scores.map(score => score.name) == @guesses.keys()
+  prove every score in scores { score.points == @points_due(score.name, answer, bounds) }
+  for at, score in scores {
+    invariant every name, points in old @points {
+      is_scored = any done in 0..at { scores[done].name == name }
+      @points.get(name) is some(total)
+        and total
+          == points + if is_scored { (old self).points_due(name, answer, bounds) } else { 0 }
+    }
+
+    @points[score.name] += score.points
+  }
+
   @guesses.clear()
   scores.sorted_by(score => -score.points)
 }

@@ -10,9 +10,16 @@ pub const max_players = 12
 // How many other players hold a correct piece.
 pub type Rivals = Int where 0 <= it < max_players
 
+// The formula in README.md.
+pub spec fn stated_worth(piece: Range, bounds: Range) -> Int {
+  allowed = bounds.high - bounds.low + 1
+  1000 * allowed / (allowed + 19 * (piece.high - piece.low))
+}
+
 // What a correct piece pays if it has no rival. A single number pays the top prize, a twentieth of
 // the bounds pays about half of that, and a quarter of them about a sixth.
 pub fn worth(piece: Range, bounds: Range) -> Int {
+  claim result == stated_worth(piece, bounds)
   claim 0 <= result <= top_prize
   claim if piece.low == piece.high { result == top_prize }
   claim if piece.is_within(bounds) { result >= 50 }
@@ -21,6 +28,7 @@ pub fn worth(piece: Range, bounds: Range) -> Int {
 }
 
 pub fn prize(piece: Range, bounds: Range, rivals: Rivals) -> Int {
+  claim result == stated_worth(piece, bounds) / (rivals + 1)
   claim 0 <= result <= top_prize
 
   // A correct piece always pays something.
