@@ -303,3 +303,106 @@ test "a spectator's points add up from their last guess at each question, as of 
     _ = room.hear(:host, "next")
   }
 }
+
+// ## What people are shown
+
+// What one member is sent.
+fn Heard.lines_for(self, who: Who) -> List<Text> {
+  :told(messages) = self else panic("it was refused")
+  messages
+    .filter(message => message.to.has(ClientId(Int(who))))
+    .flat_map(message => message.text.lines().map(line => "{line}"))
+}
+
+// The rows of any table of pieces, without their bars or padding.
+fn rows_shown(lines: [Text]) -> List<Text> {
+  lines
+    .filter(line => line.contains("#"))
+    .map(line => line.words().filter(word => not word.contains("#")).join(" "))
+    .sorted()
+}
+
+// What those rows should say, for bounds that hold 40 numbers.
+fn Room.rows_due(self) -> List<Text> {
+  rows = @game.market.pieces.map((id, piece) => {
+    Range { low, high } = piece.range
+    range = if low == high { "{low}" } else { "{low} to {high}" }
+    price = piece.price.map(price => "{price}") else "-"
+    "{id} {piece.owner} {range} {1000 * 40 / (40 + 19 * (high - low))} {price}"
+  })
+
+  rows.sorted()
+}
+
+test "the board shows every piece as it is, all through a game" (
+  lows: [Start; 3],
+  turns: List<Turn>,
+  reader: Who,
+) {
+  var room = asked_room(7, "Second")
+  for input in whole_game(lows, turns) {
+    (who, line) = room.line_for(input)
+    _ = room.hear(who, line)
+    expect rows_shown(room.hear(reader, "board").lines_for(reader)) == room.rows_due()
+  }
+}
+
+// How the news of a move starts.
+fn announcement(who: Who, move: Move) -> Text {
+  match move {
+    :cut(_, _) => "{who.name} cuts: "
+    :offer(id, _) => "{who.name} offers piece {id} "
+    :withdraw(id) => "{who.name} takes piece {id} off sale."
+    :buy(id, _) => "{who.name} buys piece {id} "
+    :done => "{who.name} is done."
+  }
+}
+
+test "everyone hears of each move, and a player is told when their turn comes" (turns: List<Turn>) {
+  var room = asked_room(7, "Second")
+  for input in whole_game([1, 5, 9], turns) {
+    earlier_turn = room.game.turn()
+    (who, line) = room.line_for(input)
+    heard = room.hear(who, line)
+    if heard is :refused(_) { continue }
+
+    for listener in Who.all {
+      lines = heard.lines_for(listener)
+      if commands.parse(line) is some(:act(:play(move))) {
+        expect lines.first() is some(news) and news.starts_with(announcement(who, move))
+      }
+
+      is_called = room.game.turn() == listener.name and earlier_turn != listener.name
+      expect lines.count(text => text.starts_with("Your turn")) == Int(is_called)
+    }
+  }
+}
+
+test "everyone is shown each of eight hints with all the pieces, and the board keeps them" {
+  var room = asked_room(7, "Second"), shown = List<Text>()
+  hints = List.filled_by(8, at => "Clue {at + 1}")
+  _ = room.hear(:host, "question Long? | 1 40 | 7 | {hints.join(" | ")}")
+  while room.game.asked < 3 { _ = room.hear(:host, room.line_for(:move_on).1) }
+  for player in players { _ = room.hear(player, "guess {Int(player)} 10") }
+
+  reader = each(Who.all)
+  expect rows_shown(room.hear(:host, "next").lines_for(reader))
+    == ["1 ann 1 to 10 189 -", "2 bo 2 to 10 208 -", "3 cy 3 to 10 231 -"]
+  for at, hint in hints {
+    shown.push("HINT {at + 1} of 8: {hint}")
+    news = room.hear(:host, "next").lines_for(reader)
+    expect news.filter(line => line.starts_with("HINT")) == shown[at..]
+    expect rows_shown(news) == room.rows_due() and room.rows_due().size == 3 + 3 * at
+
+    board = room.hear(reader, "board").lines_for(reader)
+    expect board.filter(line => line.starts_with("HINT")) == shown
+    while room.game.turn() is not none {
+      who = room.actor(none)
+      id = room.pick(0, piece => piece.owner == who.name and piece.range.high == 10)
+      _ = room.hear(who, "cut {id} {Int(who) + at}")
+      _ = room.hear(who, "done")
+    }
+  }
+
+  expect room.hear(:host, "next").lines_for(reader).has("THE ANSWER IS 7.")
+}
