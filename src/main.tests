@@ -47,10 +47,19 @@ test "a refused entrance leaves the client outside" with scenarios {
 test "nonsense closes a stranger's connection, but not a member's" with scenarios {
   with_server(() => {
     open_pub(["ann"])
-    nonsense = each("dance", "x".repeat(3000))
+    nonsense = each("dance", "x".repeat(3000), "help \u{1b}[2J")
     expect is_closed_by("stranger", nonsense)
     expect send("ann", nonsense).starts_with("No: ")
     expect send("ann", "scores").starts_with("Coins:")
+  })
+}
+
+test "a line may have 2,000 bytes, and no part of a longer one is obeyed" with scenarios {
+  with_server(() => {
+    open_pub([])
+    expect send("host", "scores".pad_start(2000)) == "Coins: nobody yet.\n"
+    expect send("host", "scores".pad_start(each(2001, 2006, 9000)))
+      == "No: that line is too long.\n"
   })
 }
 
@@ -347,6 +356,24 @@ test "a silent stranger is sent away after five minutes, and a silent member isn
     wait(6m)
     expect receive("stranger") == "You didn't enter a room in time. Goodbye.\n"
     expect send("ann", "scores").starts_with("Coins:")
+  })
+}
+
+test "a member who stops reading is dropped, while one who keeps up gets every line"
+    with scenarios {
+  with_server(() => {
+    open_pub(["ann", "bo"])
+    round = "question {"x".repeat(1900)} | 1 9 | 5 | Odd\nnext\nskip\nnext\nnext\n"
+
+    // Bo reads nothing, and each of the others is sent over 400 KB.
+    for _ in 0..20 {
+      expect send("host", round.repeat(10)).count("THE ANSWER IS 5.") == 10
+      expect receive("ann").count("THE ANSWER IS 5.") == 10
+    }
+
+    backlog = write_bytes("bo", "", 1s)
+    expect backlog.is_closed() and backlog.bytes().ends_with("\nYou fell too far behind.\n")
+    expect receive("ann") == "bo has left.\n"
   })
 }
 
