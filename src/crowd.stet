@@ -18,6 +18,11 @@ pub type Crowd {
 pub fn Crowd.new() -> Crowd { Crowd {} }
 
 pub fn Crowd.add_spectator(edit self, name: Str) {
+  claim identical(@guesses, old @guesses)
+  claim every other: Text {
+    other == name or @points.get(other) == (old @points).get(other)
+  }
+
   if @points.size >= max_spectators { fail Refusal.no_seat }
   @points[name] = 0
 }

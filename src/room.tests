@@ -347,14 +347,14 @@ test "the board shows every piece as it is, all through a game" (
   }
 }
 
-// How the news of a move starts.
-fn announcement(who: Who, move: Move) -> Text {
+// How the news of a move starts, and how it ends.
+fn announcement(who: Who, move: Move) -> (Text, Text) {
   match move {
-    :cut(_, _) => "{who.name} cuts: "
-    :offer(id, _) => "{who.name} offers piece {id} "
-    :withdraw(id) => "{who.name} takes piece {id} off sale."
-    :buy(id, _) => "{who.name} buys piece {id} "
-    :done => "{who.name} is done."
+    :cut(_, _) => ("{who.name} cuts: ", ").")
+    :offer(id, price) => ("{who.name} offers piece {id} ", "`buy {id} {price}`.")
+    :withdraw(id) => ("{who.name} takes piece {id} ", "off sale.")
+    :buy(id, price) => ("{who.name} buys piece {id} ", " for {price}.")
+    :done => ("{who.name} is done.", ".")
   }
 }
 
@@ -369,7 +369,8 @@ test "everyone hears of each move, and a player is told when their turn comes" (
     for listener in Who.all {
       lines = heard.lines_for(listener)
       if commands.parse(line) is some(:act(:play(move))) {
-        expect lines.first() is some(news) and news.starts_with(announcement(who, move))
+        (start, end) = announcement(who, move)
+        expect lines.first() is some(news) and news.starts_with(start) and news.ends_with(end)
       }
 
       is_called = room.game.turn() == listener.name and earlier_turn != listener.name
@@ -405,4 +406,33 @@ test "everyone is shown each of eight hints with all the pieces, and the board k
   }
 
   expect room.hear(:host, "next").lines_for(reader).has("THE ANSWER IS 7.")
+}
+
+test "at a table of any size, each player gets one turn after a hint, and is told their prize" {
+  seats = each(1..=12)
+  var room = Room()
+  _ = room.enter("host", :host, "key", ClientId(Int(Who.host)))
+  for seat in 0..seats {
+    _ = room.enter(Name("p{seat}"), :player, "key", ClientId(seat + 1))
+  }
+
+  _ = room.hear(:host, "question How many? | 1 40 | 7 | First | Second")
+  _ = room.hear(:host, "next")
+  for seat in 0..seats { _ = room.act("p{seat}", :guess(Range { low: 7, high: 7 })) }
+  _ = room.hear(:host, "next")
+
+  for hint in 0..2 {
+    _ = room.hear(:host, "next")
+    for turn in 0..seats {
+      expect room.hear(:host, "next") is :refused(_)
+      _ = room.act("p{(hint + turn) % seats}", :play(:done))
+    }
+
+    expect room.game.turn() is none
+  }
+
+  wins = room.hear(:host, "next").lines_for(:host).filter(line => line.contains(" wins "))
+  expect wins.map(line => "{line.cut_text(" for ").0}")
+    == List.filled_by(seats, seat => "p{seat} wins {1000 / seats}")
+  expect room.game.market.coins.values() == List.filled(seats, 500 + 1000 / seats)
 }
