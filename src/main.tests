@@ -130,6 +130,16 @@ fn start_trading(players: [Str]) {
   for player in players { _ = receive(player) }
 }
 
+test "nobody but the host can end another player's turn" with scenarios {
+  with_server(() => {
+    start_trading(["ann", "bo"])
+    _ = send("di", "watch pub di")
+    expect send(each("bo", "di"), "skip ann").ends_with("No: only the host can do that.\n")
+    expect send("bo", "done").ends_with("No: it isn't your turn.\n")
+    expect send("ann", "cut 1 200").contains("ann cuts")
+  })
+}
+
 test "a piece is cut, sold and paid for" with scenarios {
   with_server(() => {
     start_trading(["ann", "bo"])

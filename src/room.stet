@@ -132,7 +132,8 @@ pub fn Room.act(edit self, name: Str, action: Action) -> List<Message> {
     result is [reply] and @is_just_for(name, reply)
   }
 
-  // Only the host moves the quiz on, or changes its questions.
+  // Only the host moves the quiz on, ends someone else's turn, or changes the questions.
+  claim if succeeds and action is :host(_) { (old @members).get(name)?.role is some(:host) }
   claim if (old @members).get(name)?.role is not some(:host) {
     @game.progress() == (old @game).progress() and @game.has_questions_of(old @game)
   }
@@ -179,7 +180,7 @@ pub fn Room.act(edit self, name: Str, action: Action) -> List<Message> {
   }
 
   claim identical(@members, old @members)
-  claim if fails { identical(self, old self) }
+  claim if fails or action is :board | :scores { identical(self, old self) }
 
   match action {
     :host(order) => {
