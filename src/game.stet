@@ -297,6 +297,7 @@ pub spec fn Game.allows_skip(self, named: Text?) -> Bool {
 // who holds a piece is in line for a turn.
 pub spec fn Game.follows_course(self, before: Game) -> Bool {
   opaque
+  if @asked != before.asked + Int(before.round is none) { return false }
   earlier = before.round
     else return @round is some(first)
       and [first.question] + @upcoming == before.upcoming

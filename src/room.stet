@@ -152,6 +152,9 @@ pub fn Room.act(edit self, name: Str, action: Action) -> List<Message> {
     succeeds == (old @game).allows_guess(range) and (fails or @game.sealed_range(name) == range)
   }
 
+  // The host knows the answer, so they never get to guess.
+  claim if action is :guess(_) and (old @members).get(name)?.role is some(:host) { fails }
+
   // Until the host moves on, nobody changes another player's sealed range.
   claim if action is not :host(:next | :skip(_)) {
     every other: Text {
