@@ -18,8 +18,12 @@
 3. Among equally contested correct pieces, a narrower one never pays less than a wider one.
 4. I'm paid for each correct piece that I hold, once, and never for a wrong one.
 5. Nobody sees my range until all are shown together, or a hint or the answer before its time.
-6. Only I can cut or offer my pieces, and only in my turn. Only the host moves the quiz on.
-7. Nothing that a spectator does changes the players' game.
+6. Only I can cut or offer my pieces, and only in my turn. Only the host moves the quiz on, or ends
+   my turn for me.
+7. Nothing that a spectator does changes the players' game, and nobody else sees their guess before
+   the answer.
+8. Nobody gets my place without my key.
+9. A cut, an offer or a sale changes no piece but the one that it names.
 
 ## Other rules
 - A room holds 12 players, 200 spectators and 100 questions that have yet to be asked. The host may
