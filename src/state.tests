@@ -38,3 +38,45 @@ test "a client that has been sent away is no longer listened to" {
 
   expect state.rooms.at("pub") == before
 }
+
+fn State.send(edit self, id: ClientId, line: Str) {
+  var tx = Tx.for_test()
+  @run(edit tx, id, commands.parse(line) else panic("it's a command"))
+}
+
+// Enters a room, and returns the line that gets the place back.
+fn State.enter_by(edit self, id: ClientId, line: Str) -> Text {
+  @send(id, line)
+  rest = copy @take_output(id).text.cut_text("send: ").1 else panic("there's no key")
+  rest.cut('\n').0
+}
+
+test "a member who comes and goes over and over can't get a slow reader dropped" {
+  var state = State {}, tx = Tx.for_test()
+  host = state.open("pub")
+  var id = state.connect()
+  resume = state.enter_by(id, "{each("join", "watch")} pub sixteen-letters_")
+  for _ in 0..5000 {
+    state.disconnect(edit tx, id)
+    id = state.connect()
+    state.send(id, resume)
+  }
+
+  expect not state.take_output(host).is_last
+}
+
+test "a rival who offers a piece over and over can't get a slow reader dropped" {
+  var state = State {}
+  host = state.open("pub")
+  ann = state.connect()
+  state.send(ann, "join pub ann")
+  for line in ["question One? | 1 9 | 1 | Odd", "next"] { state.send(host, line) }
+  state.send(ann, "guess 1")
+  for _ in 0..2 { state.send(host, "next") }
+  for price in 0..5000 {
+    state.send(ann, "offer 1 {price}") catch _ {}
+    _ = state.take_output(ann)
+  }
+
+  expect not state.take_output(host).is_last
+}
