@@ -103,8 +103,15 @@ spec fn Room.follows_connection(self, before: Room, name: Str, client: ClientId?
     and identical(self, Room { ..before, members: @members })
 }
 
+// Nobody else hears a spectator leave or come back.
+spec fn Room.is_discreet(self, name: Str, messages: [Message]) -> Bool {
+  @members.get(name)?.role is not some(:spectator)
+    or every message in messages { @is_just_for(name, message) }
+}
+
 pub fn Room.reconnect(edit self, name: Str, client: ClientId) -> List<Message> {
   claim @follows_connection(old self, name, client)
+  claim @is_discreet(name, result)
 
   @members[name].client = client
   catch_up: List<Message> = [
@@ -116,6 +123,7 @@ pub fn Room.reconnect(edit self, name: Str, client: ClientId) -> List<Message> {
 
 pub fn Room.disconnect(edit self, name: Str) -> List<Message> {
   claim @follows_connection(old self, name, none)
+  claim @is_discreet(name, result)
 
   @members[name].client = none
   [@to_everyone("{name} has left.")]

@@ -80,3 +80,79 @@ test "a rival who offers a piece over and over can't get a slow reader dropped" 
 
   expect not state.take_output(host).is_last
 }
+
+// ## Flooding
+
+// A member who may send anything. `id` is their latest connection.
+data Pest { name: Text, resume: Text, id: ClientId }
+
+// Every verb has a line, so that a new command is tried too. Ann holds piece 1 and Bo piece 2.
+fn Pest.line(self, verb: commands.Verb, attempt: Int) -> Text {
+  piece = if @name == "bo" { 2 } else { 1 }
+  match verb {
+    :host => "host pub"
+    :join | :watch => "{verb.name} pub {@name}-{attempt}"
+    :resume => @resume
+    :question => "question One? | 1 9 | 1 | Odd"
+    :guess => "guess {attempt % 40 + 1}"
+    :cut => "cut {piece} 5"
+    :offer => "offer {piece} {attempt % 2}"
+    :withdraw => "withdraw {piece}"
+    :buy => "buy {3 - piece} {attempt % 2}"
+    :next | :skip | :done | :board | :scores | :help | :quit => verb.name
+  }
+}
+
+// A resume comes on a new connection, and so does whatever follows a `quit`.
+fn State.pester(edit self, edit pest: Pest, verb: commands.Verb, attempt: Int) {
+  var tx = Tx.for_test()
+  if verb is :resume or @take_output(pest.id).is_last {
+    @disconnect(edit tx, pest.id)
+    pest.id = @connect()
+  }
+
+  before = self
+  @send(pest.id, pest.line(verb, attempt)) catch _ { self = before }
+}
+
+type HostSteps = Int where 0 <= it <= 6
+
+test "whatever the members keep sending, the room goes quiet until the host moves on" (
+  steps: HostSteps,
+  verbs: [commands.Verb; 3],
+) {
+  var state = State {}, pests = List<Pest>()
+  for (name, line) in [
+    ("host", "host pub"),
+    ("ann", "join pub ann"),
+    ("bo", "join pub bo"),
+    ("di", "watch pub di"),
+  ] {
+    id = state.connect()
+    pests.push(Pest { name, resume: state.enter_by(id, line), id })
+  }
+
+  bystander = state.connect()
+  state.send(bystander, "watch pub cy")
+  state.send(pests[0].id, "question How many? | 1 40 | 7 | First | Second")
+  script: List<Str> = ["next", "next", "next", "skip ann", "skip bo", "next"]
+  for at, line in script[..steps] {
+    state.send(pests[0].id, line)
+    if at == 0 {
+      for player in pests[1..3] { state.send(player.id, "guess 1 10") }
+    }
+  }
+
+  // That's more attempts than there are seats, since each newcomer is announced.
+  for attempt in 0..220 {
+    for edit pest in pests {
+      for verb in verbs {
+        if pest.name == "host" and verb is :next | :skip { continue }
+        state.pester(edit pest, verb, attempt)
+      }
+    }
+
+    heard = state.take_output(bystander).text
+    if attempt > 200 { expect heard == "" }
+  }
+}
