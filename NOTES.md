@@ -35,6 +35,7 @@
 - A player who didn't guess has no piece, but may buy. One who holds no piece when their turn comes
   is passed over. The first turn moves on by one seat with each hint and each question.
 - Trading starts at the first hint, and there are turns after the last hint too.
+- A turn has up to 120 offers and withdrawals, which is more than a question can have pieces.
 - A price may be 0. Cutting a piece ends its offer, and gives both parts new numbers.
 - A player with several correct pieces is paid for each, and counts as one rival to the others.
 - The quarter that a range may cover is rounded up. Players who are level share a place.

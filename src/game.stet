@@ -9,12 +9,17 @@ import ./refusals { Refusal }
 
 const max_upcoming = 100
 
+// Everyone hears of each offer and withdrawal, so without a limit a player could flood the room.
+// This is enough to offer every piece that a question can have.
+const max_pricings = 120
+
 type Round {
   question: Frozen<Question>,
   sealed: Map<Text, Range>?,  // the players' ranges until they're all shown, and then none
   hints_shown: Size = 0,
   turns: List<Text> = [],  // who has yet to finish a turn before the next hint, in order
   has_cut: Bool = false,   // whether the first of those has made their cut
+  pricings: Size = 0,      // how many offers and withdrawals they've made in this turn
 }
   claim @hints_shown <= @question.hints.size
 
@@ -149,7 +154,10 @@ pub spec fn Game.allows(self, player: Str, move: Move) -> Bool {
   match move {
     :cut(piece, last) =>
       is_turn and @round?.has_cut == false and @market.may_cut(player, piece, last)
-    :offer(piece, _) | :withdraw(piece) => is_turn and @market.may_price(player, piece)
+    :offer(piece, _) | :withdraw(piece) => is_turn
+      and @round is some(round)
+      and round.pricings < 120
+      and @market.may_price(player, piece)
     :buy(piece, price) => @market.may_buy(player, piece, price)
     :done => is_turn
   }
@@ -166,15 +174,18 @@ pub spec fn Game.follows_move(self, before: Game, player: Str, move: Move) -> Bo
   }
 }
 
-// Only `done` ends a turn, and only a cut uses up the turn's cut.
+// Only `done` ends a turn, only a cut uses up the turn's cut, and each offer or withdrawal counts.
 pub spec fn Game.keeps_turns(self, before: Game, move: Move) -> Bool {
   opaque
   if move is :done { return @follows_turn(before) }
-  @round?.turns == before.round?.turns
-    and @round?.has_cut == if move is :cut(_, _) { some(true) } else { before.round?.has_cut }
+  round = @round else return before.round is none
+  earlier = before.round else return false
+  round.turns == earlier.turns
+    and round.has_cut == (earlier.has_cut or move is :cut(_, _))
+    and round.pricings == earlier.pricings + Int(move is :offer(_, _) | :withdraw(_))
 }
 
-// The turn has gone to the next in line who holds a piece, and they have yet to cut.
+// The turn has gone to the next in line who holds a piece, and they have yet to cut or offer.
 spec fn Game.follows_turn(self, before: Game) -> Bool {
   round = @round else return false
   line = before.round?.turns else return false
@@ -182,6 +193,7 @@ spec fn Game.follows_turn(self, before: Game) -> Bool {
   passed >= 1
     and round.turns == line[passed..]
     and not round.has_cut
+    and round.pricings == 0
     and (every at in 1..passed { not @has_piece(line[at]) })
     and (round.turns.is_empty() or @has_piece(round.turns[0]))
 }
@@ -210,11 +222,11 @@ pub fn Game.play(edit self, player: Str, move: Move) -> Trade {
       :was_cut(left, right)
     }
     :offer(piece, price) => {
-      @market.set_price(player, piece, price)
+      @set_price(player, piece, price)
       :offered(piece, price)
     }
     :withdraw(piece) => {
-      @market.set_price(player, piece, none)
+      @set_price(player, piece, none)
       :withdrawn(piece)
     }
     :buy(piece, price) => :bought(piece, price, @market.buy(player, piece, price))
@@ -223,6 +235,12 @@ pub fn Game.play(edit self, player: Str, move: Move) -> Trade {
       :turn_ended
     }
   }
+}
+
+fn Game.set_price(edit self, player: Str, piece: Int, price: Price?) {
+  if @open_round().pricings >= max_pricings { fail Refusal.too_many_pricings(max_pricings) }
+  @market.set_price(player, piece, price)
+  @open_round().pricings += 1
 }
 
 // Going first and going last both have their uses, so each hint and each question moves the start
@@ -247,6 +265,7 @@ fn Game.give_turns(edit self, players: [Text]) {
   edit round = @open_round()
   round.turns = players[(first else players.size)..]
   round.has_cut = false
+  round.pricings = 0
 }
 
 // ## The host's steps

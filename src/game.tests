@@ -84,6 +84,22 @@ test "a player cuts once and offers in their turn, and buys at any time" {
   expect game.play("bo", :cut(4, 250)) == :was_cut(5, 6)
 }
 
+test "a turn has 120 offers and withdrawals, and using them up costs nothing else" {
+  var game = trading_game()
+  expect game.play("ann", :offer(2, 5)) fails :not_your_piece
+  for price in 1..=60 {
+    _ = game.play("ann", :withdraw(1))
+    _ = game.play("ann", :offer(1, price))
+  }
+
+  expect game.play("ann", each(:offer(1, 5), :withdraw(1))) fails :too_many_pricings(120)
+  expect game.market.pieces[1].price == 60
+  expect game.play("ann", :cut(1, 200)) == :was_cut(3, 4)
+  if each(true, false) { _ = game.play("ann", :done) } else { _ = game.skip("ann") }
+  for price in 1..=120 { _ = game.play("bo", :offer(2, price)) }
+  expect game.play("ann", :buy(2, 120)) == :bought(2, 120, "bo")
+}
+
 test "a cut ends the offer of that piece alone" {
   var game = trading_game()
   _ = game.play("ann", :offer(1, 60))

@@ -21,6 +21,7 @@ spec fn Round.looks_like(self, twin: Round) -> Bool {
     and @question.hints[..@hints_shown] == twin.question.hints[..@hints_shown]
     and @turns == twin.turns
     and @has_cut == twin.has_cut
+    and @pricings == twin.pricings
     and match (@sealed, twin.sealed) {
       (some(sealed), some(twin_sealed)) => every player: Text {
         sealed.has(player) == twin_sealed.has(player)

@@ -39,6 +39,7 @@ pub type Refusal =
   | players_only
   | not_your_turn
   | already_cut
+  | too_many_pricings(Int)
   | turn_is_open(Text)
   | negative_price
   | host_cannot_guess
@@ -82,6 +83,7 @@ pub fn Refusal.explanation(self) -> Text {
     :players_only => "only a player can do that."
     :not_your_turn => "it isn't your turn."
     :already_cut => "you get one cut in each turn."
+    :too_many_pricings(limit) => "you get {limit} offers and withdrawals in each turn."
     :turn_is_open(player) => "it's {player}'s turn. `skip {player}` ends it."
     :negative_price => "a price can't be negative."
     :host_cannot_guess => "you know the answer."

@@ -59,6 +59,7 @@ pub fn acting_keeps_secrets(
     some(:answer) => check_answer(edit room, edit twin, name, action)
     none => match action {
       :host(_) => check_order(edit room, edit twin, name, action)
+      :play(:offer(_, _) | :withdraw(_)) => check_pricing(edit room, edit twin, name, action)
       :play(_) => check_move(edit room, edit twin, name, action)
       :guess(_) => check_guess(edit room, edit twin, name, action)
       :board | :scores => check_look(edit room, edit twin, name, action)

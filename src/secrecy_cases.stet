@@ -72,9 +72,21 @@ fn check_order(edit room: Room, edit twin: Room, name: Str, action: Action) -> P
   proof_only(is_same and room.looks_like(twin))
 }
 
+fn check_pricing(edit room: Room, edit twin: Room, name: Str, action: Action) -> ProofOnly<Bool> {
+  proved require room.is_twin_for(twin, name, action)
+  proved require action is :play(:offer(_, _) | :withdraw(_))
+  claim result
+
+  proof game.same_view(room.game, twin.game)
+  is_same = room.hear_action(name, action) == twin.hear_action(name, action)
+  prove room.looks_like(twin)
+  proof game.same_view(room.game, twin.game)
+  proof_only(is_same and room.looks_like(twin))
+}
+
 fn check_move(edit room: Room, edit twin: Room, name: Str, action: Action) -> ProofOnly<Bool> {
   proved require room.is_twin_for(twin, name, action)
-  proved require action is :play(_)
+  proved require action is :play(:cut(_, _) | :buy(_, _) | :done)
   claim result
 
   proof game.same_view(room.game, twin.game)
