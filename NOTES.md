@@ -24,6 +24,8 @@
    the answer.
 8. Nobody gets my place without my key.
 9. A cut, an offer or a sale changes no piece but the one that it names.
+10. Nobody can bury my screen, or get me disconnected, by repeating a command. Only the host's steps
+    keep the news coming.
 
 ## Other rules
 - A room holds 12 players, 200 spectators and 100 questions that have yet to be asked. The host may
@@ -32,6 +34,8 @@
   coins to a friend. Nothing stops one person from taking several seats before then.
 - Someone who quits or is cut off keeps their name, place, pieces and offers. The game waits for
   them until the host skips them. Resuming closes their old connection.
+- The room is told when a player or the host leaves or comes back, but only 20 times for each of
+  them until the host next moves on. It's told when a spectator first joins, and no more.
 - A player who didn't guess has no piece, but may buy. One who holds no piece when their turn comes
   is passed over. The first turn moves on by one seat with each hint and each question.
 - Trading starts at the first hint, and there are turns after the last hint too.

@@ -9,6 +9,10 @@ import ./ranges { Range }
 import ./refusals { Refusal }
 import ./screens
 
+// How often the room is told of one member leaving or coming back, until the host next moves on.
+// Without a limit, a member who kept resuming could flood the room.
+const max_notices = 20
+
 pub type ClientId = distinct Int
 
 // A member keeps their place when their connection ends, and then has no client. Their key gets the
@@ -18,7 +22,12 @@ data Member { role: Role, key_hash: [u8; 32], client: ClientId? }
 // Some lines, without the last one's line ending.
 pub data Message { to: List<ClientId>, text: Text }
 
-pub type Room { members: Map<Text, Member> = Map(), game: Game = Game(), crowd: Crowd = Crowd() }
+pub type Room {
+  members: Map<Text, Member> = Map(),
+  notices: Map<Text, Int> = Map(),  // how many of `max_notices` each member has used
+  game: Game = Game(),
+  crowd: Crowd = Crowd(),
+}
 
 pub fn Room.new() -> Room { Room {} }
 
@@ -100,7 +109,7 @@ spec fn Room.follows_connection(self, before: Room, name: Str, client: ClientId?
     and (every other: Text {
       other == name or @members.get(other) == before.members.get(other)
     })
-    and identical(self, Room { ..before, members: @members })
+    and identical(self, Room { ..before, members: @members, notices: @notices })
 }
 
 // Nobody else hears a spectator leave or come back.
@@ -109,13 +118,22 @@ spec fn Room.is_discreet(self, name: Str, messages: [Message]) -> Bool {
     or every message in messages { @is_just_for(name, message) }
 }
 
+// Says that a member has left or come back. The game never waits for a spectator, so that isn't
+// news.
+fn Room.give_notice(edit self, name: Str, take text: Text) -> Message {
+  used = @notices.get(name) else 0
+  if @members[name].role is :spectator or used >= max_notices { return @to_member(name, text) }
+  @notices[name] = used + 1
+  @to_everyone(text)
+}
+
 pub fn Room.reconnect(edit self, name: Str, client: ClientId) -> List<Message> {
   claim @follows_connection(old self, name, client)
   claim @is_discreet(name, result)
 
   @members[name].client = client
   catch_up: List<Message> = [
-    @to_everyone("{name} is back."),
+    @give_notice(name, "{name} is back."),
     @to_member(name, screens.board(@game)),
   ]
   if @game.turn() is some(player) and player == name { catch_up + @turn_notice() } else { catch_up }
@@ -126,7 +144,7 @@ pub fn Room.disconnect(edit self, name: Str) -> List<Message> {
   claim @is_discreet(name, result)
 
   @members[name].client = none
-  [@to_everyone("{name} has left.")]
+  [@give_notice(name, "{name} has left.")]
 }
 
 pub fn Room.act(edit self, name: Str, action: Action) -> List<Message> {
@@ -223,6 +241,7 @@ fn Room.act_as_host(edit self, name: Str, action: HostAction) -> List<Message> {
 fn Room.follow_step(edit self, step: Step) -> List<Message> {
   var messages: List<Message> = [@to_everyone(screens.step(@game, step))]
   if step is :answer_shown(verdict) { messages += @settle_crowd(verdict) }
+  @notices.clear()
   messages + [@to_everyone(screens.prompt(@game))] + @turn_notice()
 }
 

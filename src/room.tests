@@ -379,6 +379,29 @@ test "everyone hears of each move, and a player is told when their turn comes" (
   }
 }
 
+test "the room hears a player leave and come back ten times in each step, and a spectator never" {
+  (who, times) = each((Who.host, 10), (Who.ann, 10), (Who.fan, 0))
+  var room = asked_room(7, "Second")
+  for _ in 0..2 {
+    for time in 0..12 {
+      left = Heard.told(room.disconnect(who.name))
+      back = Heard.told(room.reconnect(who.name, ClientId(Int(who))))
+      news: List<Text> = if time < times {
+        ["{who.name} has left.", "{who.name} is back."]
+      } else {
+        []
+      }
+
+      expect left.lines_for(:bo) + back.lines_for(:bo) == news
+      expect back.lines_for(who)[0] == "{who.name} is back."
+    }
+
+    // Nobody can use up another member's notices.
+    expect Heard.told(room.disconnect("cy")).lines_for(:bo) == ["cy has left."]
+    _ = room.hear(:host, room.line_for(:move_on).1)
+  }
+}
+
 test "everyone is shown each of eight hints with all the pieces, and the board keeps them" {
   var room = asked_room(7, "Second"), shown = List<Text>()
   hints = List.filled_by(8, at => "Clue {at + 1}")

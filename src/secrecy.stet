@@ -6,6 +6,7 @@ part of room
 // The rooms differ only in their games' secrets, and in their spectators' guesses.
 pub spec fn Room.looks_like(self, twin: Room) -> Bool {
   identical(@members, twin.members)
+    and @notices == twin.notices
     and @game.looks_like(twin.game)
     and identical(@crowd.points, twin.crowd.points)
 }

@@ -18,10 +18,13 @@ fn check_question(edit room: Room, edit twin: Room, name: Str, action: Action) -
   claim result
 
   proof game.same_view(room.game, twin.game)
-  is_same = room.hear_action(name, action) == twin.hear_action(name, action)
+  heard = room.hear_action(name, action)
+  twin_heard = twin.hear_action(name, action)
   prove room.looks_like(twin)
   proof game.same_view(room.game, twin.game)
-  proof_only(is_same and room.looks_like(twin))
+  prove (heard is :told(_)) == (twin_heard is :told(_))
+  prove heard is :told(_) or heard == twin_heard
+  proof_only(heard == twin_heard and room.looks_like(twin))
 }
 
 fn check_ranges(edit room: Room, edit twin: Room, name: Str, action: Action) -> ProofOnly<Bool> {
