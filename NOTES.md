@@ -54,3 +54,5 @@
   closes its connection. Any client that falls 256 KB behind is disconnected.
 - A room closes an hour after its last client leaves. The server holds 1,000 rooms, and when it's
   full, a new one replaces the one that has been deserted longest, if any is.
+- The server admits about 800 connections for each GB of its memory, and tells the next that it's
+  full. One Internet address may be held to half of them, so a full room at one venue needs 1 GB.

@@ -11,8 +11,10 @@ import ./screens
 
 const max_rooms = 1000
 const deserted_room_life = 1h
-const max_outbox_size = 256 << 10  // A client that falls further behind than this is disconnected.
 const output_added = tasks.Notify.new()
+
+// A client that falls further behind than this is disconnected.
+pub const max_outbox_size = 256 << 10
 
 data Seat { room: Text, name: Text }
 

@@ -16,6 +16,10 @@ pub const options: listener.Options = listener.Options {
   idle_timeout: 5m,
   shutdown_timeout: 4s,
   files_per_connection: 0,
+
+  // A client that stops reading holds a full outbox, the one that was being sent to it, and the
+  // connection's own buffers. The listener admits only as many of those as fit.
+  memory_per_connection: 2 * state.max_outbox_size + (128 << 10),
   limits: tasks.Limits { cpu: :per_slice(10s), memory: 8 << 20 },
 }
 
