@@ -1,4 +1,6 @@
 expect parse("  HOST   Pub ") == :enter(Entrance { room: "pub", name: "host", role: :host })
+expect parse("GUESS 1 TO 5") == :act(:guess(Range { low: 1, high: 5 }))
+expect parse("RESUME PUB 00FF") == :resume("pub", "00ff")
 expect parse("host") fails :usage("host ROOM")
 expect parse("host café") fails :bad_name
 expect parse("host seventeen-letters") fails :bad_name
