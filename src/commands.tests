@@ -25,6 +25,26 @@ test "each move and guess is read with the numbers that were written" (
   expect parse("buy {piece} {price.with_commas()}") == :act(:play(:buy(piece, price)))
 }
 
+// Every verb has a line with all the words that it can take, so that a new command is tried too.
+fn longest_line(verb: Verb) -> Text {
+  match verb {
+    :host => "host pub"
+    :join | :watch => "{verb.name} pub ann"
+    :resume => "resume pub 0123456789abcdef"
+    :question => "question 2 + 2? | 1 to 9 | 4 | 2 × 2"
+    :skip => "skip ann"
+    :guess => "guess 1 to 5"
+    :cut | :offer | :buy => "{verb.name} 1 5"
+    :withdraw => "withdraw 1"
+    :next | :done | :board | :scores | :help | :quit => verb.name
+  }
+}
+
+test "every command means the same in capitals" {
+  line = longest_line(each(Verb.all))
+  expect parse(line.upper_ascii()) == parse(line)
+}
+
 test "only `host` asks for the host's role, and only `join` for a player's" {
   name = Name(each("a", "host", "sixteen-letters_"))
   expect parse("join pub {name}") == :enter(Entrance { room: "pub", name, role: :player })
