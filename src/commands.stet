@@ -40,7 +40,7 @@ pub table Verb | form: Str                                      | purpose: Str {
   quit         | "quit"                                         | "leave"
 }
 
-fn parse_name(word: Str) -> Name { Name.of(word.lower_ascii()) else fail Refusal.bad_name }
+fn parse_name(word: Str) -> Name { Name.of(word) else fail Refusal.bad_name }
 
 fn entrance(room: Str, name: Str, role: Role) -> Command {
   :enter(Entrance { room: parse_name(room), name: parse_name(name), role })
@@ -73,7 +73,7 @@ fn parse_question(text: Str) -> Question {
   fields = text.split('|').map(field => field.trim())
   if fields.size < 4 or fields.has("") { fail Refusal.usage(Verb.question.form) }
 
-  bounds = parse_range(fields[1].words().list(), :question)
+  bounds = parse_range(fields[1].lower_ascii().words().list(), :question)
   answer = parse_number(fields[2])
   hints = fields[3..].map(hint => "{hint}")
   if not bounds.has(answer) { fail Refusal.outside_bounds(bounds) }
@@ -94,8 +94,9 @@ pub fn parse(line: [u8]) -> Command? {
   parse_arguments(verb, rest else "")
 }
 
+// Case is ignored, except in a question's text and hints.
 fn parse_arguments(verb: Verb, text: Str) -> Command {
-  match (verb, text.words().list()) {
+  match (verb, text.lower_ascii().words().list()) {
     (:host, [room]) => entrance(room, "host", :host)
     (:join, [room, name]) => entrance(room, name, :player)
     (:watch, [room, name]) => entrance(room, name, :spectator)

@@ -1,6 +1,11 @@
 expect parse("  HOST   Pub ") == :enter(Entrance { room: "pub", name: "host", role: :host })
 expect parse("GUESS 1 TO 5") == :act(:guess(Range { low: 1, high: 5 }))
 expect parse("RESUME PUB 00FF") == :resume("pub", "00ff")
+
+expect parse("QUESTION Why? | 1 9 | 5 | Odd") is some(:act(:host(:load(question))))
+  and question.text == "Why?"
+  and question.hints == ["Odd"]
+
 expect parse("host") fails :usage("host ROOM")
 expect parse("host café") fails :bad_name
 expect parse("host seventeen-letters") fails :bad_name
