@@ -22,6 +22,8 @@ type Round {
   pricings: Size = 0,      // how many offers and withdrawals they've made in this turn
 }
   claim @hints_shown <= @question.hints.size
+  // Trading starts at the first hint.
+  claim @hints_shown > 0 or @turns.is_empty()
 
 pub type Game {
   upcoming: List<Frozen<Question>> = [],  // Frozen, since every change copies its room.
@@ -246,6 +248,8 @@ fn Game.set_price(edit self, player: Str, piece: Int, price: Price?) {
 // Going first and going last both have their uses, so each hint and each question moves the start
 // on by one seat.
 fn Game.start_turns(edit self) {
+  proved require @round is some(round) and round.hints_shown > 0
+
   players = @market.coins.keys()
   first = (@asked - 1 + @open_round().hints_shown - 1) % players.size
   @give_turns(starting_from(players, first))
@@ -257,10 +261,16 @@ fn starting_from(players: [Text], first: Int) -> List<Text> {
   players[first..] + players[..first]
 }
 
-fn Game.end_turn(edit self) { @give_turns(copy @open_round().turns[1..]) }
+fn Game.end_turn(edit self) {
+  proved require @turn() is not none
+
+  @give_turns(copy @open_round().turns[1..])
+}
 
 // A player who holds no piece when their turn comes has nothing to do in it, and is passed over.
 fn Game.give_turns(edit self, players: [Text]) {
+  proved require @round is some(round) and round.hints_shown > 0
+
   first = players.find_where(player => @market.pieces.any((_, piece) => piece.owner == player))
   edit round = @open_round()
   round.turns = players[(first else players.size)..]
@@ -313,7 +323,7 @@ pub spec fn Game.allows_skip(self, named: Text?) -> Bool {
 
 // The quiz has gone on by one step. The questions are asked in order, each with no ranges sealed,
 // and each shows its ranges, then every hint in order, and then its answer. After a hint, everyone
-// who holds a piece is in line for a turn.
+// who holds a piece is in line for a turn, and the first of them has yet to cut or offer.
 pub spec fn Game.follows_course(self, before: Game) -> Bool {
   opaque
   if @asked != before.asked + Int(before.round is none) { return false }
@@ -333,6 +343,7 @@ pub spec fn Game.follows_course(self, before: Game) -> Bool {
     and round.sealed is none
     and round.hints_shown == earlier.hints_shown + Int(is_hint_due)
     and (not is_hint_due or every _, piece in @market.pieces { round.turns.has(piece.owner) })
+    and (not is_hint_due or (not round.has_cut and round.pricings == 0))
 }
 
 // Moves the quiz on, unless somebody has yet to act.
