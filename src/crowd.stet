@@ -27,17 +27,19 @@ pub fn Crowd.add_spectator(edit self, name: Str) {
   @points[name] = 0
 }
 
+// The spectator has this guess. Nobody else's has changed, and nothing has scored yet.
+pub spec fn Crowd.follows_guess(self, before: Crowd, name: Str, guess: Guess) -> Bool {
+  @guesses.get(name) == guess
+    and identical(@points, before.points)
+    and (every other: Text {
+      other == name or @guesses.get(other) == before.guesses.get(other)
+    })
+}
+
 // A later guess replaces an earlier one.
 pub fn Crowd.guess(edit self, name: Str, guess: Guess, bounds: Range) {
   claim succeeds == (bounds.low <= guess.range.low and guess.range.high <= bounds.high)
-  claim if succeeds { @guesses.get(name) == guess }
-
-  // Nobody else's guess changes, and nothing scores yet.
-  claim every other: Text {
-    other == name or @guesses.get(other) == (old @guesses).get(other)
-  }
-
-  claim identical(@points, old @points)
+  claim if succeeds { @follows_guess(old self, name, guess) } else { identical(self, old self) }
 
   if not guess.range.is_within(bounds) { fail Refusal.outside_bounds(bounds) }
   @guesses[name] = guess
@@ -51,15 +53,17 @@ spec fn Crowd.points_due(self, name: Text, answer: Int, bounds: Range) -> Int {
   prizes.stated_worth(guess.range, bounds) / (guess.hints_seen + 1)
 }
 
+// Each spectator has scored for their own guess, if it's correct, and only once.
+pub spec fn Crowd.follows_settling(self, before: Crowd, answer: Number, bounds: Range) -> Bool {
+  @guesses.is_empty()
+    and (every name, points in before.points {
+      @points.get(name) is some(total) and total == points + before.points_due(name, answer, bounds)
+    })
+}
+
 // Returns a score for each guess, best first.
 pub fn Crowd.settle(edit self, answer: Number, bounds: Range) -> List<Score> {
-  // Each spectator scores for their own guess, if it's correct, and only once.
-  claim every name, points in old @points {
-    @points.get(name) is some(total)
-      and total == points + (old self).points_due(name, answer, bounds)
-  }
-
-  claim @guesses.is_empty()
+  claim @follows_settling(old self, answer, bounds)
 
   scores = @guesses.map((name, guess) => {
     Score {

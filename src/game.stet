@@ -49,6 +49,12 @@ pub spec fn Game.has_questions_of(self, before: Game) -> Bool {
   @upcoming == before.upcoming and @round?.question == before.round?.question
 }
 
+// The open question, and how many of its hints have been shown.
+pub spec fn Game.open_question(self) -> (Frozen<Question>, Size)? {
+  round = try @round
+  (round.question, round.hints_shown)
+}
+
 // ## What everyone may see
 
 // The market stays open after the last turn, so that the last player's offers can be bought too.

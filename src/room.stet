@@ -178,6 +178,25 @@ pub fn Room.act(edit self, name: Str, action: Action) -> List<Message> {
     succeeds == (old @game).allows_guess(range) and (fails or @game.sealed_range(name) == range)
   }
 
+  // A spectator's guess is accepted just when it's within the open question's bounds, and is sealed
+  // with the number of hints that it followed.
+  claim if action is :guess(range) and (old @members).get(name)?.role is some(:spectator) {
+    if (old @game).open_question() is some((question, hints_seen)) {
+      succeeds == (question.bounds.low <= range.low and range.high <= question.bounds.high)
+        and (fails or @crowd.follows_guess(old @crowd, name, Guess { range, hints_seen }))
+    } else {
+      fails
+    }
+  }
+
+  // The spectators score as a question ends, by its answer. Nothing else changes their contest.
+  claim if (old @game).open_question() is some((question, _)) and @game.open_question() is none {
+    @crowd.follows_settling(old @crowd, question.answer, question.bounds)
+  } else {
+    identical(@crowd, old @crowd)
+      or (action is :guess(_) and (old @members).get(name)?.role is some(:spectator))
+  }
+
   // The host knows the answer, so they never get to guess.
   claim if action is :guess(_) and (old @members).get(name)?.role is some(:host) { fails }
 
