@@ -52,7 +52,12 @@ pub fn new() -> SharedState<State> { shared_state.new(State {}, State.visit_tabl
 pub fn output_notify(id: ClientId) -> tasks.Notify { output_added.derive(Int(id)) }
 
 fn State.deliver(edit self, edit tx: Tx, messages: [Message]) {
-  // A message reaches nobody but those that it's addressed to.
+  // A client is only sent the messages that are addressed to it.
+  claim before State.post(_, _, id, text) {
+    any message in messages { message.to.has(id) and text == Frozen.of(message.text) }
+  }
+
+  // A client that none of them is addressed to is left alone.
   claim every id: ClientId {
     messages.any(message => message.to.has(id))
       or identical(@clients.get(id), (old @clients).get(id))
@@ -68,18 +73,24 @@ fn State.deliver(edit self, edit tx: Tx, messages: [Message]) {
   }
 
   for message in messages {
-    text = Frozen.of("{message.text}\n")
-    for id in message.to {
-      edit client = @clients.at_to_edit(id)
-      if client.is_ending { continue }
-      client.outbox_size += text.size
-      client.is_ending = client.outbox_size > max_outbox_size
-      client.outbox.push_back(
-        if client.is_ending { Frozen.of("You fell too far behind.\n") } else { text }
-      )
-      tx.wake_all(output_notify(id))
-    }
+    text = Frozen.of(message.text)
+    for id in message.to { @post(edit tx, id, text) }
   }
+}
+
+fn State.post(edit self, edit tx: Tx, id: ClientId, text: Frozen<Text>) {
+  claim every other: ClientId {
+    other == id or identical(@clients.get(other), (old @clients).get(other))
+  }
+
+  edit client = @clients.at_to_edit(id)
+  if client.is_ending { return }
+  client.outbox_size += text.size + 1  // with its line ending
+  client.is_ending = client.outbox_size > max_outbox_size
+  client.outbox.push_back(
+    if client.is_ending { Frozen.of("You fell too far behind.") } else { text }
+  )
+  tx.wake_all(output_notify(id))
 }
 
 pub fn State.tell(edit self, edit tx: Tx, id: ClientId, text: Str) {
@@ -100,7 +111,7 @@ pub fn State.has_output(self, id: ClientId) -> Bool { not @clients.at(id).outbox
 pub fn State.take_output(edit self, id: ClientId) -> Output {
   edit client = @clients.at_to_edit(id)
   var text = ""
-  while client.outbox.pop_front() is some(lines) { text.add(lines) }
+  while client.outbox.pop_front() is some(lines) { text.add("{lines}\n") }
   client.outbox_size = 0
   Output { text, is_last: client.is_ending, is_seated: client.seat is not none }
 }
