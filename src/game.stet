@@ -82,6 +82,12 @@ pub fn Game.view(self) -> View? {
 
 // ## Setting up
 
+// The market has a new player, and that's all that has changed.
+pub spec fn Game.follows_joining(self, before: Game, name: Str) -> Bool {
+  @market.follows_joining(before.market, name)
+    and identical(self, Game { ..before, market: @market })
+}
+
 // A newcomer in the middle of a quiz could be an accomplice, who hands over their starting coins.
 pub fn Game.add_player(edit self, name: Str) {
   if @asked > 0 { fail Refusal.already_started }

@@ -27,16 +27,20 @@ spec fn copies(pieces: Map<Int, Piece>, player: Text, number: Int) -> Int {
     .count(piece => piece.owner == player and piece.range.low <= number <= piece.range.high)
 }
 
+// The newcomer has 500 coins. No other purse has changed, and no piece.
+pub spec fn Market.follows_joining(self, before: Market, player: Str) -> Bool {
+  @coins.get(player) == 500
+    and identical(@pieces, before.pieces)
+    and (every other: Text {
+      other == player or @coins.get(other) == before.coins.get(other)
+    })
+}
+
 pub fn Market.add_player(edit self, player: Str) {
   require not @coins.has(player)
 
   claim succeeds == ((old @coins).size < max_players)
-  claim if succeeds { @coins.get(player) == starting_coins }
-  claim every other: Text {
-    other == player or @coins.get(other) == (old @coins).get(other)
-  }
-
-  claim identical(@pieces, old @pieces)
+  claim if succeeds { @follows_joining(old self, player) } else { identical(self, old self) }
 
   if @coins.size >= max_players { fail Refusal.no_seat }
   @coins[player] = starting_coins

@@ -66,6 +66,7 @@ pub fn Room.enter(edit self, name: Name, role: Role, key: Str, client: ClientId)
         and (old @game).market.coins.size < 12)
   }
 
+  claim if succeeds and role is :player { @game.follows_joining(old @game, name) }
   claim if role is not :player { identical(@game, old @game) }
   claim if fails { identical(self, old self) }
 
