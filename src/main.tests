@@ -338,6 +338,18 @@ test "a room closes an hour after its last client leaves, and no sooner" with sc
   })
 }
 
+test "a refused entrance doesn't keep a deserted room open" with scenarios {
+  with_server(() => {
+    open_pub([])
+    close("host")
+    wait(55m, jumps: 10)
+    expect send("cy", each("join pub host", "host pub", "resume pub 00")).contains("No: ")
+    close("cy")
+    wait(10m, jumps: 10)
+    expect send("di", "watch pub di").ends_with("No: there's no room with that name.\n")
+  })
+}
+
 test "help lists the commands for whoever asks" with scenarios {
   with_server(() => {
     expect receive("stranger").starts_with("THE NARROWEST ANSWER\n  host ROOM")
