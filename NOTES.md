@@ -1,8 +1,19 @@
 # Notes
 
 ## Open questions about the spec
+- **Should the host decide who gets a seat?** Here anyone who knows or guesses a room's name may
+  enter, and a seat is never given back. So one person can join twice and pass 500 coins to
+  themselves, or take all 212 seats in a moment and leave. The host's only cure is a new room with a
+  name that's hard to guess. The alternative is a password for the room, and a way to remove
+  someone.
+- **Will the server be open to strangers?** Here it assumes not. Keys travel unencrypted, and one
+  client may open any number of rooms. Opening 1,000 takes under a second, and wipes any game whose
+  members are all cut off just then. Holding them open shuts out every other host. The alternative
+  is TLS, and a password for hosts or a limit on each address's rooms.
 - **What makes a piece contested?** Here it's the number of other players who hold a piece with the
-  answer in it when the answer is shown. A rival whose pieces are all wrong takes nothing away.
+  answer in it when the answer is shown. A rival whose pieces are all wrong takes nothing away, and
+  all of a question's correct pieces are equally contested. The alternative is to count the rivals
+  whose pieces overlap it.
 - **May a range be as wide as a player likes?** Here it may cover a quarter of the question's
   numbers. Otherwise the best play is to cover everything and cut it down as the hints arrive, and
   nobody ever needs to buy.
@@ -24,14 +35,14 @@
    the answer.
 8. Nobody gets my place without my key.
 9. A cut, an offer or a sale changes no piece but the one that it names.
-10. Nobody can bury my screen, or get me disconnected, by repeating a command. Only the host's steps
-    keep the news coming.
+10. Whatever players and spectators keep sending, the room goes quiet until the host moves on. So
+    none of them can flood me until I'm disconnected.
 
 ## Other rules
 - A room holds 12 players, 200 spectators and 100 questions that have yet to be asked. The host may
   load more at any time, even after the last answer.
 - Players can join only before the first question, so that a newcomer can't hand their starting
-  coins to a friend. Nothing stops one person from taking several seats before then.
+  coins to a friend.
 - Someone who quits or is cut off keeps their name, place, pieces and offers. The game waits for
   them until the host skips them. Resuming closes their old connection.
 - The room is told when a player or the host leaves or comes back, but only 20 times for each of
@@ -48,10 +59,12 @@
   be written `LOW to HIGH`.
 - A name is 1 to 16 of a-z, 0-9, `-` and `_`. Case is ignored in names and commands, and the host's
   name is `host`.
-- A line is at most 2,000 bytes of UTF-8, with no control characters but tabs. Blank lines and lines
+- A line is at most 2,000 bytes of UTF-8, with no control characters but tabs, and no marks that
+  change the direction of text. It's only obeyed once its newline arrives. Blank lines and lines
   that start with `#` are ignored. A question's text and hints can't contain `|`.
 - Before a client is in a room, a line that isn't a command, a wrong key or five minutes of silence
-  closes its connection. Any client that falls 256 KB behind is disconnected.
+  closes its connection. Any client that falls 256 KB behind is disconnected, and so is one that
+  reads nothing for a minute while the server is waiting to send to it.
 - A room closes an hour after its last client leaves. The server holds 1,000 rooms, and when it's
   full, a new one replaces the one that has been deserted longest, if any is.
 - The server admits about 800 connections for each GB of its memory, and tells the next that it's
