@@ -97,6 +97,9 @@ pub fn resuming_keeps_secrets(
 
   heard = room.reconnect(name, client)
   twin_heard = twin.reconnect(name, client)
+
+  // Without this step, the proof takes the prover's longer search.
+  prove room.looks_like(twin)
   proof same_board(room.game, twin.game)
   proof_only(heard == twin_heard and room.looks_like(twin))
 }
