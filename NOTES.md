@@ -1,26 +1,7 @@
 # Notes
 
 ## Open questions about the spec
-- **Should the host decide who gets a seat?** Here anyone who knows or guesses a room's name may
-  enter, and a seat is never given back. So one person can join twice and pass 500 coins to
-  themselves, or take all 212 seats in a moment and leave. The host's only cure is a new room with a
-  name that's hard to guess. The alternative is a password for the room, and a way to remove
-  someone.
-- **Will the server be open to strangers?** Here it assumes not. Keys travel unencrypted, and one
-  client may open any number of rooms. Opening 1,000 takes under a second, and wipes any game whose
-  members are all cut off just then. Holding them open shuts out every other host. The alternative
-  is TLS, and a password for hosts or a limit on each address's rooms.
-- **What makes a piece contested?** Here it's the number of other players who hold a piece with the
-  answer in it when the answer is shown. A rival whose pieces are all wrong takes nothing away, and
-  all of a question's correct pieces are equally contested. The alternative is to count the rivals
-  whose pieces overlap it.
-- **May a range be as wide as a player likes?** Here it may cover a quarter of the question's
-  numbers. Otherwise the best play is to cover everything and cut it down as the hints arrive, and
-  nobody ever needs to buy.
-- **Are answers whole numbers?** Here they are, so that a cut has an exact meaning. The host picks
-  the unit.
-- **Must a game survive a restart?** Here it doesn't. A game lives in memory, and the host keeps the
-  questions in a file.
+None.
 
 ## Rules that must always hold
 1. Cutting my range never loses a number in it, and never gives me one twice.
@@ -37,23 +18,46 @@
 9. A cut, an offer or a sale changes no piece but the one that it names.
 10. Whatever players and spectators keep sending, the room goes quiet until the host moves on. So
     none of them can flood me until I'm disconnected.
+11. Only the host can remove me, and removing someone else never changes my coins, points, pieces,
+    guess or key.
+12. Once I've been removed, neither my old key nor my old connection can act in the room or hear
+    from it, even if someone takes my name.
 
 ## Other rules
+- The server is for a network whose users are trusted. It has no passwords, no encryption and no
+  limit on one client's rooms.
+- Games live in memory, and don't survive a restart. The host keeps the questions in a file.
+- Answers are whole numbers, so that a cut has an exact meaning. The host picks the unit.
 - A room holds 12 players, 200 spectators and 100 questions that have yet to be asked. The host may
   load more at any time, even after the last answer.
 - Players can join only before the first question, so that a newcomer can't hand their starting
   coins to a friend.
-- Someone who quits or is cut off keeps their name, place, pieces and offers. The game waits for
-  them until the host skips them. Resuming closes their old connection.
+- Someone who quits or is cut off keeps their name, place, pieces and offers, unless the host
+  removes them. The game waits for them until the host skips them. Resuming closes their old
+  connection.
+- The host may remove a spectator at any time, and a player while no question is open, whether or
+  not they're connected. The host can't be removed.
+- Whoever is removed is told so, and disconnected. The host is told too, and for a player, so is
+  everyone else. Nobody is told that they've left.
+- A removed member's key becomes a wrong key, and their coins, points and guess go with them. Their
+  seat and name are free again, and whoever takes the name is a newcomer.
+- When a player is removed, the others keep their order and the seats close up. If none is left,
+  `next` is refused as in an empty room, and a quiz that has ended has no first place.
+- A locked room refuses every `join` and `watch` as locked, even one that it would have refused
+  anyway. Its members can still resume. A room starts unlocked. Only the host gets a reply to `lock`
+  or `unlock`, and it's the same if the room already was so.
 - The room is told when a player or the host leaves or comes back, but only 20 times for each of
   them until the host next moves on. It's told when a spectator first joins, and no more.
 - A player who didn't guess has no piece, but may buy. One who holds no piece when their turn comes
-  is passed over. The first turn moves on by one seat with each hint and each question.
+  is passed over. At hint H of question Q, the first turn is Q + H − 2 seats after the first seat.
 - Trading starts at the first hint, and there are turns after the last hint too.
 - A turn has up to 120 offers and withdrawals, which is more than a question can have pieces.
 - A price may be 0. Cutting a piece ends its offer, and gives both parts new numbers.
-- A player with several correct pieces is paid for each, and counts as one rival to the others.
-- The quarter that a range may cover is rounded up. Players who are level share a place.
+- A rival is another player who holds the answer when it's shown, so all of a question's correct
+  pieces are equally contested. A player with several is paid for each, and counts as one rival.
+- A player's first range covers at most a quarter of the question's numbers, rounded up. Otherwise
+  nobody would ever need to buy.
+- Players who are level share a place.
 - A spectator's guess counts from when it was last replaced.
 - Numbers are whole, within 10^15 of zero, and may have commas between thousands. A range may also
   be written `LOW to HIGH`.
