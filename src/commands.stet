@@ -16,7 +16,7 @@ pub data Entrance { room: Name, name: Name, role: Role }
 
 // What a member does in their room.
 pub type Action = host(HostAction) | guess(Range) | play(Move) | board | scores
-pub type HostAction = load(Question) | next | skip(Text?)
+pub type HostAction = load(Question) | next | skip(Text?) | lock | unlock
 
 pub type Command = enter(Entrance) | resume(room: Name, key: Text) | act(Action) | help | quit
 
@@ -28,6 +28,8 @@ pub table Verb | form: Str                                      | purpose: Str {
   question     | "question TEXT | LOW HIGH | ANSWER | HINT ..." | "load a question"
   next         | "next"                                         | "move the quiz on"
   skip         | "skip [NAME]"                                  | "end the guessing, or NAME's turn"
+  lock         | "lock"                                         | "let nobody else join or watch"
+  unlock       | "unlock"                                       | "let them in again"
   guess        | "guess LOW HIGH"                               | "seal a range, or replace it"
   cut          | "cut PIECE NUMBER"                             | "split a piece just after NUMBER"
   offer        | "offer PIECE PRICE"                            | "put a piece up for sale"
@@ -105,6 +107,8 @@ fn parse_arguments(verb: Verb, text: Str) -> Command {
     (:next, []) => :act(:host(:next))
     (:skip, []) => :act(:host(:skip(none)))
     (:skip, [name]) => :act(:host(:skip(parse_name(name))))
+    (:lock, []) => :act(:host(:lock))
+    (:unlock, []) => :act(:host(:unlock))
     (:guess, words) => :act(:guess(parse_range(words, verb)))
     (:cut, [piece, last]) => :act(:play(:cut(parse_number(piece), parse_number(last))))
     (:offer, [piece, price]) => :act(:play(:offer(parse_number(piece), parse_price(price))))

@@ -41,7 +41,7 @@ fn longest_line(verb: Verb) -> Text {
     :guess => "guess 1 to 5"
     :cut | :offer | :buy => "{verb.name} 1 5"
     :withdraw => "withdraw 1"
-    :next | :done | :board | :scores | :help | :quit => verb.name
+    :next | :lock | :unlock | :done | :board | :scores | :help | :quit => verb.name
   }
 }
 

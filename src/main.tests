@@ -417,6 +417,80 @@ test "a shutdown doesn't wait for an idle client" with scenarios {
   })
 }
 
+// ## Who has a seat
+
+const regulars: List<Str> = ["host", "ann", "bo", "cy", "di"]
+
+// Ann, Bo and Cy play, Di watches, two questions are loaded, and nobody has anything to read.
+// Returns the line that gets each place back.
+fn fill_pub() -> Map<Text, Text> {
+  var resumes = Map<Text, Text>()
+  resumes["host"] = enter("host", "host pub")
+  for name in ["ann", "bo", "cy"] { resumes[name] = enter(name, "join pub {name}") }
+  resumes["di"] = enter("di", "watch pub di")
+  for _ in 0..2 {
+    _ = send("host", "question Bones? | 1 1000 | 206 | Even | Over 100")
+  }
+
+  catch_up()
+  resumes
+}
+
+fn catch_up() {
+  for name in regulars { _ = receive(name) }
+}
+
+test "a locked room lets in no newcomer, but its members can resume" with scenarios {
+  with_server(() => {
+    resumes = fill_pub()
+    for _ in 0..2 { expect send("host", "lock") == "The room is locked.\n" }
+    _ = receive("eve")
+    for line in ["join pub eve", "watch pub eve", "join pub ann"] {
+      expect send("eve", line) == "No: the host has locked the room.\n"
+    }
+
+    for name in regulars { expect receive(name) == "" }
+    close("ann")
+    expect send("ann", resumes["ann"]).contains("ann is back.")
+
+    catch_up()
+    for _ in 0..2 { expect send("host", "unlock") == "The room is unlocked.\n" }
+    for name in regulars { expect receive(name) == "" }
+    expect send("eve", "watch pub eve").contains("Welcome, eve.")
+  })
+}
+
+test "a lock lasts as the quiz moves on and the host comes and goes, and is one room's alone"
+    with scenarios {
+  with_server(() => {
+    resumes = fill_pub()
+    _ = send("host", "lock\nnext")
+    close("host")
+    _ = send("host", resumes["host"])
+    expect send("eve", "{each("join", "watch")} pub eve")
+      .ends_with("No: the host has locked the room.\n")
+
+    _ = send("other", "host club")
+    expect send("eve", "join club eve").contains("Welcome, eve.")
+  })
+}
+
+test "only the host has the commands for seats, or sees them in `help`" with scenarios {
+  with_server(() => {
+    _ = fill_pub()
+    (line, form) = each(("lock", "lock"), ("unlock", "unlock"))
+    expect send("host", "help").contains("\n  {form} ")
+    for name in ["ann", "di"] {
+      expect send(name, line) == "No: only the host can do that.\n"
+    }
+
+    expect send("eve", line).ends_with("No: you aren't in a room yet.\n")
+    for name in regulars { expect receive(name) == "" }
+    for name in ["ann", "di", "eve"] { expect not send(name, "help").contains("\n  {form} ") }
+    expect send("eve", "join pub eve").contains("Welcome, eve.")
+  })
+}
+
 // ## Secrets
 // Two rooms play the same game, but for one secret. Until its time, nobody who doesn't already know
 // it may be sent a byte that differs.

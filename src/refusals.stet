@@ -44,6 +44,7 @@ pub type Refusal =
   | negative_price
   | host_cannot_guess
   | wrong_key
+  | room_locked
 
 pub fn Refusal.explanation(self) -> Text {
   match self {
@@ -88,5 +89,6 @@ pub fn Refusal.explanation(self) -> Text {
     :negative_price => "a price can't be negative."
     :host_cannot_guess => "you know the answer."
     :wrong_key => "that key isn't for this room."
+    :room_locked => "the host has locked the room."
   }
 }

@@ -25,6 +25,7 @@ pub data Message { to: List<ClientId>, text: Text }
 pub type Room {
   members: Map<Text, Member> = Map(),
   notices: Map<Text, Int> = Map(),  // how many of `max_notices` each member has used
+  is_locked: Bool = false,
   game: Game = Game(),
   crowd: Crowd = Crowd(),
 }
@@ -70,6 +71,7 @@ pub fn Room.enter(edit self, name: Name, role: Role, key: Str, client: ClientId)
   claim if role is not :player { identical(@game, old @game) }
   claim if fails { identical(self, old self) }
 
+  if @is_locked { fail Refusal.room_locked }
   if @members.has(name) { fail Refusal.name_taken }
   match role {
     :host => {}
@@ -255,6 +257,10 @@ fn Room.act_as_host(edit self, name: Str, action: HostAction) -> List<Message> {
     }
     :next => @follow_step(@game.next())
     :skip(named) => @follow_step(@game.skip(named))
+    :lock | :unlock => {
+      @is_locked = action is :lock
+      [@to_member(name, if @is_locked { "The room is locked." } else { "The room is unlocked." })]
+    }
   }
 }
 

@@ -28,7 +28,7 @@ pub fn greeting() -> Text {
 pub fn help(role: Role?) -> Text {
   verbs: List<Verb> = match role {
     none => [:host, :join, :watch, :resume]
-    some(:host) => [:question, :next, :skip, :board, :scores]
+    some(:host) => [:question, :next, :skip, :lock, :unlock, :board, :scores]
     some(:player) => [:guess, :cut, :offer, :withdraw, :done, :buy, :board, :scores]
     some(:spectator) => [:guess, :board, :scores]
   }

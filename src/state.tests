@@ -99,7 +99,7 @@ fn Pest.line(self, verb: commands.Verb, attempt: Int) -> Text {
     :offer => "offer {piece} {attempt % 2}"
     :withdraw => "withdraw {piece}"
     :buy => "buy {3 - piece} {attempt % 2}"
-    :next | :skip | :done | :board | :scores | :help | :quit => verb.name
+    :next | :skip | :lock | :unlock | :done | :board | :scores | :help | :quit => verb.name
   }
 }
 
