@@ -16,7 +16,7 @@ pub data Entrance { room: Name, name: Name, role: Role }
 
 // What a member does in their room.
 pub type Action = host(HostAction) | guess(Range) | play(Move) | board | scores
-pub type HostAction = load(Question) | next | skip(Text?) | lock | unlock
+pub type HostAction = load(Question) | next | skip(Text?) | remove(Text) | lock | unlock
 
 pub type Command = enter(Entrance) | resume(room: Name, key: Text) | act(Action) | help | quit
 
@@ -28,6 +28,7 @@ pub table Verb | form: Str                                      | purpose: Str {
   question     | "question TEXT | LOW HIGH | ANSWER | HINT ..." | "load a question"
   next         | "next"                                         | "move the quiz on"
   skip         | "skip [NAME]"                                  | "end the guessing, or NAME's turn"
+  remove       | "remove NAME"                                  | "take a player or a spectator out"
   lock         | "lock"                                         | "let nobody else join or watch"
   unlock       | "unlock"                                       | "let them in again"
   guess        | "guess LOW HIGH"                               | "seal a range, or replace it"
@@ -107,6 +108,7 @@ fn parse_arguments(verb: Verb, text: Str) -> Command {
     (:next, []) => :act(:host(:next))
     (:skip, []) => :act(:host(:skip(none)))
     (:skip, [name]) => :act(:host(:skip(parse_name(name))))
+    (:remove, [name]) => :act(:host(:remove(parse_name(name))))
     (:lock, []) => :act(:host(:lock))
     (:unlock, []) => :act(:host(:unlock))
     (:guess, words) => :act(:guess(parse_range(words, verb)))

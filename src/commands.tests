@@ -37,7 +37,7 @@ fn longest_line(verb: Verb) -> Text {
     :join | :watch => "{verb.name} pub ann"
     :resume => "resume pub 0123456789abcdef"
     :question => "question 2 + 2? | 1 to 9 | 4 | 2 × 2"
-    :skip => "skip ann"
+    :skip | :remove => "{verb.name} ann"
     :guess => "guess 1 to 5"
     :cut | :offer | :buy => "{verb.name} 1 5"
     :withdraw => "withdraw 1"

@@ -27,6 +27,12 @@ pub fn Crowd.add_spectator(edit self, name: Str) {
   @points[name] = 0
 }
 
+// The others keep their order, which is how those who are level are listed.
+pub fn Crowd.remove_spectator(edit self, name: Str) {
+  @points.retain((other, _) => other != name)
+  @guesses.retain((other, _) => other != name)
+}
+
 // The spectator has this guess. Nobody else's has changed, and nothing has scored yet.
 pub spec fn Crowd.follows_guess(self, before: Crowd, name: Str, guess: Guess) -> Bool {
   @guesses.get(name) == guess

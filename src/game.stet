@@ -94,6 +94,12 @@ pub fn Game.add_player(edit self, name: Str) {
   @market.add_player(name)
 }
 
+// During a question, the others' turns, trades and prizes depend on who is playing.
+pub fn Game.remove_player(edit self, name: Str) {
+  if @round is not none { fail Refusal.question_is_open }
+  @market.remove_player(name)
+}
+
 // The question has gone to the back of the queue, and that's all that has changed.
 pub spec fn Game.follows_loading(self, before: Game, question: Question) -> Bool {
   @upcoming == before.upcoming + [Frozen.of(question)]

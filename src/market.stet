@@ -46,6 +46,13 @@ pub fn Market.add_player(edit self, player: Str) {
   @coins[player] = starting_coins
 }
 
+// The others keep their order.
+pub fn Market.remove_player(edit self, player: Str) {
+  proved require @pieces.is_empty()
+
+  @coins.retain((other, _) => other != player)
+}
+
 // Gives a player a new piece, and returns its id.
 fn Market.deal(edit self, player: Str, range: Range) -> Int {
   require @coins.has(player)

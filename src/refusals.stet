@@ -45,6 +45,9 @@ pub type Refusal =
   | host_cannot_guess
   | wrong_key
   | room_locked
+  | no_such_member
+  | host_cannot_be_removed
+  | question_is_open
 
 pub fn Refusal.explanation(self) -> Text {
   match self {
@@ -90,5 +93,8 @@ pub fn Refusal.explanation(self) -> Text {
     :host_cannot_guess => "you know the answer."
     :wrong_key => "that key isn't for this room."
     :room_locked => "the host has locked the room."
+    :no_such_member => "nobody in the room has that name."
+    :host_cannot_be_removed => "the host can't be removed."
+    :question_is_open => "a player can't be removed while a question is open."
   }
 }

@@ -103,7 +103,7 @@ pub fn Room.is_deserted(self) -> Bool { @members.all((_, member) => member.clien
 
 pub fn Room.role_of(self, name: Str) -> Role { @members[name].role }
 
-pub fn Room.client_of(self, name: Str) -> ClientId? { @members[name].client }
+pub fn Room.client_of(self, name: Str) -> ClientId? { @members.get(name)?.client }
 
 // The member has this client. Their role and key, the other places and the quiz are as they were.
 spec fn Room.follows_connection(self, before: Room, name: Str, client: ClientId?) -> Bool {
@@ -257,11 +257,27 @@ fn Room.act_as_host(edit self, name: Str, action: HostAction) -> List<Message> {
     }
     :next => @follow_step(@game.next())
     :skip(named) => @follow_step(@game.skip(named))
+    :remove(member) => @remove(name, member)
     :lock | :unlock => {
       @is_locked = action is :lock
       [@to_member(name, if @is_locked { "The room is locked." } else { "The room is unlocked." })]
     }
   }
+}
+
+fn Room.remove(edit self, host: Str, name: Str) -> List<Message> {
+  role = @members.get(name)?.role else fail Refusal.no_such_member
+  match role {
+    :host => fail Refusal.host_cannot_be_removed
+    :player => @game.remove_player(name)
+    :spectator => @crowd.remove_spectator(name)
+  }
+
+  farewell = @to_member(name, "The host has removed you.")
+  @members.swap_remove(name)
+  @notices.swap_remove(name)
+  news = "{name} has been removed."
+  [farewell, if role is :player { @to_everyone(news) } else { @to_member(host, news) }]
 }
 
 fn Room.follow_step(edit self, step: Step) -> List<Message> {

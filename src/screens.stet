@@ -28,7 +28,7 @@ pub fn greeting() -> Text {
 pub fn help(role: Role?) -> Text {
   verbs: List<Verb> = match role {
     none => [:host, :join, :watch, :resume]
-    some(:host) => [:question, :next, :skip, :lock, :unlock, :board, :scores]
+    some(:host) => [:question, :next, :skip, :remove, :lock, :unlock, :board, :scores]
     some(:player) => [:guess, :cut, :offer, :withdraw, :done, :buy, :board, :scores]
     some(:spectator) => [:guess, :board, :scores]
   }
@@ -112,9 +112,10 @@ pub fn prompt(game: Game) -> Text {
 }
 
 fn winners(game: Game) -> Text {
-  most = game.market.coins.values().max() else panic("a quiz that has started has a player")
+  ending = "THE END, unless the host loads more."
+  most = game.market.coins.values().max() else return ending  // The host has removed them all.
   names = game.market.coins.keys().filter(player => game.market.coins[player] == most)
-  "THE END, unless the host loads more. First place: {names.join(", ")}."
+  "{ending} First place: {names.join(", ")}."
 }
 
 fn guess_instructions(view: View) -> Text {

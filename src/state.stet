@@ -151,6 +151,13 @@ fn State.take_seat(edit self, id: ClientId, take seat: Seat) {
   @clients.at_to_edit(id).seat = seat
 }
 
+// With no seat, the client can't disturb the place's next owner as its connection ends.
+fn State.oust(edit self, id: ClientId) {
+  edit client = @clients.at_to_edit(id)
+  client.seat = none
+  client.is_ending = true
+}
+
 fn State.open_room(edit self, name: Str) {
   if @rooms.has(name) { fail Refusal.room_exists }
 
@@ -188,8 +195,8 @@ fn State.resume(edit self, edit tx: Tx, id: ClientId, room: Str, key: Str) {
   if not @rooms.has(room) { fail Refusal.no_such_room }
   name = @rooms.at(room).owner_of_key(key) else fail Refusal.wrong_key
   if @rooms.at(room).client_of(name) is some(replaced) {
-    @dismiss(edit tx, replaced, "You've resumed on another connection.")
-    @clients.at_to_edit(replaced).seat = none
+    @tell(edit tx, replaced, "You've resumed on another connection.")
+    @oust(replaced)
   }
 
   @take_seat(id, Seat { room, name })
@@ -255,7 +262,14 @@ pub fn State.run(edit self, edit tx: Tx, id: ClientId, command: Command) {
     :quit => @dismiss(edit tx, id, "Goodbye.")
     :act(action) => {
       Seat { room, name } = copy @clients.at(id).seat else fail Refusal.not_in_room
+      removed = if action is :host(:remove(member)) {
+        @rooms.at(room).client_of(member)
+      } else {
+        none
+      }
+
       @deliver(edit tx, @rooms.at_to_edit(room).act(name, action))
+      if removed is some(client) { @oust(client) }
     }
   }
 }

@@ -94,6 +94,7 @@ fn Pest.line(self, verb: commands.Verb, attempt: Int) -> Text {
     :join | :watch => "{verb.name} pub {@name}-{attempt}"
     :resume => @resume
     :question => "question One? | 1 9 | 1 | Odd"
+    :remove => "remove bo"
     :guess => "guess {attempt % 40 + 1}"
     :cut => "cut {piece} 5"
     :offer => "offer {piece} {attempt % 2}"
