@@ -629,6 +629,36 @@ test "a room with no player left asks no question, and still shows its board" wi
   })
 }
 
+test "a member who resumes just as they're removed is left with no connection" with scenarios {
+  with_server(() => {
+    resumes = fill_pub()
+    lines: List<(Text, Text)> = [("host", "remove bo"), ("new", resumes["bo"]), ("bo", "scores")]
+    _ = simulate(only: [], () => tasks.map(lines, ((client, line)) => send(client, line)))
+    for client in ["bo", "new"] {
+      _ = receive(client)
+      expect send(client, "scores").ends_with("No: you aren't in a room yet.\n")
+    }
+
+    expect receive("ann").trim_prefix("bo is back.\n") == "bo has been removed.\n"
+  })
+}
+
+test "of those who ask for a name just as the host frees it, one gets it" with scenarios {
+  with_server(() => {
+    _ = fill_pub()
+    lines: List<(Text, Text)> = [
+      ("host", "remove bo"),
+      ("first", "join pub bo"),
+      ("second", "watch pub bo"),
+    ]
+    replies = simulate(only: [], () => tasks.map(lines, ((client, line)) => send(client, line)))
+    late_reply = send("late", "join pub bo")
+    expect (replies + [late_reply]).count(reply => reply.contains("Welcome, bo.")) == 1
+    expect standings().count(". bo ") == 1
+    expect is_told_of_removal("bo")
+  })
+}
+
 // ## Secrets
 // Two rooms play the same game, but for one secret. Until its time, nobody who doesn't already know
 // it may be sent a byte that differs.
@@ -671,14 +701,14 @@ fn prying_lines(member: Str) -> List<Text> {
   ]
   too_wide: List<Text> = ["guess 1 251", "guess 1 500", "guess 501 1000", "guess 1 1000"]
   match member {
-    "host" => lines + too_wide
+    "host" => lines + too_wide + ["remove nobody", "lock", "unlock"]
     "di" => lines + ["next"]
     else => lines + too_wide + ["next"]
   }
 }
 
 // Plays the script in a new room. After each step every member pries and resumes, and a stranger
-// tries to join and then watches. Returns all that's sent to anyone but `knower`, step by step.
+// tries to join, watches and is removed. Returns all that's sent to anyone but `knower`, by step.
 fn overhear(room: Str, secrets: Secrets, knower: Str) -> List<Text> {
   var resumes = Map<Text, Text>()
   for (member, line) in [
@@ -704,6 +734,7 @@ fn overhear(room: Str, secrets: Secrets, knower: Str) -> List<Text> {
       ("stranger", send("{room}-stranger", "join {room} ann\nwatch {room} s{step}\nscores"))
     )
     close("{room}-stranger")
+    heard.push(("host", send("{room}-host", "remove s{step}")))
     for member, _ in resumes { heard.push((member, receive("{room}-{member}"))) }
 
     // Keys are random, so they differ from room to room.

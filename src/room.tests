@@ -402,6 +402,33 @@ test "the room hears a player leave and come back ten times in each step, and a 
   }
 }
 
+test "a newcomer doesn't inherit the notices that a removed member used up" {
+  var room = Room()
+  _ = room.enter("host", :host, "key", ClientId(Int(Who.host)))
+  for _ in 0..2 {
+    _ = room.enter("ann", :player, "key", ClientId(Int(Who.ann)))
+    expect Heard.told(room.disconnect("ann")).lines_for(:host) == ["ann has left."]
+    for _ in 0..20 { _ = room.reconnect("ann", ClientId(Int(Who.ann))) }
+    _ = room.hear(:host, "remove ann")
+  }
+}
+
+test "removing a spectator at any point leaves the room as if they'd never come" (
+  turns: List<Turn>,
+) {
+  var room = asked_room(7, "Second")
+  for input in whole_game([1, 5, 9], turns) {
+    var twin = copy room
+    _ = twin.enter("pest", :spectator, "other key", ClientId(99))
+    _ = twin.act("pest", :guess(Range { low: 7, high: 7 })) catch _ { [] }
+    expect twin.hear(:host, "remove pest").lines_for(:ann) == []
+    expect twin == room
+
+    (who, line) = room.line_for(input)
+    _ = room.hear(who, line)
+  }
+}
+
 test "everyone is shown each of eight hints with all the pieces, and the board keeps them" {
   var room = asked_room(7, "Second"), shown = List<Text>()
   hints = List.filled_by(8, at => "Clue {at + 1}")

@@ -157,3 +157,127 @@ test "whatever the members keep sending, the room goes quiet until the host move
     if attempt > 200 { expect heard == "" }
   }
 }
+
+// ## Removing
+
+// A connection that isn't being read can outlast its removal by a minute.
+test "a removed member's connection can't act, hear or leave in the name of its next owner" {
+  var state = State {}, tx = Tx.for_test()
+  host = state.open("pub")
+  id = state.connect()
+  pest = Pest { name: "bo", resume: state.enter_by(id, "{each("join", "watch")} pub bo"), id }
+  state.send(host, "remove bo")
+  newcomer = state.connect()
+  state.send(newcomer, "join pub bo")
+  for line in ["question One? | 1 40 | 1 | Odd", "next"] { state.send(host, line) }
+  for client in [host, newcomer] { _ = state.take_output(client) }
+
+  before = copy state.rooms.at("pub")
+  state.send(pest.id, pest.line(each(commands.Verb.all), 0))
+  expect state.take_output(pest.id)
+    == Output { text: "The host has removed you.\n", is_last: true, is_seated: false }
+  state.disconnect(edit tx, pest.id)
+  expect state.rooms.at("pub") == before
+  expect not state.has_output(host) and not state.has_output(newcomer)
+}
+
+// Anyone may be the host's target, and few names make it likely that one is used again.
+type Guest = ann | bo | cy
+type Pick = Int where 0 <= it <= 7
+
+// A pick chooses among the connections, or among the keys that have ever been given out.
+type Event =
+  | enter(Guest, is_player: Bool)
+  | resume(Pick)
+  | hang_up(Pick)
+  | quit(Pick)
+  | remove(Guest)
+  | lock(Bool)
+
+data Place { is_player: Bool, resume: Text, id: ClientId? }
+
+// A plain model of who has a seat in a room whose quiz has yet to start.
+data Seating {
+  places: Map<Guest, Place> = Map(),
+  resumes: List<Text> = [],
+  connections: List<ClientId> = [],
+  is_locked: Bool = false,
+}
+
+// Returns false, and undoes the change as the server does, if the line is refused.
+fn State.accepts(edit self, id: ClientId, line: Str) -> Bool {
+  before = self
+  @send(id, line) catch _ {
+    self = before
+    return false
+  }
+
+  true
+}
+
+fn Seating.follow(edit self, edit state: State, host: ClientId, event: Event) {
+  var tx = Tx.for_test()
+  match event {
+    :enter(guest, is_player) => {
+      id = state.connect()
+      is_accepted = state.accepts(id, "{if is_player { "join" } else { "watch" }} pub {guest.name}")
+      expect is_accepted == (not @is_locked and not @places.has(guest))
+      if not is_accepted { return }
+      resume =
+        copy state.take_output(id).text.lines()[0].cut_text("send: ").1 else panic("there's no key")
+      expect not @resumes.has(resume)
+      @places[guest] = Place { is_player, resume, id }
+      @resumes.push(resume)
+      @connections.push(id)
+    }
+    :resume(pick) => {
+      resume = copy @resumes.reversed().get(pick) else return
+      id = state.connect()
+      owner = @places.keys().first_where(guest => @places[guest].resume == resume)
+      expect state.accepts(id, resume) == (owner is not none)
+      if owner is some(guest) { @places[guest].id = id }
+      @connections.push(id)
+    }
+    :hang_up(pick) => {
+      id = @connections.reversed().get(pick) else return
+      state.disconnect(edit tx, id)
+      @connections.retain(other => other != id)
+      for guest in @places.keys() {
+        if @places[guest].id == id { @places[guest].id = none }
+      }
+    }
+    :quit(pick) => state.send(@connections.reversed().get(pick) else return, "quit")
+    :remove(guest) => {
+      expect state.accepts(host, "remove {guest.name}") == @places.has(guest)
+      @places.retain((other, _) => other != guest)
+    }
+    :lock(is_locked) => {
+      state.send(host, if is_locked { "lock" } else { "unlock" })
+      @is_locked = is_locked
+    }
+  }
+}
+
+test "seats, keys and connections match a plain model, as people come, go and are removed" (
+  events: List<Event>,
+) {
+  var state = State {}, model = Seating {}
+  host = state.open("pub")
+  for event in events {
+    model.follow(edit state, host, event)
+    for guest in Guest.all {
+      expect state.rooms.at("pub").client_of(guest.name) == model.places.get(guest)?.id
+    }
+
+    for id in model.connections {
+      owner = model.places.keys().first_where(guest => model.places[guest].id == id)
+      expect state.clients.at(id).seat == owner.map(guest => Seat { room: "pub", name: guest.name })
+    }
+
+    // Everyone is level, so `scores` lists the players and then the spectators as they came.
+    _ = state.take_output(host)
+    state.send(host, "scores")
+    listed = state.take_output(host).text.words().filter_map(word => Guest.from_name(word))
+    expect listed == model.places.keys().sorted_by(guest => not model.places[guest].is_player)
+  }
+}

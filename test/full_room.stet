@@ -1,6 +1,6 @@
 // Fills a room of the built server over real sockets: 12 players, 200 spectators, and 100 questions
 // with the longest lines, the widest bounds and the most hints. It then plays the first few, with a
-// cut in every turn.
+// cut in every turn, and removes everyone.
 import exec
 import net
 import settings
@@ -78,6 +78,19 @@ fn Client.wait_for_turn(edit self) -> Int {
   }
 }
 
+// Each member is still sending as they're removed, and has to get the farewell all the same.
+fn remove_all(edit host: Client, edit members: [Client], prefix: Str) {
+  for seat in 0..members.size {
+    members[seat].send("# chatter\n".repeat(1000))
+    host.send("remove {prefix}{seat}")
+    members[seat].send("# chatter\n".repeat(1000))
+    _ = host.wait_for("{prefix}{seat} has been removed.")
+    _ = members[seat].wait_for("The host has removed you.")
+    line = members[seat].connection.read_line(4000).utf8_lossy() catch :closed { continue }
+    panic("a removed member heard: {line}")
+  }
+}
+
 fn main() {
   program = Env.get("PROGRAM") else panic("PROGRAM isn't set")
   port = settings.port("PORT") else panic("PORT isn't set")
@@ -104,6 +117,12 @@ fn main() {
     line = players[0].wait_for("")
     if not line.ends_with(" {coins}") { panic("wrong coins: {line}") }
   }
+
+  host.send("lock")
+  remove_all(edit host, edit players, "p")
+  remove_all(edit host, edit spectators, "s")
+  host.send("scores")
+  _ = host.wait_for("Coins: nobody yet.")
 
   // On Windows, :term is a kill.
   stopped = exec.stop(server, :term, 10s)
