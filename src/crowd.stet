@@ -27,8 +27,21 @@ pub fn Crowd.add_spectator(edit self, name: Str) {
   @points[name] = 0
 }
 
+// The spectator's points and guess have gone, and nobody else's have changed.
+pub spec fn Crowd.follows_removal(self, before: Crowd, name: Str) -> Bool {
+  not @points.has(name)
+    and not @guesses.has(name)
+    and (every other: Text {
+      other == name
+        or (@points.get(other) == before.points.get(other)
+          and @guesses.get(other) == before.guesses.get(other))
+    })
+}
+
 // The others keep their order, which is how those who are level are listed.
 pub fn Crowd.remove_spectator(edit self, name: Str) {
+  claim @follows_removal(old self, name)
+
   @points.retain((other, _) => other != name)
   @guesses.retain((other, _) => other != name)
 }

@@ -94,8 +94,17 @@ pub fn Game.add_player(edit self, name: Str) {
   @market.add_player(name)
 }
 
+// The market has lost this player, and that's all that has changed.
+pub spec fn Game.follows_removal(self, before: Game, name: Str) -> Bool {
+  @market.follows_removal(before.market, name)
+    and identical(self, Game { ..before, market: @market })
+}
+
 // During a question, the others' turns, trades and prizes depend on who is playing.
 pub fn Game.remove_player(edit self, name: Str) {
+  claim succeeds == ((old self).open_question() is none)
+  claim if succeeds { @follows_removal(old self, name) } else { identical(self, old self) }
+
   if @round is not none { fail Refusal.question_is_open }
   @market.remove_player(name)
 }

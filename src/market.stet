@@ -46,9 +46,20 @@ pub fn Market.add_player(edit self, player: Str) {
   @coins[player] = starting_coins
 }
 
-// The others keep their order.
+// The player's purse has gone. The others have their coins and their order, and no piece has
+// changed.
+pub spec fn Market.follows_removal(self, before: Market, player: Str) -> Bool {
+  not @coins.has(player)
+    and @coins.keys() == before.coins.keys().filter(other => other != player)
+    and identical(@pieces, before.pieces)
+    and (every other: Text {
+      other == player or @coins.get(other) == before.coins.get(other)
+    })
+}
+
 pub fn Market.remove_player(edit self, player: Str) {
   proved require @pieces.is_empty()
+  claim @follows_removal(old self, player)
 
   @coins.retain((other, _) => other != player)
 }

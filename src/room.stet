@@ -59,10 +59,15 @@ pub fn Room.enter(edit self, name: Name, role: Role, key: Str, client: ClientId)
     other == name or @members.get(other) == (old @members).get(other)
   }
 
+  // A locked room lets nobody in, and says why.
+  claim if old @is_locked { fails Refusal.room_locked }
+  claim @is_locked == old @is_locked
+
   // Players join only before the first question, and no number of spectators takes their seats.
   claim if role is :player {
     succeeds
-      == (not (old @members).has(name)
+      == (not old @is_locked
+        and not (old @members).has(name)
         and old @game.asked == 0
         and (old @game).market.coins.size < 12)
   }
@@ -150,18 +155,42 @@ pub fn Room.disconnect(edit self, name: Str) -> List<Message> {
   [@give_notice(name, "{name} has left.")]
 }
 
+// A spectator may be removed at any time, and a player while no question is open.
+spec fn Room.allows_removal(self, name: Str) -> Bool {
+  match @members.get(name)?.role {
+    some(:spectator) => true
+    some(:player) => @game.open_question() is none
+    some(:host) | none => false
+  }
+}
+
+// Nothing of the member's is left, not even their key, and nothing of anyone else's has changed.
+spec fn Room.follows_removal(self, before: Room, name: Str) -> Bool {
+  not @members.has(name)
+    and not @notices.has(name)
+    and (every other: Text {
+      other == name or @members.get(other) == before.members.get(other)
+    })
+    and if before.members.get(name)?.role is some(:player) {
+      @game.follows_removal(before.game, name) and identical(@crowd, before.crowd)
+    } else {
+      @crowd.follows_removal(before.crowd, name) and identical(@game, before.game)
+    }
+}
+
 pub fn Room.act(edit self, name: Str, action: Action) -> List<Message> {
   claim if (old @members).get(name)?.role is some(:spectator) { identical(@game, old @game) }
 
-  // Nobody else hears of what a spectator does, of a question being loaded, or of a look at the
-  // board or the scores.
+  // Nobody else hears of what a spectator does, of a question being loaded, of the lock, or of a
+  // look at the board or the scores.
   claim if succeeds
       and ((old @members).get(name)?.role is some(:spectator)
-        or action is :host(:load(_)) | :board | :scores) {
+        or action is :host(:load(_) | :lock | :unlock) | :board | :scores) {
     result is [reply] and @is_just_for(name, reply)
   }
 
-  // Only the host moves the quiz on, ends someone else's turn, or changes the questions.
+  // Only the host moves the quiz on, ends someone else's turn, changes the questions, removes
+  // someone, or locks or unlocks the room.
   claim if succeeds and action is :host(_) { (old @members).get(name)?.role is some(:host) }
   claim if (old @members).get(name)?.role is not some(:host) {
     @game.progress() == (old @game).progress() and @game.has_questions_of(old @game)
@@ -192,11 +221,13 @@ pub fn Room.act(edit self, name: Str, action: Action) -> List<Message> {
     }
   }
 
-  // The spectators score as a question ends, by its answer. Nothing else changes their contest.
+  // The spectators score as a question ends, by its answer. Nothing else changes their contest,
+  // but for a guess or a removal.
   claim if (old @game).open_question() is some((question, _)) and @game.open_question() is none {
     @crowd.follows_settling(old @crowd, question.answer, question.bounds)
   } else {
     identical(@crowd, old @crowd)
+      or action is :host(:remove(_))
       or (action is :guess(_) and (old @members).get(name)?.role is some(:spectator))
   }
 
@@ -215,6 +246,8 @@ pub fn Room.act(edit self, name: Str, action: Action) -> List<Message> {
     match action {
       :host(:next) => succeeds == (old @game).allows_next()
       :host(:skip(named)) => succeeds == (old @game).allows_skip(named)
+      :host(:remove(member)) => succeeds == (old self).allows_removal(member)
+      :host(:lock | :unlock) => succeeds
       else => true
     }
   }
@@ -224,13 +257,26 @@ pub fn Room.act(edit self, name: Str, action: Action) -> List<Message> {
     @game.follows_loading(old @game, question)
   }
 
-  // Apart from moves, only the host's steps change a piece or a purse.
+  // Apart from moves, only the host's steps and removals change a piece or a purse.
   claim if succeeds and action is :host(:next | :skip(_)) { @game.follows_step(old @game) }
   claim if action is :host(:load(_)) | :guess(_) | :board | :scores {
     identical(@game.market, old @game.market)
   }
 
-  claim identical(@members, old @members)
+  // Only a removal changes who has a place, and it touches nobody but the member that it names.
+  claim if succeeds and action is :host(:remove(member)) {
+    @follows_removal(old self, member)
+  } else {
+    identical(@members, old @members)
+  }
+
+  // The lock changes just when the host says so, and then nothing else does.
+  claim if succeeds and action is :host(:lock | :unlock) {
+    identical(self, Room { ..old self, is_locked: action is :host(:lock) })
+  } else {
+    @is_locked == old @is_locked
+  }
+
   claim if fails or action is :board | :scores { identical(self, old self) }
 
   match action {

@@ -7,6 +7,7 @@ part of room
 pub spec fn Room.looks_like(self, twin: Room) -> Bool {
   identical(@members, twin.members)
     and @notices == twin.notices
+    and @is_locked == twin.is_locked
     and @game.looks_like(twin.game)
     and identical(@crowd.points, twin.crowd.points)
 }

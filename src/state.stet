@@ -26,6 +26,8 @@ data Client {
   is_ending: Bool = false,
 }
 
+spec fn Client.is_ousted(self) -> Bool { @seat is none and @is_ending }
+
 pub data Output { text: Text, is_last: Bool, is_seated: Bool }
 
 pub shared port Shared = SharedState<State>
@@ -70,6 +72,11 @@ fn State.deliver(edit self, edit tx: Tx, messages: [Message]) {
         and client.seat == before.seat
         and (client.is_ending or not before.is_ending)
     }
+  }
+
+  // A client that has been sent away hears nothing more.
+  claim every id: ClientId {
+    (old @clients).get(id)?.is_ending != true or identical(@clients.get(id), (old @clients).get(id))
   }
 
   for message in messages {
@@ -127,6 +134,11 @@ pub fn State.connect(edit self) -> ClientId {
 
 // It's safe to call this twice, as an interrupted cleanup does.
 pub fn State.disconnect(edit self, edit tx: Tx, id: ClientId) {
+  // A client with no seat, such as one that was removed, leaves without any room noticing.
+  claim if (old @clients).get(id)?.seat is none {
+    Room.disconnect never called and State.deliver never called
+  }
+
   seat = copy @clients.get(id)?.seat
   @clients.remove(id)
   Seat { room, name } = seat else return
@@ -249,6 +261,34 @@ pub fn State.run(edit self, edit tx: Tx, id: ClientId, command: Command) {
   // A connection never gets a second seat, or it would hear what's meant for both.
   claim before State.take_seat(_, _, _) {
     (old @clients).get(id) is some(client) and client.seat is none
+  }
+
+  // A removed member's connection loses its seat, and is sent away.
+  claim if succeeds
+      and command is :act(:host(:remove(member)))
+      and (old @clients).get(id) is some(sender)
+      and not sender.is_ending
+      and sender.seat is some(seat)
+      and (old @rooms).get(seat.room)?.client_of(member) is some(removed) {
+    @clients.get(removed) is some(client) and client.is_ousted()
+  }
+
+  // From then on, nothing that it sends is obeyed, and nobody's command seats it or tells it more.
+  claim if (old @clients).get(id)?.is_ending == true { identical(self, old self) }
+  claim every other: ClientId {
+    if (old @clients).get(other) is some(client) and client.is_ousted() {
+      identical(@clients.get(other), some(client))
+    }
+  }
+
+  // An action only ousts the connection of a member whom the room has agreed to remove.
+  claim before State.oust(_, ousted) {
+    if command is :act(action) {
+      action is :host(:remove(member))
+        and Room.act returned _
+        and (old @clients).get(id)?.seat is some(seat)
+        and (old @rooms).get(seat.room)?.client_of(member) == ousted
+    }
   }
 
   if @clients.at(id).is_ending { return }
