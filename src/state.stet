@@ -291,6 +291,18 @@ pub fn State.run(edit self, edit tx: Tx, id: ClientId, command: Command) {
     }
   }
 
+  // Every other client keeps the seat that it had.
+  claim if command is :act(action) {
+    every other: ClientId {
+      if (old @clients).get(other)?.seat is some(seat) {
+        @clients.get(other)?.seat == seat
+          or (action is :host(:remove(member))
+            and (old @clients).get(id)?.seat is some(host_seat)
+            and (old @rooms).get(host_seat.room)?.client_of(member) == other)
+      }
+    }
+  }
+
   if @clients.at(id).is_ending { return }
   match command {
     :enter(entrance) => @deliver(edit tx, @enter(id, entrance))
