@@ -22,6 +22,10 @@ None.
     guess or key.
 12. Once I've been removed, neither my old key nor my old connection can act in the room or hear
     from it, even if someone takes my name.
+13. My standing bids never add up to more than my coins.
+14. An accepted bid gives me exactly the numbers that I bid for, at my price, once. The cut, the
+    piece and the payment happen together or not at all.
+15. Nobody gets any of my piece unless I offered it or accepted their bid.
 
 ## Other rules
 - The server is for a network whose users are trusted. It has no passwords, no encryption and no
@@ -32,7 +36,7 @@ None.
   load more at any time, even after the last answer.
 - Players can join only before the first question, so that a newcomer can't hand their starting
   coins to a friend.
-- Someone who quits or is cut off keeps their name, place, pieces and offers, unless the host
+- Someone who quits or is cut off keeps their name, place, pieces, offers and bids, unless the host
   removes them. The game waits for them until the host skips them. Resuming closes their old
   connection.
 - The host may remove a spectator at any time, and a player while no question is open, whether or
@@ -48,11 +52,25 @@ None.
   or `unlock`, and it's the same if the room already was so.
 - The room is told when a player or the host leaves or comes back, but only 20 times for each of
   them until the host next moves on. It's told when a spectator first joins, and no more.
-- A player who didn't guess has no piece, but may buy. One who holds no piece when their turn comes
-  is passed over. At hint H of question Q, the first turn is Q + H − 2 seats after the first seat.
+- A player who didn't guess has no piece, but may buy and bid. One who holds no piece when their
+  turn comes is passed over. At hint H of question Q, the first turn is Q + H − 2 seats after the
+  first seat.
 - Trading starts at the first hint, and there are turns after the last hint too.
 - A turn has up to 120 offers and withdrawals, which is more than a question can have pieces.
 - A price may be 0. Cutting a piece ends its offer, and gives both parts new numbers.
+- A player may make 20 bids after each hint. Refused ones don't count, and `unbid` is never limited.
+- Bids are numbered from 1 in each question. A player's new bid for a piece replaces their old one
+  for it, whichever parts they're for, and has a new number.
+- A bid whose range is the whole piece is an ordinary bid. One for a part is refused unless the
+  owner can still cut before the next hint or the answer.
+- A bid and an offer never trade by themselves, and offering or withdrawing a piece ends no bid.
+- Cutting or selling a piece ends the bids for it. A bid for a part also ends once the owner has
+  used their cut, or their turn has ended. The bidder alone is then told, after the news of what
+  ended it, even if they bought the piece themselves. Nobody is told that a bid has ended if it was
+  accepted or replaced, or at a hint or the answer.
+- Held coins count in `scores`, and in the line that starts a turn. A player's `board` always says
+  how many are free, and so does the one that they get when they resume.
+- A player is shown the bids for their pieces when their turn starts, or they resume in it.
 - A rival is another player who holds the answer when it's shown, so all of a question's correct
   pieces are equally contested. A player with several is paid for each, and counts as one rival.
 - A player's first range covers at most a quarter of the question's numbers, rounded up. Otherwise
