@@ -37,6 +37,8 @@ pub table Verb | form: Str                                      | purpose: Str {
   withdraw     | "withdraw PIECE"                               | "take it off sale"
   done         | "done"                                         | "end your turn"
   buy          | "buy PIECE PRICE"                              | "take an offer, in anyone's turn"
+  bid          | "bid PIECE PRICE"                              | "bid for another player's piece"
+  unbid        | "unbid BID"                                    | "take back your bid"
   board        | "board"                                        | "see the question, hints and pieces"
   scores       | "scores"                                       | "see who's ahead"
   help         | "help"                                         | "see the rules and your commands"
@@ -116,6 +118,8 @@ fn parse_arguments(verb: Verb, text: Str) -> Command {
     (:offer, [piece, price]) => :act(:play(:offer(parse_number(piece), parse_price(price))))
     (:withdraw, [piece]) => :act(:play(:withdraw(parse_number(piece))))
     (:buy, [piece, price]) => :act(:play(:buy(parse_number(piece), parse_price(price))))
+    (:bid, [piece, price]) => :act(:play(:bid(parse_number(piece), parse_price(price))))
+    (:unbid, [bid]) => :act(:play(:unbid(parse_number(bid))))
     (:done, []) => :act(:play(:done))
     (:board, []) => :act(:board)
     (:scores, []) => :act(:scores)

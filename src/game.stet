@@ -13,13 +13,17 @@ const max_upcoming = 100
 // This is enough to offer every piece that a question can have.
 const max_pricings = 120
 
+// How many bids a player may make after each hint. Everyone hears of those too.
+const max_bids = 20
+
 type Round {
   question: Frozen<Question>,
   sealed: Map<Text, Range>?,  // the players' ranges until they're all shown, and then none
   hints_shown: Size = 0,
-  turns: List<Text> = [],  // who has yet to finish a turn before the next hint, in order
-  has_cut: Bool = false,   // whether the first of those has made their cut
-  pricings: Size = 0,      // how many offers and withdrawals they've made in this turn
+  turns: List<Text> = [],             // who has yet to finish a turn before the next hint, in order
+  has_cut: Bool = false,              // whether the first of those has made their cut
+  pricings: Size = 0,                 // how many offers and withdrawals they've made in this turn
+  bids_made: Map<Text, Int> = Map(),  // by player, since the last hint
 }
   claim @hints_shown <= @question.hints.size
   // Trading starts at the first hint.
@@ -168,6 +172,8 @@ pub type Move =
   | offer(piece: Int, price: Price)
   | withdraw(piece: Int)
   | buy(piece: Int, price: Price)
+  | bid(piece: Int, price: Price)
+  | unbid(bid: Int)
   | done
 
 pub type Trade =
@@ -175,9 +181,13 @@ pub type Trade =
   | offered(piece: Int, price: Price)
   | withdrawn(piece: Int)
   | bought(piece: Int, price: Price, seller: Text)
+  | bid_made(bid: Int)
+  | bid_taken_back(bid: Int)
   | turn_ended
 
-// Anyone may buy at any time, and the other moves have to wait for the player's turn.
+pub spec fn Game.bids_made(self, player: Str) -> Int { @round?.bids_made.get(player) else 0 }
+
+// Anyone may buy or bid at any time, and the other moves have to wait for the player's turn.
 pub spec fn Game.allows(self, player: Str, move: Move) -> Bool {
   is_turn = @round?.turns.first() is some(first) and first == player
   match move {
@@ -188,6 +198,11 @@ pub spec fn Game.allows(self, player: Str, move: Move) -> Bool {
       and round.pricings < 120
       and @market.may_price(player, piece)
     :buy(piece, price) => @market.may_buy(player, piece, price)
+    :bid(piece, price) => @round is some(round)
+      and round.hints_shown > 0
+      and @bids_made(player) < 20
+      and @market.may_bid(player, piece, price)
+    :unbid(number) => @market.bids.get(number) is some(bid) and bid.bidder == player
     :done => is_turn
   }
 }
@@ -199,6 +214,7 @@ pub spec fn Game.follows_move(self, before: Game, player: Str, move: Move) -> Bo
     :offer(piece, price) => @market.follows_pricing(before.market, piece, price)
     :withdraw(piece) => @market.follows_pricing(before.market, piece, none)
     :buy(piece, price) => @market.follows_sale(before.market, player, piece, price)
+    :bid(_, _) | :unbid(_) => @market.has_holdings_of(before.market)
     :done => identical(@market, before.market)
   }
 }
@@ -239,10 +255,7 @@ pub fn Game.play(edit self, player: Str, move: Move) -> Trade {
 
   claim if fails { identical(self, old self) }
 
-  if move is not :buy(_, _) and not (@turn() is some(turn) and turn == player) {
-    fail Refusal.not_your_turn
-  }
-
+  if move is not :buy(_, _) | :bid(_, _) | :unbid(_) { @check_turn(player) }
   match move {
     :cut(piece, last) => {
       if @open_round().has_cut { fail Refusal.already_cut }
@@ -259,6 +272,11 @@ pub fn Game.play(edit self, player: Str, move: Move) -> Trade {
       :withdrawn(piece)
     }
     :buy(piece, price) => :bought(piece, price, @market.buy(player, piece, price))
+    :bid(piece, price) => :bid_made(@bid(player, piece, price))
+    :unbid(number) => {
+      @market.unbid(player, number)
+      :bid_taken_back(number)
+    }
     :done => {
       @end_turn()
       :turn_ended
@@ -266,10 +284,26 @@ pub fn Game.play(edit self, player: Str, move: Move) -> Trade {
   }
 }
 
+fn Game.check_turn(self, player: Str) {
+  if not (@turn() is some(turn) and turn == player) { fail Refusal.not_your_turn }
+}
+
 fn Game.set_price(edit self, player: Str, piece: Int, price: Price?) {
   if @open_round().pricings >= max_pricings { fail Refusal.too_many_pricings(max_pricings) }
   @market.set_price(player, piece, price)
   @open_round().pricings += 1
+}
+
+// Returns the bid's number.
+fn Game.bid(edit self, player: Str, piece: Int, price: Price) -> Int {
+  round = @round else fail Refusal.no_question
+  if round.hints_shown == 0 { fail Refusal.no_hint_yet }
+  made = round.bids_made.get(player) else 0
+  if made >= max_bids { fail Refusal.too_many_bids(max_bids) }
+
+  number = @market.bid(player, piece, price)
+  @open_round().bids_made[player] = made + 1
+  number
 }
 
 // Going first and going last both have their uses, so each hint and each question moves the start
@@ -423,12 +457,15 @@ fn Game.show_ranges(edit self) -> Step {
   :ranges_shown
 }
 
-// The offers end, so that nobody is held to a price that they set before they knew the hint.
+// The offers and the bids end, so that nobody is held to a price that they set before they knew the
+// hint.
 fn Game.show_hint(edit self) -> Step {
   proved require @round is some(round) and round.hints_shown < round.question.hints.size
 
   @open_round().hints_shown += 1
+  @open_round().bids_made.clear()
   @market.withdraw_offers()
+  @market.end_all_bids()
   @start_turns()
   :hint_shown
 }

@@ -659,6 +659,141 @@ test "of those who ask for a name just as the host frees it, one gets it" with s
   })
 }
 
+// ## Bidding
+
+// Ann holds piece 1, Bo holds piece 2 and Cy holds none. No hint has been shown.
+fn show_ranges() -> Map<Text, Text> {
+  resumes = fill_pub()
+  _ = send("host", "next")
+  _ = send("ann", "guess 150 240")
+  _ = send("bo", "guess 190 230")
+  _ = send("host", "skip")
+  resumes
+}
+
+// The first hint is out, it's Ann's turn, and nobody has anything to read.
+fn start_bidding() {
+  _ = show_ranges()
+  _ = send("host", "next")
+  catch_up()
+}
+
+// Sends a line, and expects everyone to be sent just this news.
+fn expect_news(sender: Str, line: Str, news: Str) {
+  reply = send(sender, line)
+  for name in regulars {
+    expect (if name == sender { reply } else { receive(name) }) == "{news}\n"
+  }
+}
+
+// Sends a line, and expects it to be refused with nobody else hearing of it.
+fn expect_refusal(sender: Str, line: Str, refusal: Refusal) {
+  catch_up()
+  expect send(sender, line) == "No: {refusal.explanation()}\n"
+  for name in regulars { expect receive(name) == "" }
+}
+
+// Sends a bid, and returns the number that it's announced with.
+fn bid_number(sender: Str, line: Str) -> Int? {
+  catch_up()
+  news = send(sender, line)
+  catch_up()
+  (try news.cut_text("`accept ").1).cut(' ').0.to_int()
+}
+
+test "a player bids for another's piece, from the first hint until the answer" with scenarios {
+  with_server(() => {
+    _ = show_ranges()
+    expect_refusal("cy", "bid 1 50", :no_hint_yet)
+    _ = send("host", "next")
+    expect_refusal("cy", "bid 9 50", :no_such_piece)
+    expect_refusal("cy", "bid 1 -1", :negative_price)
+    expect_refusal("cy", "bid 1 501", :too_few_coins)
+    expect_refusal("ann", "bid 1 50", :already_yours)
+    for name in ["di", "host"] { expect_refusal(name, "bid 1 50", :players_only) }
+    expect_news(
+      "cy",
+      "bid 2 300",
+      "cy bids 300 for 190 to 230 (worth 568) of bo's piece 2. To take it: `accept 1 300`.",
+    )
+    expect standings().starts_with("Coins: 1. ann 500 1. bo 500 1. cy 500 ")
+
+    _ = send("host", "skip ann\nskip bo\nnext\nskip bo\nskip ann")
+    expect bid_number("cy", "bid 1 500") == 2
+    _ = send("host", "next")
+    expect_refusal("cy", "bid 1 50", :no_question)
+
+    // The next question's bids are numbered afresh, and no coins are still held.
+    _ = send("host", "next")
+    _ = send("ann", "guess 206")
+    _ = send("bo", "guess 206")
+    _ = send("host", "skip\nnext")
+    expect bid_number("cy", "bid 2 500") == 1
+  })
+}
+
+test "held coins can only be used for the piece that they're held for" with scenarios {
+  with_server(() => {
+    start_bidding()
+    expect bid_number("cy", "bid 1 300") == 1
+    expect_refusal("cy", "bid 2 201", :coins_are_held(300))
+    expect bid_number("cy", "bid 2 200") == 2
+    _ = send("ann", "offer 1 301")
+    expect_refusal("cy", "buy 1 301", :coins_are_held(200))
+    expect_news(
+      "ann",
+      "offer 1 300",
+      "ann offers piece 1 (150 to 240, worth 369). To take it: `buy 1 300`.",
+    )
+    expect send("cy", "buy 1 300") == "cy buys piece 1 (150 to 240, worth 369) from ann for 300.\n"
+    expect_refusal("cy", "unbid 1", :no_such_bid)
+  })
+}
+
+test "a bid is replaced or taken back, by its bidder alone" with scenarios {
+  with_server(() => {
+    start_bidding()
+    expect bid_number("cy", "bid 2 300") == 1
+    expect_news(
+      "cy",
+      "bid 2 450",
+      "cy bids 450 for 190 to 230 (worth 568) of bo's piece 2. To take it: `accept 2 450`.",
+    )
+    expect_refusal("cy", "bid 2 501", :too_few_coins)
+    expect_refusal("cy", "unbid 1", :no_such_bid)
+    for name in ["ann", "bo"] { expect_refusal(name, "unbid 2", :not_your_bid) }
+    expect_news("cy", "unbid 2", "cy takes back bid 2.")
+    expect bid_number("cy", "bid 1 500") == 3
+  })
+}
+
+test "a player has 20 bids after each hint, and can still take one back" with scenarios {
+  with_server(() => {
+    start_bidding()
+    expect_refusal("cy", "bid 1 501", :too_few_coins)
+    for number in 1..=20 { expect bid_number("cy", "bid 1 10") == number }
+    expect_refusal("cy", "bid 1 10", :too_many_bids(20))
+    expect_news("cy", "unbid 20", "cy takes back bid 20.")
+    expect_refusal("cy", "bid 1 10", :too_many_bids(20))
+    expect bid_number("bo", "bid 1 10") == 21
+
+    _ = send("host", "skip ann\nskip bo")
+    expect_refusal("cy", "bid 1 10", :too_many_bids(20))
+    _ = send("host", "next")
+    expect bid_number("cy", "bid 1 10") == 22
+  })
+}
+
+test "only the players' `help` lists the commands for bids" with scenarios {
+  with_server(() => {
+    _ = fill_pub()
+    form = each("bid PIECE PRICE", "unbid BID")
+    for name in ["host", "ann", "di", "stranger"] {
+      expect send(name, "help").contains("\n  {form} ") == (name == "ann")
+    }
+  })
+}
+
 // ## Secrets
 // Two rooms play the same game, but for one secret. Until its time, nobody who doesn't already know
 // it may be sent a byte that differs.

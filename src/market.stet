@@ -1,4 +1,6 @@
 // Who holds which pieces and how many coins. Only this module can change either.
+part bids
+
 import ./prizes { Rivals, max_players }
 import ./ranges { Number, Range }
 import ./refusals { Refusal }
@@ -13,7 +15,9 @@ pub data Piece { owner: Text, range: Range, price: Price? = none }
 pub type Market {
   pub readonly coins: Map<Text, Int> = Map(),  // by player, in the order that they joined
   pub readonly pieces: Map<Int, Piece> = Map(),
+  pub readonly bids: Map<Int, Bid> = Map(),  // those that stand, by number, oldest first
   next_id: Int = 1,
+  next_bid: Int = 1,
 }
   claim @coins.size <= max_players
   claim every _, coins in @coins { coins >= 0 }
@@ -153,6 +157,7 @@ pub fn Market.cut(edit self, player: Str, id: Int, last: Number) -> (Int, Int) {
   claim if fails { identical(self, old self) }
 
   (left, right) = @own_piece(player, id).range.cut_after(last) else fail Refusal.bad_cut
+  @end_bids_for(id)
   @pieces.swap_remove(id)
   (@deal(player, left), @deal(player, right))
 }
@@ -198,8 +203,7 @@ pub spec fn Market.may_buy(self, buyer: Str, id: Int, price: Price) -> Bool {
   @pieces.get(id) is some(piece)
     and piece.owner != buyer
     and piece.price == price
-    and @coins.get(buyer) is some(coins)
-    and price <= coins
+    and @can_pay(buyer, id, price)
 }
 
 // The piece and the payment have moved together. No coins were made or destroyed, and no other
@@ -239,8 +243,9 @@ pub fn Market.buy(edit self, buyer: Str, id: Int, price: Price) -> Text {
   if piece.owner == buyer { fail Refusal.already_yours }
   asked = piece.price else fail Refusal.not_for_sale
   if price != asked { fail Refusal.wrong_price(asked) }
-  if price > @coins[buyer] { fail Refusal.too_few_coins }
+  @check_coins(buyer, id, price)
 
+  @end_bids_for(id)
   @coins[buyer] -= price
   @coins[piece.owner] += price
   @pieces[id] = Piece { owner: buyer, range: piece.range }
@@ -308,7 +313,9 @@ pub fn Market.settle(edit self, answer: Number, bounds: Range) -> List<Payout> {
 
   payouts = @payouts(answer, bounds)
   for payout in payouts { @coins[payout.piece.owner] += payout.prize }
+  @bids.clear()
   @pieces.clear()
   @next_id = 1
+  @next_bid = 1
   payouts
 }

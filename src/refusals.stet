@@ -48,6 +48,11 @@ pub type Refusal =
   | no_such_member
   | host_cannot_be_removed
   | question_is_open
+  | no_hint_yet
+  | too_many_bids(Int)
+  | coins_are_held(Int)
+  | no_such_bid
+  | not_your_bid
 
 pub fn Refusal.explanation(self) -> Text {
   match self {
@@ -96,5 +101,10 @@ pub fn Refusal.explanation(self) -> Text {
     :no_such_member => "nobody in the room has that name."
     :host_cannot_be_removed => "the host can't be removed."
     :question_is_open => "a player can't be removed while a question is open."
+    :no_hint_yet => "bidding starts at the first hint."
+    :too_many_bids(limit) => "you get {limit} bids after each hint."
+    :coins_are_held(held) => "your bids for other pieces hold {held} of your coins."
+    :no_such_bid => "there's no such bid. `board` lists them."
+    :not_your_bid => "that bid isn't yours."
   }
 }

@@ -130,7 +130,7 @@ fn Room.winnings(self, player: Who, answer: Int) -> Int {
 fn named_piece(move: Move) -> Int? {
   match move {
     :cut(id, _) | :offer(id, _) | :withdraw(id) | :buy(id, _) => id
-    :done => none
+    :bid(_, _) | :unbid(_) | :done => none
   }
 }
 
@@ -354,6 +354,8 @@ fn announcement(who: Who, move: Move) -> (Text, Text) {
     :offer(id, price) => ("{who.name} offers piece {id} ", "`buy {id} {price}`.")
     :withdraw(id) => ("{who.name} takes piece {id} ", "off sale.")
     :buy(id, price) => ("{who.name} buys piece {id} ", " for {price}.")
+    :bid(_, price) => ("{who.name} bids {price} for ", " {price}`.")
+    :unbid(number) => ("{who.name} takes back ", "bid {number}.")
     :done => ("{who.name} is done.", ".")
   }
 }

@@ -29,7 +29,7 @@ pub fn help(role: Role?) -> Text {
   verbs: List<Verb> = match role {
     none => [:host, :join, :watch, :resume]
     some(:host) => [:question, :next, :skip, :remove, :lock, :unlock, :board, :scores]
-    some(:player) => [:guess, :cut, :offer, :withdraw, :done, :buy, :board, :scores]
+    some(:player) => [:guess, :cut, :offer, :withdraw, :done, :buy, :bid, :unbid, :board, :scores]
     some(:spectator) => [:guess, :board, :scores]
   }
 
@@ -163,6 +163,14 @@ fn piece_label(game: Game, id: Int) -> Text {
   "piece {id} ({range.text()}, worth {prizes.worth(range, open_view(game).bounds)})"
 }
 
+fn bid_line(game: Game, number: Int) -> Text {
+  bid = game.market.bids[number]
+  worth = prizes.worth(bid.range, open_view(game).bounds)
+  "{bid.bidder} bids {bid.price} for {bid.range.text()} (worth {worth}) "
+    + "of {game.market.pieces[bid.piece].owner}'s piece {bid.piece}. "
+    + "To take it: `accept {number} {bid.price}`."
+}
+
 pub fn your_turn(game: Game, player: Str) -> Text {
   "Your turn, with {game.market.coins[player].with_noun("coin", "coins")}: "
     + "`cut PIECE NUMBER` once, `offer PIECE PRICE`, then `done`."
@@ -177,6 +185,8 @@ pub fn trade(game: Game, player: Str, made: Trade) -> Text {
       "{player} offers {piece_label(game, id)}. To take it: `buy {id} {price}`."
     :withdrawn(id) => "{player} takes piece {id} off sale."
     :bought(id, price, seller) => "{player} buys {piece_label(game, id)} from {seller} for {price}."
+    :bid_made(number) => bid_line(game, number)
+    :bid_taken_back(number) => "{player} takes back bid {number}."
     :turn_ended => "{player} is done. {prompt(game)}"
   }
 }

@@ -99,7 +99,8 @@ fn Pest.line(self, verb: commands.Verb, attempt: Int) -> Text {
     :cut => "cut {piece} 5"
     :offer => "offer {piece} {attempt % 2}"
     :withdraw => "withdraw {piece}"
-    :buy => "buy {3 - piece} {attempt % 2}"
+    :buy | :bid => "{verb.name} {3 - piece} {attempt % 2}"
+    :unbid => "unbid {attempt + 1}"
     :next | :skip | :lock | :unlock | :done | :board | :scores | :help | :quit => verb.name
   }
 }
