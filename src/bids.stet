@@ -56,3 +56,27 @@ pub fn Market.unbid(edit self, bidder: Str, number: Int) {
 fn Market.end_bids_for(edit self, id: Int) { @bids.retain((_, bid) => bid.piece != id) }
 
 pub fn Market.end_all_bids(edit self) { @bids.clear() }
+
+// ## Accepting
+
+pub spec fn Market.may_accept(self, seller: Str, number: Int, price: Price) -> Bool {
+  @bids.get(number) is some(bid)
+    and @pieces.get(bid.piece) is some(piece)
+    and piece.owner == seller
+    and bid.price == price
+}
+
+pub spec fn Market.follows_acceptance(self, before: Market, number: Int) -> Bool {
+  before.bids.get(number) is some(bid) and @follows_sale(before, bid.bidder, bid.piece, bid.price)
+}
+
+// Returns the piece that's sold. The seller names the price, so that a slip in the bid's number
+// can't sell it for less.
+pub fn Market.accept(edit self, seller: Str, number: Int, price: Price) -> Int {
+  bid = @bids.get(number) else fail Refusal.no_such_bid
+  _ = @own_piece(seller, bid.piece)
+  if price != bid.price { fail Refusal.wrong_bid_price(bid.price) }
+
+  @sell(bid.piece, bid.bidder, price)
+  bid.piece
+}

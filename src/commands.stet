@@ -39,6 +39,7 @@ pub table Verb | form: Str                                      | purpose: Str {
   buy          | "buy PIECE PRICE"                              | "take an offer, in anyone's turn"
   bid          | "bid PIECE PRICE"                              | "bid for another player's piece"
   unbid        | "unbid BID"                                    | "take back your bid"
+  accept       | "accept BID PRICE"                             | "sell to a bidder"
   board        | "board"                                        | "see the question, hints and pieces"
   scores       | "scores"                                       | "see who's ahead"
   help         | "help"                                         | "see the rules and your commands"
@@ -120,6 +121,7 @@ fn parse_arguments(verb: Verb, text: Str) -> Command {
     (:buy, [piece, price]) => :act(:play(:buy(parse_number(piece), parse_price(price))))
     (:bid, [piece, price]) => :act(:play(:bid(parse_number(piece), parse_price(price))))
     (:unbid, [bid]) => :act(:play(:unbid(parse_number(bid))))
+    (:accept, [bid, price]) => :act(:play(:accept(parse_number(bid), parse_price(price))))
     (:done, []) => :act(:play(:done))
     (:board, []) => :act(:board)
     (:scores, []) => :act(:scores)

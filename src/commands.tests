@@ -30,6 +30,7 @@ test "each move and guess is read with the numbers that were written" (
   expect parse("buy {piece} {price.with_commas()}") == :act(:play(:buy(piece, price)))
   expect parse("bid {piece} {price}") == :act(:play(:bid(piece, price)))
   expect parse("unbid {number}") == :act(:play(:unbid(number)))
+  expect parse("accept {number} {price}") == :act(:play(:accept(number, price)))
 }
 
 // Every verb has a line with all the words that it can take, so that a new command is tried too.
@@ -41,7 +42,7 @@ fn longest_line(verb: Verb) -> Text {
     :question => "question 2 + 2? | 1 to 9 | 4 | 2 × 2"
     :skip | :remove => "{verb.name} ann"
     :guess => "guess 1 to 5"
-    :cut | :offer | :buy | :bid => "{verb.name} 1 5"
+    :cut | :offer | :buy | :bid | :accept => "{verb.name} 1 5"
     :withdraw | :unbid => "{verb.name} 1"
     :next | :lock | :unlock | :done | :board | :scores | :help | :quit => verb.name
   }

@@ -174,6 +174,7 @@ pub type Move =
   | buy(piece: Int, price: Price)
   | bid(piece: Int, price: Price)
   | unbid(bid: Int)
+  | accept(bid: Int, price: Price)
   | done
 
 pub type Trade =
@@ -187,7 +188,7 @@ pub type Trade =
 
 pub spec fn Game.bids_made(self, player: Str) -> Int { @round?.bids_made.get(player) else 0 }
 
-// Anyone may buy or bid at any time, and the other moves have to wait for the player's turn.
+// Anyone may buy, bid or accept at any time, and the other moves have to wait for their turn.
 pub spec fn Game.allows(self, player: Str, move: Move) -> Bool {
   is_turn = @round?.turns.first() is some(first) and first == player
   match move {
@@ -203,6 +204,7 @@ pub spec fn Game.allows(self, player: Str, move: Move) -> Bool {
       and @bids_made(player) < 20
       and @market.may_bid(player, piece, price)
     :unbid(number) => @market.bids.get(number) is some(bid) and bid.bidder == player
+    :accept(number, price) => @market.may_accept(player, number, price)
     :done => is_turn
   }
 }
@@ -215,6 +217,7 @@ pub spec fn Game.follows_move(self, before: Game, player: Str, move: Move) -> Bo
     :withdraw(piece) => @market.follows_pricing(before.market, piece, none)
     :buy(piece, price) => @market.follows_sale(before.market, player, piece, price)
     :bid(_, _) | :unbid(_) => @market.has_holdings_of(before.market)
+    :accept(number, _) => @market.follows_acceptance(before.market, number)
     :done => identical(@market, before.market)
   }
 }
@@ -255,7 +258,7 @@ pub fn Game.play(edit self, player: Str, move: Move) -> Trade {
 
   claim if fails { identical(self, old self) }
 
-  if move is not :buy(_, _) | :bid(_, _) | :unbid(_) { @check_turn(player) }
+  if move is not :buy(_, _) | :bid(_, _) | :unbid(_) | :accept(_, _) { @check_turn(player) }
   match move {
     :cut(piece, last) => {
       if @open_round().has_cut { fail Refusal.already_cut }
@@ -277,6 +280,7 @@ pub fn Game.play(edit self, player: Str, move: Move) -> Trade {
       @market.unbid(player, number)
       :bid_taken_back(number)
     }
+    :accept(number, price) => :bought(@market.accept(player, number, price), price, player)
     :done => {
       @end_turn()
       :turn_ended

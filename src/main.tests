@@ -732,6 +732,28 @@ test "a player bids for another's piece, from the first hint until the answer" w
   })
 }
 
+test "a bid for a whole piece is accepted in anyone's turn, and only once" with scenarios {
+  with_server(() => {
+    start_bidding()
+    expect bid_number("cy", "bid 2 300") == 1
+    expect_news("bo", "accept 1 300", "cy buys piece 2 (190 to 230, worth 568) from bo for 300.")
+    expect standings().starts_with("Coins: 1. bo 800 2. ann 500 3. cy 200 ")
+    expect_refusal("bo", "accept 1 300", :no_such_bid)
+    expect send("ann", "done") == "ann is done. It's cy's turn.\n"
+  })
+}
+
+test "an owner may accept a lower bid, and that ends their offer" with scenarios {
+  with_server(() => {
+    start_bidding()
+    _ = send("ann", "offer 1 50")
+    expect bid_number("cy", "bid 1 300") == 1 and bid_number("bo", "bid 1 0") == 2
+    expect send("ann", "accept 2 0") == "bo buys piece 1 (150 to 240, worth 369) from ann for 0.\n"
+    expect_refusal("cy", "buy 1 50", :not_for_sale)
+    expect_refusal("bo", "accept 1 300", :no_such_bid)
+  })
+}
+
 test "held coins can only be used for the piece that they're held for" with scenarios {
   with_server(() => {
     start_bidding()
@@ -747,6 +769,13 @@ test "held coins can only be used for the piece that they're held for" with scen
     )
     expect send("cy", "buy 1 300") == "cy buys piece 1 (150 to 240, worth 369) from ann for 300.\n"
     expect_refusal("cy", "unbid 1", :no_such_bid)
+
+    // A bid stands though its bidder has hung up.
+    close("cy")
+    expect send("bo", "accept 2 200").contains("cy buys piece 2 ")
+    _ = receive("host")
+    expect standings().starts_with("Coins: 1. ann 800 2. bo 700 3. cy 0 ")
+    expect send("host", "board").count("  cy  ") == 2
   })
 }
 
@@ -761,8 +790,12 @@ test "a bid is replaced or taken back, by its bidder alone" with scenarios {
     )
     expect_refusal("cy", "bid 2 501", :too_few_coins)
     expect_refusal("cy", "unbid 1", :no_such_bid)
+    expect_refusal("bo", "accept 1 300", :no_such_bid)
+    expect_refusal("bo", "accept 2 300", :wrong_bid_price(450))
+    for name in ["ann", "cy"] { expect_refusal(name, "accept 2 450", :not_your_piece) }
     for name in ["ann", "bo"] { expect_refusal(name, "unbid 2", :not_your_bid) }
     expect_news("cy", "unbid 2", "cy takes back bid 2.")
+    expect_refusal("bo", "accept 2 450", :no_such_bid)
     expect bid_number("cy", "bid 1 500") == 3
   })
 }
@@ -787,7 +820,7 @@ test "a player has 20 bids after each hint, and can still take one back" with sc
 test "only the players' `help` lists the commands for bids" with scenarios {
   with_server(() => {
     _ = fill_pub()
-    form = each("bid PIECE PRICE", "unbid BID")
+    form = each("bid PIECE PRICE", "unbid BID", "accept BID PRICE")
     for name in ["host", "ann", "di", "stranger"] {
       expect send(name, "help").contains("\n  {form} ") == (name == "ann")
     }

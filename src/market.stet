@@ -245,11 +245,16 @@ pub fn Market.buy(edit self, buyer: Str, id: Int, price: Price) -> Text {
   if price != asked { fail Refusal.wrong_price(asked) }
   @check_coins(buyer, id, price)
 
+  @sell(id, buyer, price)
+  piece.owner
+}
+
+fn Market.sell(edit self, id: Int, buyer: Str, price: Price) {
+  piece = @pieces[id]
   @end_bids_for(id)
   @coins[buyer] -= price
   @coins[piece.owner] += price
   @pieces[id] = Piece { owner: buyer, range: piece.range }
-  piece.owner
 }
 
 pub data Payout { piece: Piece, rivals: Rivals, prize: Int }

@@ -53,6 +53,7 @@ pub type Refusal =
   | coins_are_held(Int)
   | no_such_bid
   | not_your_bid
+  | wrong_bid_price(Int)
 
 pub fn Refusal.explanation(self) -> Text {
   match self {
@@ -106,5 +107,6 @@ pub fn Refusal.explanation(self) -> Text {
     :coins_are_held(held) => "your bids for other pieces hold {held} of your coins."
     :no_such_bid => "there's no such bid. `board` lists them."
     :not_your_bid => "that bid isn't yours."
+    :wrong_bid_price(price) => "the price of that bid is {price}."
   }
 }

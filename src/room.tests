@@ -130,7 +130,7 @@ fn Room.winnings(self, player: Who, answer: Int) -> Int {
 fn named_piece(move: Move) -> Int? {
   match move {
     :cut(id, _) | :offer(id, _) | :withdraw(id) | :buy(id, _) => id
-    :bid(_, _) | :unbid(_) | :done => none
+    :bid(_, _) | :unbid(_) | :accept(_, _) | :done => none
   }
 }
 
@@ -356,6 +356,7 @@ fn announcement(who: Who, move: Move) -> (Text, Text) {
     :buy(id, price) => ("{who.name} buys piece {id} ", " for {price}.")
     :bid(_, price) => ("{who.name} bids {price} for ", " {price}`.")
     :unbid(number) => ("{who.name} takes back ", "bid {number}.")
+    :accept(_, price) => ("", " from {who.name} for {price}.")
     :done => ("{who.name} is done.", ".")
   }
 }

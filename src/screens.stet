@@ -29,7 +29,19 @@ pub fn help(role: Role?) -> Text {
   verbs: List<Verb> = match role {
     none => [:host, :join, :watch, :resume]
     some(:host) => [:question, :next, :skip, :remove, :lock, :unlock, :board, :scores]
-    some(:player) => [:guess, :cut, :offer, :withdraw, :done, :buy, :bid, :unbid, :board, :scores]
+    some(:player) => [
+      :guess,
+      :cut,
+      :offer,
+      :withdraw,
+      :done,
+      :buy,
+      :bid,
+      :unbid,
+      :accept,
+      :board,
+      :scores,
+    ]
     some(:spectator) => [:guess, :board, :scores]
   }
 
@@ -163,6 +175,10 @@ fn piece_label(game: Game, id: Int) -> Text {
   "piece {id} ({range.text()}, worth {prizes.worth(range, open_view(game).bounds)})"
 }
 
+fn sale_line(game: Game, id: Int, price: Int, seller: Str) -> Text {
+  "{game.market.pieces[id].owner} buys {piece_label(game, id)} from {seller} for {price}."
+}
+
 fn bid_line(game: Game, number: Int) -> Text {
   bid = game.market.bids[number]
   worth = prizes.worth(bid.range, open_view(game).bounds)
@@ -184,7 +200,7 @@ pub fn trade(game: Game, player: Str, made: Trade) -> Text {
     :offered(id, price) =>
       "{player} offers {piece_label(game, id)}. To take it: `buy {id} {price}`."
     :withdrawn(id) => "{player} takes piece {id} off sale."
-    :bought(id, price, seller) => "{player} buys {piece_label(game, id)} from {seller} for {price}."
+    :bought(id, price, seller) => sale_line(game, id, price, seller)
     :bid_made(number) => bid_line(game, number)
     :bid_taken_back(number) => "{player} takes back bid {number}."
     :turn_ended => "{player} is done. {prompt(game)}"
