@@ -5,6 +5,11 @@ pub data Bid { bidder: Text, piece: Int, range: Range, price: Price }
 
 // ## Held coins
 
+// The coins that none of a player's bids holds.
+pub fn Market.free_coins(self, player: Str) -> Int {
+  @coins[player] - @bids.values().sum(bid => if bid.bidder == player { bid.price } else { 0 })
+}
+
 // The price is within the player's coins, once their bids for other pieces are set aside.
 spec fn Market.can_pay(self, player: Str, id: Int, price: Price) -> Bool {
   held =

@@ -817,6 +817,49 @@ test "a player has 20 bids after each hint, and can still take one back" with sc
   })
 }
 
+test "the board lists the standing bids, and tells a player how many coins are free"
+    with scenarios {
+  with_server(() => {
+    start_bidding()
+    expect bid_number("cy", "bid 2 300") == 1 and bid_number("bo", "bid 1 0") == 2
+    expect send("cy", "board").ends_with("""
+      bid  bidder  piece  range       worth  price
+        1  cy          2  190 to 230    568    300
+        2  bo          1  150 to 240    369      0
+      You have 200 coins free.
+      It's ann's turn.
+
+      """)
+    for name in ["host", "di"] {
+      expect send(name, "board").ends_with(" 369      0\nIt's ann's turn.\n")
+    }
+
+    _ = send("host", "skip ann\nskip bo\nnext")
+    board = send("cy", "board")
+    expect not board.contains("bid") and board.contains("\nYou have 500 coins free.\n")
+    expect_refusal("bo", "accept 1 300", :no_such_bid)
+  })
+}
+
+test "a player is shown the bids for their pieces when their turn starts, or they resume in it"
+    with scenarios {
+  with_server(() => {
+    resumes = show_ranges()
+    _ = send("host", "next")
+    expect bid_number("bo", "bid 1 70") == 1 and bid_number("cy", "bid 2 100") == 2
+    _ = send("ann", "done")
+    call = """
+      Your turn, with 500 coins: `cut PIECE NUMBER` once, `offer PIECE PRICE`, then `done`.
+      cy bids 100 for 190 to 230 (worth 568) of bo's piece 2. To take it: `accept 2 100`.
+
+      """
+    expect receive("bo") == "ann is done. It's bo's turn.\n{call}"
+    expect receive("cy") == "ann is done. It's bo's turn.\n"
+    close("bo")
+    expect send("bo", resumes["bo"]).ends_with("You have 430 coins free.\nIt's bo's turn.\n{call}")
+  })
+}
+
 test "only the players' `help` lists the commands for bids" with scenarios {
   with_server(() => {
     _ = fill_pub()

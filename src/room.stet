@@ -142,7 +142,7 @@ pub fn Room.reconnect(edit self, name: Str, client: ClientId) -> List<Message> {
   @members[name].client = client
   catch_up: List<Message> = [
     @give_notice(name, "{name} is back."),
-    @to_member(name, screens.board(@game)),
+    @to_member(name, screens.board(@game, name)),
   ]
   if @game.turn() is some(player) and player == name { catch_up + @turn_notice() } else { catch_up }
 }
@@ -290,7 +290,7 @@ pub fn Room.act(edit self, name: Str, action: Action) -> List<Message> {
       :spectator => @guess_as_spectator(name, range)
     }
     :play(move) => @play(name, move)
-    :board => [@to_member(name, screens.board(@game))]
+    :board => [@to_member(name, screens.board(@game, name))]
     :scores => [@to_member(name, screens.scores(@game, @crowd))]
   }
 }

@@ -170,6 +170,22 @@ fn pieces(market: Market, bounds: Range) -> Text {
   unicode.format_table(rows, [:right, :left, :left, :left, :right, :right]).trim_end()
 }
 
+fn bids(market: Market, bounds: Range) -> Text {
+  var rows: List<List<Text>> = [["bid", "bidder", "piece", "range", "worth", "price"]]
+  for number, bid in market.bids {
+    rows.push([
+      "{number}",
+      bid.bidder,
+      "{bid.piece}",
+      bid.range.text(),
+      "{prizes.worth(bid.range, bounds)}",
+      bid.price.with_commas(),
+    ])
+  }
+
+  unicode.format_table(rows, [:right, :left, :right, :left, :right, :right]).trim_end()
+}
+
 fn piece_label(game: Game, id: Int) -> Text {
   range = game.market.pieces[id].range
   "piece {id} ({range.text()}, worth {prizes.worth(range, open_view(game).bounds)})"
@@ -188,8 +204,12 @@ fn bid_line(game: Game, number: Int) -> Text {
 }
 
 pub fn your_turn(game: Game, player: Str) -> Text {
-  "Your turn, with {game.market.coins[player].with_noun("coin", "coins")}: "
+  call = "Your turn, with {game.market.coins[player].with_noun("coin", "coins")}: "
     + "`cut PIECE NUMBER` once, `offer PIECE PRICE`, then `done`."
+  numbers = game.market.bids.filter_map(
+    (number, bid) => if game.market.pieces[bid.piece].owner == player { number } else { none }
+  )
+  ([call] + numbers.map(number => bid_line(game, number))).join("\n")
 }
 
 // What a player has just done, for a game in which they've done it.
@@ -245,8 +265,8 @@ pub fn step(game: Game, taken: Step) -> Text {
 }
 
 // All that's public about the open question.
-pub fn board(game: Game) -> Text {
-  view = game.view() else return prompt(game)
+fn question_so_far(game: Game) -> List<Text> {
+  view = game.view() else return []
   var lines: List<Text> = [question(game, view)]
   for index in 0..view.hints.size { lines.push(hint(view, index)) }
   lines.push(
@@ -256,6 +276,17 @@ pub fn board(game: Game) -> Text {
       pieces(game.market, view.bounds)
     }
   )
+  if not game.market.bids.is_empty() { lines.push(bids(game.market, view.bounds)) }
+  lines
+}
+
+// A reader who is a player is also told how many of their coins are free.
+pub fn board(game: Game, reader: Text? = none) -> Text {
+  var lines = question_so_far(game)
+  if reader is some(name) and game.market.coins.has(name) {
+    lines.push("You have {game.market.free_coins(name).with_noun("coin", "coins")} free.")
+  }
+
   lines.push(prompt(game))
   lines.join("\n")
 }

@@ -83,7 +83,7 @@ pub fn entering_keeps_secrets(
   heard = room.hear_entrance(name, role, key, client)
   twin_heard = twin.hear_entrance(name, role, key, client)
   prove room.looks_like(twin)
-  proof same_board(room.game, twin.game)
+  proof same_board(room.game, twin.game, none)
   proof_only(heard == twin_heard and room.looks_like(twin))
 }
 
@@ -101,7 +101,7 @@ pub fn resuming_keeps_secrets(
 
   // Without this step, the proof takes the prover's longer search.
   prove room.looks_like(twin)
-  proof same_board(room.game, twin.game)
+  proof same_board(room.game, twin.game, name)
   proof_only(heard == twin_heard and room.looks_like(twin))
 }
 

@@ -2,10 +2,11 @@
 // function of its own, since a proof of several at once is beyond the prover's search.
 part of room
 
-proof fn same_board(one: Game, twin: Game) {
+proof fn same_board(one: Game, twin: Game, reader: Text?) {
   require one.looks_like(twin)
 
-  claim if screens.board(one) returns board and screens.board(twin) returns twin_board {
+  claim if screens.board(one, reader) returns board
+      and screens.board(twin, reader) returns twin_board {
     board == twin_board
   }
 
@@ -119,6 +120,6 @@ fn check_look(edit room: Room, edit twin: Room, name: Str, action: Action) -> Pr
   proof game.same_view(room.game, twin.game)
   is_same = room.hear_action(name, action) == twin.hear_action(name, action)
   prove room.looks_like(twin)
-  proof same_board(room.game, twin.game)
+  proof same_board(room.game, twin.game, name)
   proof_only(is_same and room.looks_like(twin))
 }
