@@ -743,12 +743,14 @@ test "a bid for a whole piece is accepted in anyone's turn, and only once" with 
   })
 }
 
-test "an owner may accept a lower bid, and that ends their offer" with scenarios {
+test "an owner may accept a lower bid, which ends their offer and the other bids" with scenarios {
   with_server(() => {
     start_bidding()
     _ = send("ann", "offer 1 50")
     expect bid_number("cy", "bid 1 300") == 1 and bid_number("bo", "bid 1 0") == 2
-    expect send("ann", "accept 2 0") == "bo buys piece 1 (150 to 240, worth 369) from ann for 0.\n"
+    news = "bo buys piece 1 (150 to 240, worth 369) from ann for 0.\n"
+    expect send("ann", "accept 2 0") == news and receive("bo") == news
+    expect receive("cy") == "{news}Your bid 1 has ended.\n"
     expect_refusal("cy", "buy 1 50", :not_for_sale)
     expect_refusal("bo", "accept 1 300", :no_such_bid)
   })
@@ -767,7 +769,8 @@ test "held coins can only be used for the piece that they're held for" with scen
       "offer 1 300",
       "ann offers piece 1 (150 to 240, worth 369). To take it: `buy 1 300`.",
     )
-    expect send("cy", "buy 1 300") == "cy buys piece 1 (150 to 240, worth 369) from ann for 300.\n"
+    expect send("cy", "buy 1 300")
+      == "cy buys piece 1 (150 to 240, worth 369) from ann for 300.\nYour bid 1 has ended.\n"
     expect_refusal("cy", "unbid 1", :no_such_bid)
 
     // A bid stands though its bidder has hung up.
@@ -797,6 +800,20 @@ test "a bid is replaced or taken back, by its bidder alone" with scenarios {
     expect_news("cy", "unbid 2", "cy takes back bid 2.")
     expect_refusal("bo", "accept 2 450", :no_such_bid)
     expect bid_number("cy", "bid 1 500") == 3
+  })
+}
+
+test "a cut ends the bids for its piece, and each bidder alone is told" with scenarios {
+  with_server(() => {
+    start_bidding()
+    expect bid_number("cy", "bid 1 10") == 1 and bid_number("bo", "bid 1 20") == 2
+    expect bid_number("cy", "bid 2 30") == 3
+    news = "ann cuts: piece 3 (150 to 200, worth 512) and piece 4 (201 to 240, worth 574).\n"
+    expect send("ann", "cut 1 200") == news
+    for name in ["host", "di"] { expect receive(name) == news }
+    expect receive("cy") == "{news}Your bid 1 has ended.\n"
+    expect receive("bo") == "{news}Your bid 2 has ended.\n"
+    expect send("cy", "board").contains("You have 470 coins free.")
   })
 }
 

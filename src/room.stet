@@ -5,6 +5,7 @@ import sha256
 import ./commands { Action, HostAction, Name, Role }
 import ./crowd { Crowd, Guess }
 import ./game { Game, Move, Step, Verdict }
+import ./market { Bid }
 import ./ranges { Range }
 import ./refusals { Refusal }
 import ./screens
@@ -347,9 +348,23 @@ fn Room.turn_notice(self) -> List<Message> {
 
 fn Room.play(edit self, name: Str, move: Move) -> List<Message> {
   if @members[name].role is not :player { fail Refusal.players_only }
+  bids = @game.market.bids
   trade = @game.play(name, move)
   news = @to_everyone(screens.trade(@game, name, trade))
-  if trade is :turn_ended { [news] + @turn_notice() } else { [news] }
+  match move {
+    :bid(_, _) | :unbid(_) | :offer(_, _) | :withdraw(_) => [news]
+    :cut(_, _) | :buy(_, _) => [news] + @ended_bid_notices(bids)
+    :accept(accepted, _) =>
+      [news] + @ended_bid_notices(bids.filter((number, _) => number != accepted))
+    :done => [news] + @turn_notice()
+  }
+}
+
+// For each of these bids that no longer stands, its bidder alone is told.
+fn Room.ended_bid_notices(self, bids: Map<Int, Bid>) -> List<Message> {
+  bids.keys()
+    .filter(number => not @game.market.bids.has(number))
+    .map(number => @to_member(bids[number].bidder, "Your bid {number} has ended."))
 }
 
 fn Room.guess_as_spectator(edit self, name: Str, range: Range) -> List<Message> {
