@@ -1,7 +1,14 @@
 // Bids, and the coins that they hold.
 part of market
 
-pub data Bid { bidder: Text, piece: Int, range: Range, price: Price }
+// The range is all of the owner's piece, or a part of it that one cut frees.
+pub data Bid { bidder: Text, owner: Text, piece: Int, range: Range, is_part: Bool, price: Price }
+
+// The range is within the piece, and includes one of its ends.
+spec fn is_end_of(range: Range, piece: Range) -> Bool {
+  (range.low == piece.low and range.high <= piece.high)
+    or (range.high == piece.high and range.low >= piece.low)
+}
 
 // ## Held coins
 
@@ -27,8 +34,11 @@ fn Market.check_coins(self, player: Str, id: Int, price: Price) {
 
 // ## Making and ending bids
 
-pub spec fn Market.may_bid(self, bidder: Str, id: Int, price: Price) -> Bool {
-  @pieces.get(id) is some(piece) and piece.owner != bidder and @can_pay(bidder, id, price)
+pub spec fn Market.may_bid(self, bidder: Str, id: Int, price: Price, wanted: Range?) -> Bool {
+  @pieces.get(id) is some(piece)
+    and piece.owner != bidder
+    and is_end_of(wanted else piece.range, piece.range)
+    and @can_pay(bidder, id, price)
 }
 
 // No piece, offer or purse has changed.
@@ -37,17 +47,29 @@ pub spec fn Market.has_holdings_of(self, before: Market) -> Bool {
 }
 
 // Returns the bid's number. A bid that it replaces takes its number with it, so an owner who asked
-// for that one can't get this one.
-pub fn Market.bid(edit self, bidder: Str, id: Int, price: Price) -> Int {
+// for that one can't get this one. `cutters` are the players who can still cut.
+pub fn Market.bid(
+  edit self,
+  bidder: Str,
+  id: Int,
+  price: Price,
+  wanted: Range?,
+  cutters: [Text],
+) -> Int {
   require @coins.has(bidder)
 
   piece = @pieces.get(id) else fail Refusal.no_such_piece
   if piece.owner == bidder { fail Refusal.already_yours }
+  range = wanted else piece.range
+  is_at_end = range.low == piece.range.low or range.high == piece.range.high
+  if not (range.is_within(piece.range) and is_at_end) { fail Refusal.bad_part(piece.range) }
+  is_part = range != piece.range
+  if is_part and not cutters.has(piece.owner) { fail Refusal.no_cut_left(piece.owner) }
   @check_coins(bidder, id, price)
 
   number = @next_bid
   @bids.retain((_, bid) => bid.bidder != bidder or bid.piece != id)
-  @bids[number] = Bid { bidder, piece: id, range: piece.range, price }
+  @bids[number] = Bid { bidder, owner: piece.owner, piece: id, range, is_part, price }
   @next_bid += 1
   number
 }
@@ -60,6 +82,10 @@ pub fn Market.unbid(edit self, bidder: Str, number: Int) {
 
 fn Market.end_bids_for(edit self, id: Int) { @bids.retain((_, bid) => bid.piece != id) }
 
+pub fn Market.end_bids_for_parts(edit self, owner: Str) {
+  @bids.retain((_, bid) => not (bid.is_part and bid.owner == owner))
+}
+
 pub fn Market.end_all_bids(edit self) { @bids.clear() }
 
 // ## Accepting
@@ -71,17 +97,33 @@ pub spec fn Market.may_accept(self, seller: Str, number: Int, price: Price) -> B
     and bid.price == price
 }
 
+// A bid for a whole piece has become a sale like any other.
 pub spec fn Market.follows_acceptance(self, before: Market, number: Int) -> Bool {
-  before.bids.get(number) is some(bid) and @follows_sale(before, bid.bidder, bid.piece, bid.price)
+  before.bids.get(number) is some(bid)
+    and (bid.is_part or @follows_sale(before, bid.bidder, bid.piece, bid.price))
 }
 
-// Returns the piece that's sold. The seller names the price, so that a slip in the bid's number
-// can't sell it for less.
-pub fn Market.accept(edit self, seller: Str, number: Int, price: Price) -> Int {
+// Returns the piece that's sold, and the two parts if it took a cut. The seller names the price, so
+// that a slip in the bid's number can't sell it for less.
+pub fn Market.accept(
+  edit self,
+  seller: Str,
+  number: Int,
+  price: Price,
+  may_cut: Bool,
+) -> (Int, (Int, Int)?) {
   bid = @bids.get(number) else fail Refusal.no_such_bid
-  _ = @own_piece(seller, bid.piece)
+  piece = @own_piece(seller, bid.piece)
   if price != bid.price { fail Refusal.wrong_bid_price(bid.price) }
+  if not bid.is_part {
+    @sell(bid.piece, bid.bidder, price)
+    return (bid.piece, none)
+  }
 
-  @sell(bid.piece, bid.bidder, price)
-  bid.piece
+  if not may_cut { fail Refusal.part_needs_turn }
+  is_left = bid.range.low == piece.range.low
+  (left, right) = @cut(seller, bid.piece, if is_left { bid.range.high } else { bid.range.low - 1 })
+  sold = if is_left { left } else { right }
+  @sell(sold, bid.bidder, price)
+  (sold, (left, right))
 }

@@ -37,7 +37,7 @@ pub table Verb | form: Str                                      | purpose: Str {
   withdraw     | "withdraw PIECE"                               | "take it off sale"
   done         | "done"                                         | "end your turn"
   buy          | "buy PIECE PRICE"                              | "take an offer, in anyone's turn"
-  bid          | "bid PIECE PRICE"                              | "bid for another player's piece"
+  bid          | "bid PIECE PRICE [LOW HIGH]"                   | "bid for a piece, or for one end of it"
   unbid        | "unbid BID"                                    | "take back your bid"
   accept       | "accept BID PRICE"                             | "sell to a bidder"
   board        | "board"                                        | "see the question, hints and pieces"
@@ -102,7 +102,9 @@ pub fn parse(line: [u8]) -> Command? {
 
 // Case is ignored, except in a question's text and hints.
 fn parse_arguments(verb: Verb, text: Str) -> Command {
-  match (verb, text.lower_ascii().words().list()) {
+  lower = text.lower_ascii()
+  words = lower.words().list()
+  match (verb, words) {
     (:host, [room]) => entrance(room, "host", :host)
     (:join, [room, name]) => entrance(room, name, :player)
     (:watch, [room, name]) => entrance(room, name, :spectator)
@@ -114,12 +116,15 @@ fn parse_arguments(verb: Verb, text: Str) -> Command {
     (:remove, [name]) => :act(:host(:remove(parse_name(name))))
     (:lock, []) => :act(:host(:lock))
     (:unlock, []) => :act(:host(:unlock))
-    (:guess, words) => :act(:guess(parse_range(words, verb)))
+    (:guess, _) => :act(:guess(parse_range(words, verb)))
     (:cut, [piece, last]) => :act(:play(:cut(parse_number(piece), parse_number(last))))
     (:offer, [piece, price]) => :act(:play(:offer(parse_number(piece), parse_price(price))))
     (:withdraw, [piece]) => :act(:play(:withdraw(parse_number(piece))))
     (:buy, [piece, price]) => :act(:play(:buy(parse_number(piece), parse_price(price))))
-    (:bid, [piece, price]) => :act(:play(:bid(parse_number(piece), parse_price(price))))
+    (:bid, [piece, price, ..]) => {
+      range = if words.size > 2 { parse_range(words[2..], verb) } else { none }
+      :act(:play(:bid(parse_number(piece), parse_price(price), range)))
+    }
     (:unbid, [bid]) => :act(:play(:unbid(parse_number(bid))))
     (:accept, [bid, price]) => :act(:play(:accept(parse_number(bid), parse_price(price))))
     (:done, []) => :act(:play(:done))

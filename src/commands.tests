@@ -10,6 +10,9 @@ expect parse("host") fails :usage("host ROOM")
 expect parse("host café") fails :bad_name
 expect parse("host seventeen-letters") fails :bad_name
 expect parse("offer 1 -5") fails :negative_price
+expect parse("bid 1") fails :usage(_)
+expect parse("bid 1 5 1 2 3") fails :usage(_)
+expect parse("bid 1 5 9 1") fails :backwards_range
 expect parse("dance") fails :unknown_command
 expect parse("") is none and parse(" # a comment") is none
 expect parse("question Up?\r | 1 9 | 5 | Odd") fails :unprintable
@@ -28,7 +31,11 @@ test "each move and guess is read with the numbers that were written" (
   price = number.abs()
   expect parse("offer {piece} {price}") == :act(:play(:offer(piece, price)))
   expect parse("buy {piece} {price.with_commas()}") == :act(:play(:buy(piece, price)))
-  expect parse("bid {piece} {price}") == :act(:play(:bid(piece, price)))
+  expect parse("bid {piece} {price}") == :act(:play(:bid(piece, price, none)))
+  for words in ["{range.low} {range.high}", range.text()] {
+    expect parse("bid {piece} {price} {words}") == :act(:play(:bid(piece, price, range)))
+  }
+
   expect parse("unbid {number}") == :act(:play(:unbid(number)))
   expect parse("accept {number} {price}") == :act(:play(:accept(number, price)))
 }
@@ -42,7 +49,8 @@ fn longest_line(verb: Verb) -> Text {
     :question => "question 2 + 2? | 1 to 9 | 4 | 2 × 2"
     :skip | :remove => "{verb.name} ann"
     :guess => "guess 1 to 5"
-    :cut | :offer | :buy | :bid | :accept => "{verb.name} 1 5"
+    :bid => "bid 1 5 1 to 5"
+    :cut | :offer | :buy | :accept => "{verb.name} 1 5"
     :withdraw | :unbid => "{verb.name} 1"
     :next | :lock | :unlock | :done | :board | :scores | :help | :quit => verb.name
   }

@@ -28,6 +28,7 @@ type Round {
   claim @hints_shown <= @question.hints.size
   // Trading starts at the first hint.
   claim @hints_shown > 0 or @turns.is_empty()
+  claim not @has_cut or not @turns.is_empty()
 
 pub type Game {
   upcoming: List<Frozen<Question>> = [],  // Frozen, since every change copies its room.
@@ -172,7 +173,7 @@ pub type Move =
   | offer(piece: Int, price: Price)
   | withdraw(piece: Int)
   | buy(piece: Int, price: Price)
-  | bid(piece: Int, price: Price)
+  | bid(piece: Int, price: Price, range: Range?)
   | unbid(bid: Int)
   | accept(bid: Int, price: Price)
   | done
@@ -182,13 +183,26 @@ pub type Trade =
   | offered(piece: Int, price: Price)
   | withdrawn(piece: Int)
   | bought(piece: Int, price: Price, seller: Text)
+  | cut_and_bought(left: Int, right: Int, piece: Int, price: Price)
   | bid_made(bid: Int)
   | bid_taken_back(bid: Int)
   | turn_ended
 
 pub spec fn Game.bids_made(self, player: Str) -> Int { @round?.bids_made.get(player) else 0 }
 
-// Anyone may buy, bid or accept at any time, and the other moves have to wait for their turn.
+// It's the player's turn and they have yet to cut in it, or they're in line for a later one.
+spec fn Game.can_still_cut(self, player: Text) -> Bool {
+  round = @round else return false
+  any at, name in round.turns { name == player and (at > 0 or not round.has_cut) }
+}
+
+// A cut, or accepting a bid for a part.
+spec fn Game.takes_cut(self, move: Move) -> Bool {
+  move is :cut(_, _) or (move is :accept(number, _) and @market.bids.get(number)?.is_part == true)
+}
+
+// Anyone may buy, bid or accept a bid for a whole piece at any time, and the other moves have to
+// wait for the player's turn.
 pub spec fn Game.allows(self, player: Str, move: Move) -> Bool {
   is_turn = @round?.turns.first() is some(first) and first == player
   match move {
@@ -199,12 +213,15 @@ pub spec fn Game.allows(self, player: Str, move: Move) -> Bool {
       and round.pricings < 120
       and @market.may_price(player, piece)
     :buy(piece, price) => @market.may_buy(player, piece, price)
-    :bid(piece, price) => @round is some(round)
+    :bid(id, price, range) => @round is some(round)
       and round.hints_shown > 0
       and @bids_made(player) < 20
-      and @market.may_bid(player, piece, price)
+      and @market.may_bid(player, id, price, range)
+      and @market.pieces.get(id) is some(piece)
+      and (range is none or range == piece.range or @can_still_cut(piece.owner))
     :unbid(number) => @market.bids.get(number) is some(bid) and bid.bidder == player
     :accept(number, price) => @market.may_accept(player, number, price)
+      and (not @takes_cut(move) or (is_turn and @round?.has_cut == false))
     :done => is_turn
   }
 }
@@ -216,9 +233,8 @@ pub spec fn Game.follows_move(self, before: Game, player: Str, move: Move) -> Bo
     :offer(piece, price) => @market.follows_pricing(before.market, piece, price)
     :withdraw(piece) => @market.follows_pricing(before.market, piece, none)
     :buy(piece, price) => @market.follows_sale(before.market, player, piece, price)
-    :bid(_, _) | :unbid(_) => @market.has_holdings_of(before.market)
+    :bid(_, _, _) | :unbid(_) | :done => @market.has_holdings_of(before.market)
     :accept(number, _) => @market.follows_acceptance(before.market, number)
-    :done => identical(@market, before.market)
   }
 }
 
@@ -229,7 +245,7 @@ pub spec fn Game.keeps_turns(self, before: Game, move: Move) -> Bool {
   round = @round else return before.round is none
   earlier = before.round else return false
   round.turns == earlier.turns
-    and round.has_cut == (earlier.has_cut or move is :cut(_, _))
+    and round.has_cut == (earlier.has_cut or before.takes_cut(move))
     and round.pricings == earlier.pricings + Int(move is :offer(_, _) | :withdraw(_))
 }
 
@@ -258,12 +274,12 @@ pub fn Game.play(edit self, player: Str, move: Move) -> Trade {
 
   claim if fails { identical(self, old self) }
 
-  if move is not :buy(_, _) | :bid(_, _) | :unbid(_) | :accept(_, _) { @check_turn(player) }
+  if move is not :buy(_, _) | :bid(_, _, _) | :unbid(_) | :accept(_, _) { @check_turn(player) }
   match move {
     :cut(piece, last) => {
       if @open_round().has_cut { fail Refusal.already_cut }
       (left, right) = @market.cut(player, piece, last)
-      @open_round().has_cut = true
+      @use_cut(player)
       :was_cut(left, right)
     }
     :offer(piece, price) => {
@@ -275,12 +291,12 @@ pub fn Game.play(edit self, player: Str, move: Move) -> Trade {
       :withdrawn(piece)
     }
     :buy(piece, price) => :bought(piece, price, @market.buy(player, piece, price))
-    :bid(piece, price) => :bid_made(@bid(player, piece, price))
+    :bid(piece, price, range) => :bid_made(@bid(player, piece, price, range))
     :unbid(number) => {
       @market.unbid(player, number)
       :bid_taken_back(number)
     }
-    :accept(number, price) => :bought(@market.accept(player, number, price), price, player)
+    :accept(number, price) => @accept(player, number, price)
     :done => {
       @end_turn()
       :turn_ended
@@ -292,6 +308,11 @@ fn Game.check_turn(self, player: Str) {
   if not (@turn() is some(turn) and turn == player) { fail Refusal.not_your_turn }
 }
 
+fn Game.use_cut(edit self, player: Str) {
+  @market.end_bids_for_parts(player)
+  @open_round().has_cut = true
+}
+
 fn Game.set_price(edit self, player: Str, piece: Int, price: Price?) {
   if @open_round().pricings >= max_pricings { fail Refusal.too_many_pricings(max_pricings) }
   @market.set_price(player, piece, price)
@@ -299,15 +320,24 @@ fn Game.set_price(edit self, player: Str, piece: Int, price: Price?) {
 }
 
 // Returns the bid's number.
-fn Game.bid(edit self, player: Str, piece: Int, price: Price) -> Int {
+fn Game.bid(edit self, player: Str, piece: Int, price: Price, range: Range?) -> Int {
   round = @round else fail Refusal.no_question
   if round.hints_shown == 0 { fail Refusal.no_hint_yet }
   made = round.bids_made.get(player) else 0
   if made >= max_bids { fail Refusal.too_many_bids(max_bids) }
 
-  number = @market.bid(player, piece, price)
+  cutters = if round.has_cut { round.turns[1..] } else { round.turns[..] }
+  number = @market.bid(player, piece, price, range, cutters)
   @open_round().bids_made[player] = made + 1
   number
+}
+
+fn Game.accept(edit self, player: Str, number: Int, price: Price) -> Trade {
+  may_cut = @turn() == player and not @open_round().has_cut
+  (piece, parts) = @market.accept(player, number, price, may_cut)
+  (left, right) = parts else return :bought(piece, price, player)
+  @use_cut(player)
+  :cut_and_bought(left, right, piece, price)
 }
 
 // Going first and going last both have their uses, so each hint and each question moves the start
@@ -329,6 +359,7 @@ fn starting_from(players: [Text], first: Int) -> List<Text> {
 fn Game.end_turn(edit self) {
   proved require @turn() is not none
 
+  @market.end_bids_for_parts(@open_round().turns[0])
   @give_turns(copy @open_round().turns[1..])
 }
 
@@ -361,7 +392,7 @@ pub spec fn Game.follows_step(self, before: Game) -> Bool {
   round = before.round else return identical(@market, before.market)
   if round.sealed is some(sealed) { return @market.follows_dealing(before.market, sealed) }
   if not round.turns.is_empty() {
-    return identical(@market, before.market) and @follows_turn(before)
+    return @market.has_holdings_of(before.market) and @follows_turn(before)
   }
 
   if round.hints_shown < round.question.hints.size {

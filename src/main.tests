@@ -2,6 +2,7 @@
 // race can be repeated.
 import tasks
 import server/scenarios { checkpoint, close, send_sigterm, wait, write_bytes }
+import ./ranges { Range }
 import ./refusals { Refusal }
 
 fn with_server(scenario: fn()) {
@@ -722,6 +723,7 @@ test "a player bids for another's piece, from the first hint until the answer" w
     expect bid_number("cy", "bid 1 500") == 2
     _ = send("host", "next")
     expect_refusal("cy", "bid 1 50", :no_question)
+    expect_refusal("ann", "accept 2 500", :no_such_bid)
 
     // The next question's bids are numbered afresh, and no coins are still held.
     _ = send("host", "next")
@@ -814,6 +816,88 @@ test "a cut ends the bids for its piece, and each bidder alone is told" with sce
     expect receive("cy") == "{news}Your bid 1 has ended.\n"
     expect receive("bo") == "{news}Your bid 2 has ended.\n"
     expect send("cy", "board").contains("You have 470 coins free.")
+  })
+}
+
+test "accepting a bid for a part cuts the piece and sells the part, and uses the turn's cut"
+    with scenarios {
+  with_server(() => {
+    start_bidding()
+    expect_news(
+      "cy",
+      "bid 1 150 201 240",
+      "cy bids 150 for 201 to 240 (worth 574) of ann's piece 1. To take it: `accept 1 150`.",
+    )
+    expect bid_number("bo", "bid 1 200") == 2
+    news = """
+      ann cuts: piece 3 (150 to 200, worth 512) and piece 4 (201 to 240, worth 574).
+      cy buys piece 4 (201 to 240, worth 574) from ann for 150.
+
+      """
+    expect send("ann", "accept 1 150") == news
+    for name in ["host", "cy", "di"] { expect receive(name) == news }
+    expect receive("bo") == "{news}Your bid 2 has ended.\n"
+    expect_refusal("ann", "cut 3 170", :already_cut)
+    expect_refusal("bo", "bid 3 10 150 160", :no_cut_left("ann"))
+
+    _ = send("host", "skip ann\nskip bo\nskip cy\nnext\nskip bo\nskip cy\nskip ann\nnext")
+    expect standings().starts_with("Coins: 1. bo 784 2. ann 650 3. cy 637 ")
+  })
+}
+
+test "a bid for a part waits for the owner's turn, and ends with it" with scenarios {
+  with_server(() => {
+    start_bidding()
+    expect bid_number("cy", "bid 2 100 190 to 210") == 1
+    expect_refusal("bo", "accept 1 100", :part_needs_turn)
+    _ = send("ann", "done")
+    expect receive("bo")
+      .ends_with("190 to 210 (worth 724) of bo's piece 2. To take it: `accept 1 100`.\n")
+
+    catch_up()
+    (sender, line) = each(("host", "skip bo"), ("bo", "done"))
+    news = send(sender, line)
+    for name in regulars {
+      heard = if name == sender { news } else { receive(name) }
+      expect heard == if name == "cy" { "{news}Your bid 1 has ended.\n" } else { news }
+    }
+
+    expect_refusal("cy", "bid 2 100 190 to 210", :no_cut_left("bo"))
+    expect bid_number("cy", "bid 2 100") == 2
+    _ = send("host", "next")
+    board = send("cy", "board")
+    expect board.contains("HINT 2 of 2") and not board.contains("bid")
+    expect_refusal("bo", "accept 2 100", :no_such_bid)
+    expect bid_number("cy", "bid 2 500 230") == 3
+    expect send("bo", "accept 3 500")
+      .ends_with("cy buys piece 4 (230, worth 1000) from bo for 500.\n")
+  })
+}
+
+test "a part includes one end of its piece, and all of the piece is no part" with scenarios {
+  with_server(() => {
+    start_bidding()
+    for range in ["160 170", "140 200", "150 241", "149 240", "241"] {
+      expect_refusal("cy", "bid 1 50 {range}", :bad_part(Range { low: 150, high: 240 }))
+    }
+
+    expect bid_number("cy", "bid 2 50 190 230") == 1
+    expect_news("bo", "accept 1 50", "cy buys piece 2 (190 to 230, worth 568) from bo for 50.")
+  })
+}
+
+test "a cut also ends the bids for parts of the owner's other pieces" with scenarios {
+  with_server(() => {
+    start_bidding()
+    expect bid_number("bo", "bid 1 0") == 1
+    _ = send("ann", "accept 1 0\ndone")
+    expect bid_number("cy", "bid 1 40 150 160") == 2 and bid_number("cy", "bid 2 60") == 3
+    expect bid_number("ann", "bid 1 5") == 4
+    news = send("bo", "cut 2 200")
+    expect receive("cy") == "{news}Your bid 2 has ended.\nYour bid 3 has ended.\n"
+    expect send("cy", "board").contains("You have 500 coins free.")
+    expect receive("ann") == news
+    expect send("bo", "accept 4 5").starts_with("ann buys piece 1 ")
   })
 }
 

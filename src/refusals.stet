@@ -54,6 +54,9 @@ pub type Refusal =
   | no_such_bid
   | not_your_bid
   | wrong_bid_price(Int)
+  | bad_part(Range)
+  | no_cut_left(Text)
+  | part_needs_turn
 
 pub fn Refusal.explanation(self) -> Text {
   match self {
@@ -108,5 +111,8 @@ pub fn Refusal.explanation(self) -> Text {
     :no_such_bid => "there's no such bid. `board` lists them."
     :not_your_bid => "that bid isn't yours."
     :wrong_bid_price(price) => "the price of that bid is {price}."
+    :bad_part(piece) => "a part has to be within {piece.text()}, and include one of its ends."
+    :no_cut_left(owner) => "{owner} has no cut left, so you can only bid for the whole piece."
+    :part_needs_turn => "a bid for a part takes your cut, so accept it in your turn."
   }
 }

@@ -303,7 +303,11 @@ fn Room.act_as_host(edit self, name: Str, action: HostAction) -> List<Message> {
       [@to_member(name, "Loaded question {number}: {question.text}")]
     }
     :next => @follow_step(@game.next())
-    :skip(named) => @follow_step(@game.skip(named))
+    :skip(named) => {
+      bids = @game.market.bids
+      messages = @follow_step(@game.skip(named))
+      messages + @ended_bid_notices(bids)
+    }
     :remove(member) => @remove(name, member)
     :lock | :unlock => {
       @is_locked = action is :lock
@@ -352,11 +356,11 @@ fn Room.play(edit self, name: Str, move: Move) -> List<Message> {
   trade = @game.play(name, move)
   news = @to_everyone(screens.trade(@game, name, trade))
   match move {
-    :bid(_, _) | :unbid(_) | :offer(_, _) | :withdraw(_) => [news]
+    :bid(_, _, _) | :unbid(_) | :offer(_, _) | :withdraw(_) => [news]
     :cut(_, _) | :buy(_, _) => [news] + @ended_bid_notices(bids)
     :accept(accepted, _) =>
       [news] + @ended_bid_notices(bids.filter((number, _) => number != accepted))
-    :done => [news] + @turn_notice()
+    :done => [news] + @turn_notice() + @ended_bid_notices(bids)
   }
 }
 

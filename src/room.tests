@@ -130,7 +130,7 @@ fn Room.winnings(self, player: Who, answer: Int) -> Int {
 fn named_piece(move: Move) -> Int? {
   match move {
     :cut(id, _) | :offer(id, _) | :withdraw(id) | :buy(id, _) => id
-    :bid(_, _) | :unbid(_) | :accept(_, _) | :done => none
+    :bid(_, _, _) | :unbid(_) | :accept(_, _) | :done => none
   }
 }
 
@@ -354,7 +354,7 @@ fn announcement(who: Who, move: Move) -> (Text, Text) {
     :offer(id, price) => ("{who.name} offers piece {id} ", "`buy {id} {price}`.")
     :withdraw(id) => ("{who.name} takes piece {id} ", "off sale.")
     :buy(id, price) => ("{who.name} buys piece {id} ", " for {price}.")
-    :bid(_, price) => ("{who.name} bids {price} for ", " {price}`.")
+    :bid(_, price, _) => ("{who.name} bids {price} for ", " {price}`.")
     :unbid(number) => ("{who.name} takes back ", "bid {number}.")
     :accept(_, price) => ("", " from {who.name} for {price}.")
     :done => ("{who.name} is done.", ".")

@@ -191,6 +191,10 @@ fn piece_label(game: Game, id: Int) -> Text {
   "piece {id} ({range.text()}, worth {prizes.worth(range, open_view(game).bounds)})"
 }
 
+fn cut_line(game: Game, player: Str, left: Int, right: Int) -> Text {
+  "{player} cuts: {piece_label(game, left)} and {piece_label(game, right)}."
+}
+
 fn sale_line(game: Game, id: Int, price: Int, seller: Str) -> Text {
   "{game.market.pieces[id].owner} buys {piece_label(game, id)} from {seller} for {price}."
 }
@@ -199,28 +203,28 @@ fn bid_line(game: Game, number: Int) -> Text {
   bid = game.market.bids[number]
   worth = prizes.worth(bid.range, open_view(game).bounds)
   "{bid.bidder} bids {bid.price} for {bid.range.text()} (worth {worth}) "
-    + "of {game.market.pieces[bid.piece].owner}'s piece {bid.piece}. "
+    + "of {bid.owner}'s piece {bid.piece}. "
     + "To take it: `accept {number} {bid.price}`."
 }
 
 pub fn your_turn(game: Game, player: Str) -> Text {
   call = "Your turn, with {game.market.coins[player].with_noun("coin", "coins")}: "
     + "`cut PIECE NUMBER` once, `offer PIECE PRICE`, then `done`."
-  numbers = game.market.bids.filter_map(
-    (number, bid) => if game.market.pieces[bid.piece].owner == player { number } else { none }
-  )
+  numbers =
+    game.market.bids.filter_map((number, bid) => if bid.owner == player { number } else { none })
   ([call] + numbers.map(number => bid_line(game, number))).join("\n")
 }
 
 // What a player has just done, for a game in which they've done it.
 pub fn trade(game: Game, player: Str, made: Trade) -> Text {
   match made {
-    :was_cut(left, right) =>
-      "{player} cuts: {piece_label(game, left)} and {piece_label(game, right)}."
+    :was_cut(left, right) => cut_line(game, player, left, right)
     :offered(id, price) =>
       "{player} offers {piece_label(game, id)}. To take it: `buy {id} {price}`."
     :withdrawn(id) => "{player} takes piece {id} off sale."
     :bought(id, price, seller) => sale_line(game, id, price, seller)
+    :cut_and_bought(left, right, id, price) =>
+      "{cut_line(game, player, left, right)}\n{sale_line(game, id, price, player)}"
     :bid_made(number) => bid_line(game, number)
     :bid_taken_back(number) => "{player} takes back bid {number}."
     :turn_ended => "{player} is done. {prompt(game)}"
