@@ -489,3 +489,287 @@ test "at a table of any size, each player gets one turn after a hint, and is tol
     == List.filled_by(seats, seat => "p{seat} wins {1000 / seats}")
   expect room.game.market.coins.values() == List.filled(seats, 500 + 1000 / seats)
 }
+
+// ## Bids
+
+data ModelPiece { owner: Text, low: Int, high: Int, offer: Int? = none }
+data ModelBid { number: Int, bidder: Text, piece: Int, low: Int, high: Int, price: Int }
+
+// A plain model of one question's trading, written from the rules. Its moves return false, and
+// change nothing, if they're to be refused.
+data Trading {
+  pieces: Map<Int, ModelPiece>,
+  coins: Map<Text, Int> = Map.of_pairs([("ann", 500), ("bo", 500), ("cy", 500)]),
+  line: List<Text> = ["ann", "bo", "cy"],
+  has_cut: Bool = false,
+  hints: Int = 1,
+  last_piece: Int = 2,
+  bids: List<ModelBid> = [],
+  bidders: List<Text> = [],  // once for each bid since the hint
+  last_bid: Int = 0,
+  ended: List<ModelBid> = [],  // those whose bidders have yet to be told
+}
+
+fn Trading.free_coins(self, player: Str, for_piece: Int = 0) -> Int {
+  @coins[player]
+    - @bids.filter(bid => bid.bidder == player and bid.piece != for_piece).sum(bid => bid.price)
+}
+
+fn Trading.is_part(self, bid: ModelBid) -> Bool {
+  (bid.low, bid.high) != (@pieces[bid.piece].low, @pieces[bid.piece].high)
+}
+
+fn Trading.end_bids(edit self, ending: [ModelBid]) {
+  @ended.extend(ending)
+  @bids.retain(bid => not ending.has(bid))
+}
+
+fn Trading.end_bids_for_parts(edit self) {
+  @end_bids(@bids.filter(bid => @is_part(bid) and @pieces[bid.piece].owner == @line[0]))
+}
+
+fn Trading.sell(edit self, id: Int, buyer: Str, price: Int) {
+  @end_bids(@bids.filter(bid => bid.piece == id))
+  piece = @pieces[id]
+  @coins[buyer] -= price
+  @coins[piece.owner] += price
+  @pieces[id] = ModelPiece { ..piece, owner: buyer, offer: none }
+}
+
+fn Trading.may_handle(self, player: Str, id: Int) -> Bool {
+  @line.first() == player and @pieces.get(id)?.owner == player
+}
+
+fn Trading.cut(edit self, player: Str, id: Int, last: Int) -> Bool {
+  if not @may_handle(player, id) or @has_cut { return false }
+  ModelPiece { low, high, .. } = @pieces[id]
+  if not low <= last < high { return false }
+
+  @end_bids(@bids.filter(bid => bid.piece == id))
+  @end_bids_for_parts()
+  @pieces.swap_remove(id)
+  @pieces[@last_piece + 1] = ModelPiece { owner: player, low, high: last }
+  @pieces[@last_piece + 2] = ModelPiece { owner: player, low: last + 1, high }
+  @last_piece += 2
+  @has_cut = true
+  true
+}
+
+fn Trading.bid(edit self, bid: ModelBid) -> Bool {
+  piece = @pieces.get(bid.piece) else return false
+  inside = piece.low <= bid.low and bid.high <= piece.high
+  cuts_needed = Int(bid.low > piece.low) + Int(bid.high < piece.high)
+  cuts_left = Int(@line.has(piece.owner)) - Int(@line.first() == piece.owner and @has_cut)
+  if piece.owner == bid.bidder or not inside or cuts_needed > cuts_left { return false }
+  if bid.price > @free_coins(bid.bidder, bid.piece) { return false }
+  if @bidders.count(bidder => bidder == bid.bidder) == 20 { return false }
+
+  @bids.retain(other => (other.bidder, other.piece) != (bid.bidder, bid.piece))
+  @bids.push(bid)
+  @bidders.push(bid.bidder)
+  @last_bid = bid.number
+  true
+}
+
+fn Trading.accept(edit self, player: Str, number: Int, price: Int) -> Bool {
+  bid = @bids.first_where(bid => bid.number == number) else return false
+  piece = @pieces[bid.piece]
+  if piece.owner != player or bid.price != price { return false }
+  if not @is_part(bid) {
+    @sell(bid.piece, bid.bidder, price)
+  } else if bid.high < piece.high and @cut(player, bid.piece, bid.high) {
+    @sell(@last_piece - 1, bid.bidder, price)
+  } else if bid.low > piece.low and @cut(player, bid.piece, bid.low - 1) {
+    @sell(@last_piece, bid.bidder, price)
+  } else {
+    return false
+  }
+
+  @ended.retain(other => other != bid)
+  true
+}
+
+fn Trading.start_turn(edit self, line: [Text]) {
+  first = line.find_where(player => @pieces.any((_, piece) => piece.owner == player))
+  @line = line[(first else line.size)..]
+  @has_cut = false
+}
+
+fn Trading.play(edit self, player: Str, move: Move) -> Bool {
+  match move {
+    :cut(id, last) => return @cut(player, id, last)
+    :accept(number, price) => return @accept(player, number, price)
+    :bid(id, price, range) => {
+      piece = @pieces.get(id) else return false
+      (low, high) = (range?.low else piece.low, range?.high else piece.high)
+      return @bid(ModelBid { number: @last_bid + 1, bidder: player, piece: id, low, high, price })
+    }
+    :unbid(number) if @bids.any(bid => bid.number == number and bid.bidder == player) =>
+      @bids.retain(bid => bid.number != number)
+    :offer(id, price) if @may_handle(player, id) => @pieces[id].offer = price
+    :withdraw(id) if @may_handle(player, id) => @pieces[id].offer = none
+    :buy(id, price)
+      if @pieces.get(id) is some(piece)
+        and piece.owner != player
+        and piece.offer == price
+        and price <= @free_coins(player, id) => @sell(id, player, price)
+    :done if @line.first() == player => {
+      @end_bids_for_parts()
+      @start_turn(copy @line[1..])
+    }
+    else => return false
+  }
+
+  true
+}
+
+fn Trading.show_hint(edit self) {
+  for id in @pieces.keys() { @pieces[id].offer = none }
+  @bids.clear()
+  @bidders.clear()
+  @start_turn(List.filled_by(3, turn => "{players[(@hints + turn) % 3].name}"))
+  @hints += 1
+}
+
+type Player = ann | bo | cy
+type Wanted = whole | low_end | high_end | middle | beyond
+type Hundreds = Int where 0 <= it <= 4
+
+// A pick chooses among the pieces or bids that exist. With no player, a move is sent by one who has
+// the right to, so that most are accepted.
+type Deal =
+  | bid(Player, pick: Digit, Wanted, Hundreds)
+  | unbid(Player?, pick: Digit)
+  | accept(Player?, pick: Digit)
+  | accept_for_less(pick: Digit)
+  | cut(pick: Digit)
+  | offer(pick: Digit, Hundreds)
+  | withdraw(pick: Digit)
+  | buy(Player, pick: Digit)
+  | done(is_skipped: Bool)
+
+fn Trading.piece_at(self, pick: Digit) -> (Int, ModelPiece) {
+  id = @pieces.keys()[pick % @pieces.size]
+  (id, @pieces[id])
+}
+
+fn Trading.bid_at(self, pick: Digit) -> ModelBid? {
+  if @bids.is_empty() { none } else { @bids[pick % @bids.size] }
+}
+
+// Returns the sender and their move, or none if there's no bid or turn for it.
+fn Trading.move_for(self, deal: Deal) -> (Text, Move)? {
+  match deal {
+    :bid(player, pick, wanted, hundreds) => {
+      (id, ModelPiece { low, high, .. }) = @piece_at(pick)
+      middle = (low + high) / 2
+      range: Range? = match wanted {
+        :whole => none
+        :low_end => Range { low, high: middle }
+        :high_end => Range { low: middle, high }
+        :middle => Range { low: middle, high: middle }
+        :beyond => Range { low, high: high + 1 }
+      }
+
+      (player.name, :bid(id, hundreds * 100, range))
+    }
+    :unbid(player, pick) => {
+      bid = try @bid_at(pick)
+      (player?.name else bid.bidder, :unbid(bid.number))
+    }
+    :accept(player, pick) => {
+      bid = try @bid_at(pick)
+      (player?.name else @pieces[bid.piece].owner, :accept(bid.number, bid.price))
+    }
+    :accept_for_less(pick) => {
+      bid = try @bid_at(pick)
+      (@pieces[bid.piece].owner, :accept(bid.number, bid.price / 2))
+    }
+    :cut(pick) => (@piece_at(pick).1.owner, :cut(@piece_at(pick).0, @piece_at(pick).1.low + 1))
+    :offer(pick, hundreds) => (@piece_at(pick).1.owner, :offer(@piece_at(pick).0, hundreds * 100))
+    :withdraw(pick) => (@piece_at(pick).1.owner, :withdraw(@piece_at(pick).0))
+    :buy(player, pick) => (player.name, :buy(@piece_at(pick).0, @piece_at(pick).1.offer else 0))
+    :done(_) => (try @line.first(), :done)
+  }
+}
+
+// The pieces, purses and turn are the model's, and each player's board has its bids and free coins.
+fn Room.expect_to_match(edit self, model: Trading) {
+  pieces = Map.of(@game.market.pieces.entry_list(), entry => {
+    Piece { owner, range, price } = entry.value
+    (entry.key, ModelPiece { owner, low: range.low, high: range.high, offer: price })
+  })
+
+  expect pieces == model.pieces and @game.market.coins == model.coins
+  expect @game.turn() == model.line.first()
+  rows = model.bids.map(bid => {
+    range = if bid.low == bid.high { "{bid.low}" } else { "{bid.low} to {bid.high}" }
+    worth = 1000 * 40 / (40 + 19 * (bid.high - bid.low))
+    "{bid.number} {bid.bidder} {bid.piece} {range} {worth} {bid.price}"
+  })
+
+  for player in players {
+    free = model.free_coins(player.name)
+    lines = @hear(player, "board").lines_for(player).map(line => line.words().list().join(" "))
+    expect free >= 0 and lines[lines.size - 2] == "You have {free} coins free."
+    heading = lines.find("bid bidder piece range worth price")
+    expect lines[(heading.map(at => at + 1) else lines.size - 2)..lines.size - 2] == rows
+  }
+}
+
+// Bids are made first and an offer may have a buyer, since random moves would seldom find either.
+data Haggle { bids: [(Player, Digit, Wanted, Hundreds); 2], deal: Deal, buyer: Player? }
+
+fn Haggle.deals(self) -> List<Deal> {
+  @bids.map(((player, pick, wanted, hundreds)) => Deal.bid(player, pick, wanted, hundreds))
+    + [@deal]
+    + if @deal is :offer(pick, _) and @buyer is some(buyer) { [Deal.buy(buyer, pick)] } else { [] }
+}
+
+test "bids, trades and who is told of them match a plain model" (haggles: List<Haggle>) {
+  var room = asked_room(7, "Second | Third | Fourth")
+  _ = room.hear(:ann, "guess 1 10")
+  _ = room.hear(:bo, "guess 6 15")
+  for line in ["skip", "next"] { _ = room.hear(:host, line) }
+  var model = Trading {
+    pieces: Map.of_pairs([
+      (1, ModelPiece { owner: "ann", low: 1, high: 10 }),
+      (2, ModelPiece { owner: "bo", low: 6, high: 15 }),
+    ]),
+  }
+
+  for deal in haggles.flat_map(haggle => haggle.deals()) {
+    if deal is :done(_) and model.line.is_empty() and model.hints < 4 {
+      expect room.hear(:host, "next").lines_for(:cy).all(line => not line.starts_with("Your bid"))
+      model.show_hint()
+    } else if model.move_for(deal) is some((player, move)) {
+      heard = if deal is :done(true) {
+        room.hear(:host, "skip {player}")
+      } else {
+        room.hear_action(player, :play(move))
+      }
+
+      expect (heard is :told(_)) == model.play(player, move)
+      if heard is :told(_) { expect_notices(heard, model, is_new_turn: move is :done) }
+      model.ended.clear()
+    }
+
+    room.expect_to_match(model)
+  }
+}
+
+// Each bidder alone is told of their bids that ended, and the next player of those for their
+// pieces.
+fn expect_notices(heard: Heard, model: Trading, is_new_turn: Bool) {
+  for who in Who.all {
+    lines = heard.lines_for(who)
+    ended = model.ended.filter(bid => bid.bidder == who.name).sorted_by(bid => bid.number)
+    expect lines.filter(line => line.starts_with("Your bid"))
+      == ended.map(bid => "Your bid {bid.number} has ended.")
+    if not is_new_turn { continue }
+
+    shown = model.bids.filter(bid => model.may_handle(who.name, bid.piece))
+    expect lines.filter_map(line => line.cut_text("To take it: ").1.map(rest => "{rest}"))
+      == shown.map(bid => "`accept {bid.number} {bid.price}`.")
+  }
+}
