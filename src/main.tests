@@ -961,6 +961,58 @@ test "a player is shown the bids for their pieces when their turn starts, or the
   })
 }
 
+// Sends the lines at the same time, and returns whether each was accepted.
+fn race(lines: [(Str, Str)]) -> List<Bool> {
+  catch_up()
+  replies = simulate(only: [], () => tasks.map(lines, ((client, line)) => send(client, line)))
+  catch_up()
+  replies.map(reply => not reply.contains("No: "))
+}
+
+test "a bid that's accepted as it's taken back or replaced is sold whole or not at all"
+    with scenarios {
+  with_server(() => {
+    start_bidding()
+    expect bid_number("cy", "bid 1 150 201 240") == 1
+    outcome = race([("ann", "accept 1 150"), ("cy", each("unbid 1", "bid 1 150 240"))])
+    expect outcome[0] != outcome[1]
+    board = send("host", "board")
+    if outcome[0] {
+      expect standings().starts_with("Coins: 1. ann 650 2. bo 500 3. cy 350 ")
+      expect board.contains("3  ann    150 to 200") and board.contains("4  cy     201 to 240")
+    } else {
+      expect standings().starts_with("Coins: 1. ann 500 1. bo 500 1. cy 500 ")
+      expect board.contains("1  ann    150 to 240")
+    }
+  })
+}
+
+test "a piece that's bought just as a bid for it is accepted is sold once" with scenarios {
+  with_server(() => {
+    start_bidding()
+    _ = send("ann", "offer 1 90")
+    expect bid_number("cy", each("bid 1 150", "bid 1 150 201 240")) == 1
+    outcome = race([("ann", "accept 1 150"), ("bo", "buy 1 90")])
+    expect outcome[0] != outcome[1]
+    expect standings().starts_with(
+      if outcome[0] {
+        "Coins: 1. ann 650 2. bo 500 3. cy 350 "
+      } else {
+        "Coins: 1. ann 590 2. cy 500 3. bo 410 "
+      }
+    )
+  })
+}
+
+test "two owners who accept one player's bids at once are both paid" with scenarios {
+  with_server(() => {
+    start_bidding()
+    expect bid_number("cy", "bid 1 300 150 200") == 1 and bid_number("cy", "bid 2 200") == 2
+    expect race([("ann", "accept 1 300"), ("bo", "accept 2 200")]) == [true, true]
+    expect standings().starts_with("Coins: 1. ann 800 2. bo 700 3. cy 0 ")
+  })
+}
+
 test "only the players' `help` lists the commands for bids" with scenarios {
   with_server(() => {
     _ = fill_pub()
@@ -995,10 +1047,13 @@ fn Secrets.script(self) -> List<(Text, Text)> {
     ("bo", "guess 201 210"),
     ("host", "next"),
     ("host", "next"),
-    ("ann", "cut 1 200\noffer 4 90\ndone"),
+    ("bo", "bid 1 30 101 150"),
+    ("ann", "cut 1 200\noffer 4 90\nbid 2 40 206 210\ndone"),
     ("bo", "buy 4 90\ncut 4 250\noffer 2 600\ndone"),
     ("di", "guess {@dis_guess}"),
     ("host", "next"),
+    ("ann", "bid 2 10\nunbid 3\nbid 2 50 206 210\nbid 6 5 300"),
+    ("bo", "accept 4 50"),
     ("host", "skip bo\nskip ann"),
     ("host", "next"),
     ("host", "next"),
@@ -1010,6 +1065,7 @@ fn prying_lines(member: Str) -> List<Text> {
   lines: List<Text> = [
     "board", "scores", "help", "skip nobody", "guess 0 300", "guess 700 1001",
     "cut 1 1000", "cut 2 210", "offer 99 1", "withdraw 99", "buy 2 600", "buy 4 1",
+    "bid 2 999", "bid 2 1 206", "unbid 99", "accept 4 1",
   ]
   too_wide: List<Text> = ["guess 1 251", "guess 1 500", "guess 501 1000", "guess 1 1000"]
   match member {

@@ -81,6 +81,24 @@ test "a rival who offers a piece over and over can't get a slow reader dropped" 
   expect not state.take_output(host).is_last
 }
 
+test "two rivals who pass a piece back and forth by bids can't get a slow reader dropped" {
+  var state = State {}
+  host = state.open("pub")
+  rivals = [state.connect(), state.connect()]
+  for at, id in rivals { state.send(id, "join pub p{at}") }
+  for line in ["question One? | 1 9 | 1 | Odd", "next"] { state.send(host, line) }
+  state.send(rivals[0], "guess 1")
+  for line in ["skip", "next"] { state.send(host, line) }
+  for number in 1..=5000 {
+    state.send(rivals[number % 2], "bid 1 0") catch _ {}
+    state.send(rivals[1 - number % 2], "accept {number} 0") catch _ {}
+    for id in rivals { _ = state.take_output(id) }
+  }
+
+  output = state.take_output(host)
+  expect not output.is_last and output.text.count(" buys piece 1 ") == 40
+}
+
 // ## Flooding
 
 // A member who may send anything. `id` is their latest connection.

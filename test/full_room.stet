@@ -1,6 +1,6 @@
 // Fills a room of the built server over real sockets: 12 players, 200 spectators, and 100 questions
 // with the longest lines, the widest bounds and the most hints. It then plays the first few, with a
-// cut in every turn, and removes everyone.
+// cut in every turn and as many bids as can stand at once, and removes everyone.
 import exec
 import net
 import settings
@@ -51,6 +51,7 @@ fn play_question(edit host: Client, edit players: [Client], edit spectators: [Cl
 
   host.send("next")
   var pieces = List.filled_by(12, seat => seat + 1), next_piece = 13
+  var owners = Map<Int, Int>()
   for hint in 1..=8 {
     host.send("next")
     for _ in 0..12 {
@@ -59,15 +60,34 @@ fn play_question(edit host: Client, edit players: [Client], edit spectators: [Cl
         "cut {pieces[turn]} {limit >> (hint + 1)}\noffer {next_piece + 1} {limit}\ndone"
       )
       pieces[turn] = next_piece
+      owners[next_piece + 1] = turn
       next_piece += 2
     }
 
     while not host.wait_for("p").contains("Last call") {}
   }
 
+  fill_bids(edit host, edit players, owners)
   host.send("next")
   for edit player in players { _ = player.wait_for("Spectators: 200 of 200 right.") }
   for edit spectator in spectators { _ = spectator.wait_for("Your guess") }
+}
+
+// Each player bids for 20 of the others' pieces. `owners` has the seat that holds each piece.
+fn fill_bids(edit host: Client, edit players: [Client], owners: Map<Int, Int>) {
+  for seat in 0..12 {
+    for id in owners.keys().filter(id => owners[id] != seat).first_items(20) {
+      players[seat].send("bid {id} 25")
+      _ = host.wait_for("p{seat} bids 25")
+    }
+  }
+
+  players[0].send("board")
+  _ = players[0].wait_for("bid  bidder")
+  for number in 1..=240 {
+    row = players[0].wait_for("")
+    if not row.trim().starts_with("{number} ") { panic("bid {number} is missing: {row}") }
+  }
 }
 
 // Returns the seat of the next player whose turn is announced.
