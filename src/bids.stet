@@ -10,10 +10,26 @@ spec fn is_end_of(range: Range, piece: Range) -> Bool {
     or (range.high == piece.high and range.low >= piece.low)
 }
 
+// The bid is for another player's piece as it is now, or for one end of it.
+spec fn Bid.fits(self, pieces: Map<Int, Piece>) -> Bool {
+  opaque
+  pieces.get(@piece) is some(piece)
+    and @owner == piece.owner
+    and @bidder != piece.owner
+    and is_end_of(@range, piece.range)
+    and @is_part == (@range != piece.range)
+}
+
 // ## Held coins
+
+spec fn total_bids(bids: Map<Int, Bid>, player: Text) -> Int {
+  bids.values().sum(bid => if bid.bidder == player { bid.price } else { 0 })
+}
 
 // The coins that none of a player's bids holds.
 pub fn Market.free_coins(self, player: Str) -> Int {
+  claim result == @coins[player] - total_bids(@bids, player)
+
   @coins[player] - @bids.values().sum(bid => if bid.bidder == player { bid.price } else { 0 })
 }
 
@@ -44,6 +60,23 @@ pub spec fn Market.may_bid(self, bidder: Str, id: Int, price: Price, wanted: Ran
 // No piece, offer or purse has changed.
 pub spec fn Market.has_holdings_of(self, before: Market) -> Bool {
   identical(@pieces, before.pieces) and identical(@coins, before.coins)
+}
+
+// The newest bid is the one that was sent, and has a number of its own.
+pub spec fn Market.follows_bid(
+  self,
+  before: Market,
+  bidder: Str,
+  id: Int,
+  price: Price,
+  wanted: Range?,
+) -> Bool {
+  @has_holdings_of(before)
+    and before.pieces.get(id) is some(piece)
+    and not before.bids.has(before.next_bid)
+    and @bids.get(before.next_bid) is some(bid)
+    and (bid.bidder, bid.piece, bid.price) == (bidder, id, price)
+    and bid.range == (wanted else piece.range)
 }
 
 // Returns the bid's number. A bid that it replaces takes its number with it, so an owner who asked
@@ -80,6 +113,14 @@ pub fn Market.unbid(edit self, bidder: Str, number: Int) {
   @bids.retain((other, _) => other != number)
 }
 
+// The bids for this piece have ended, and no others.
+spec fn Market.follows_end_of_bids(self, before: Market, id: Int) -> Bool {
+  @next_bid == before.next_bid and every number: Int {
+    @bids.get(number)
+      == if before.bids.get(number)?.piece == id { none } else { before.bids.get(number) }
+  }
+}
+
 fn Market.end_bids_for(edit self, id: Int) { @bids.retain((_, bid) => bid.piece != id) }
 
 pub fn Market.end_bids_for_parts(edit self, owner: Str) {
@@ -87,6 +128,11 @@ pub fn Market.end_bids_for_parts(edit self, owner: Str) {
 }
 
 pub fn Market.end_all_bids(edit self) { @bids.clear() }
+
+// The number and the bidder of each of these bids that no longer stands.
+pub fn Market.ended_bids(self, earlier: Map<Int, Bid>) -> List<(Int, Text)> {
+  earlier.filter_map((number, bid) => if @bids.has(number) { none } else { (number, bid.bidder) })
+}
 
 // ## Accepting
 
@@ -97,10 +143,27 @@ pub spec fn Market.may_accept(self, seller: Str, number: Int, price: Price) -> B
     and bid.price == price
 }
 
-// A bid for a whole piece has become a sale like any other.
+// The piece has given way to the bidder's part and the rest, and the part has been paid for. No
+// other piece, offer or purse has changed.
+spec fn Market.follows_sale_of_part(self, before: Market, bid: Bid) -> Bool {
+  not @pieces.has(bid.piece)
+    and (any _, piece in @pieces { piece == Piece { owner: bid.bidder, range: bid.range } })
+    and @follows_payment(before, bid.bidder, bid.owner, bid.price)
+    and (every other, piece in before.pieces { other == bid.piece or @pieces.get(other) == piece })
+    and (every other, piece in @pieces { before.pieces.has(other) or piece.price is none })
+}
+
+// The bidder has just what they bid for, at their price, and the bid is gone.
 pub spec fn Market.follows_acceptance(self, before: Market, number: Int) -> Bool {
+  opaque
   before.bids.get(number) is some(bid)
-    and (bid.is_part or @follows_sale(before, bid.bidder, bid.piece, bid.price))
+    and not @bids.has(number)
+    and @has_moved_numbers(before, bid.bidder, bid.owner, bid.range)
+    and if bid.is_part {
+      @follows_sale_of_part(before, bid)
+    } else {
+      @follows_sale(before, bid.bidder, bid.piece, bid.price)
+    }
 }
 
 // Returns the piece that's sold, and the two parts if it took a cut. The seller names the price, so
@@ -112,8 +175,20 @@ pub fn Market.accept(
   price: Price,
   may_cut: Bool,
 ) -> (Int, (Int, Int)?) {
+  claim succeeds
+    == ((old self).may_accept(seller, number, price)
+      and (may_cut or (old @bids).get(number)?.is_part == false))
+  claim if succeeds {
+    (old @bids).get(number) is some(accepted)
+      and @follows_acceptance(old self, number)
+      and @follows_end_of_bids(old self, accepted.piece)
+      and (result.1 is not none) == accepted.is_part
+  }
+
+  claim if fails { identical(self, old self) }
+
   bid = @bids.get(number) else fail Refusal.no_such_bid
-  piece = @own_piece(seller, bid.piece)
+  if bid.owner != seller { fail Refusal.not_your_piece }
   if price != bid.price { fail Refusal.wrong_bid_price(bid.price) }
   if not bid.is_part {
     @sell(bid.piece, bid.bidder, price)
@@ -121,9 +196,28 @@ pub fn Market.accept(
   }
 
   if not may_cut { fail Refusal.part_needs_turn }
-  is_left = bid.range.low == piece.range.low
-  (left, right) = @cut(seller, bid.piece, if is_left { bid.range.high } else { bid.range.low - 1 })
+  (sold, parts) = @sell_part(bid)
+  (sold, parts)
+}
+
+fn Market.sell_part(edit self, bid: Bid) -> (Int, (Int, Int)) {
+  proved require bid.is_part and bid.fits(@pieces) and @can_pay(bid.bidder, bid.piece, bid.price)
+  claim succeeds
+  claim if succeeds { @follows_sale_of_part(old self, bid) }
+  claim if succeeds {
+    @has_moved_numbers(old self, bid.bidder, bid.owner, bid.range)
+  }
+
+  claim if succeeds { @follows_end_of_bids(old self, bid.piece) }
+
+  is_left = bid.range.low == @pieces[bid.piece].range.low
+  (left, right) =
+    @cut(bid.owner, bid.piece, if is_left { bid.range.high } else { bid.range.low - 1 })
   sold = if is_left { left } else { right }
-  @sell(sold, bid.bidder, price)
+  prove @pieces.get(sold) == Piece { owner: bid.owner, range: bid.range }
+  prove not (old @pieces).has(sold)
+  prove every _, other in @bids { other.piece != sold }
+  @sell(sold, bid.bidder, bid.price)
+  prove @pieces.get(sold) == Piece { owner: bid.bidder, range: bid.range }
   (sold, (left, right))
 }

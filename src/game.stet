@@ -2,7 +2,7 @@
 // only through `view`, until its answer is shown.
 part game_secrets
 
-import ./market { Market, Payout, Price }
+import ./market { Bid, Market, Payout, Price }
 import ./questions { Question }
 import ./ranges { Number, Range }
 import ./refusals { Refusal }
@@ -39,6 +39,8 @@ pub type Game {
   claim @asked >= 0
   // There are pieces only from when the ranges are shown until the answer is.
   claim (@round is some(round) and round.sealed is none) or @market.pieces.is_empty()
+  // A bid for a part only stands while its owner can still cut.
+  claim every _, bid in @market.bids { not bid.is_part or can_still_cut(@round, bid.owner) }
 
 pub fn Game.new() -> Game { Game {} }
 
@@ -188,11 +190,12 @@ pub type Trade =
   | bid_taken_back(bid: Int)
   | turn_ended
 
-pub spec fn Game.bids_made(self, player: Str) -> Int { @round?.bids_made.get(player) else 0 }
+spec fn Game.bids_made(self, player: Str) -> Int { @round?.bids_made.get(player) else 0 }
 
 // It's the player's turn and they have yet to cut in it, or they're in line for a later one.
-spec fn Game.can_still_cut(self, player: Text) -> Bool {
-  round = @round else return false
+spec fn can_still_cut(open: Round?, player: Text) -> Bool {
+  opaque
+  round = open else return false
   any at, name in round.turns { name == player and (at > 0 or not round.has_cut) }
 }
 
@@ -218,7 +221,7 @@ pub spec fn Game.allows(self, player: Str, move: Move) -> Bool {
       and @bids_made(player) < 20
       and @market.may_bid(player, id, price, range)
       and @market.pieces.get(id) is some(piece)
-      and (range is none or range == piece.range or @can_still_cut(piece.owner))
+      and (range is none or range == piece.range or can_still_cut(@round, piece.owner))
     :unbid(number) => @market.bids.get(number) is some(bid) and bid.bidder == player
     :accept(number, price) => @market.may_accept(player, number, price)
       and (not @takes_cut(move) or (is_turn and @round?.has_cut == false))
@@ -233,9 +236,44 @@ pub spec fn Game.follows_move(self, before: Game, player: Str, move: Move) -> Bo
     :offer(piece, price) => @market.follows_pricing(before.market, piece, price)
     :withdraw(piece) => @market.follows_pricing(before.market, piece, none)
     :buy(piece, price) => @market.follows_sale(before.market, player, piece, price)
-    :bid(_, _, _) | :unbid(_) | :done => @market.has_holdings_of(before.market)
+    :bid(piece, price, range) => @market.follows_bid(before.market, player, piece, price, range)
+    :unbid(_) | :done => @market.has_holdings_of(before.market)
     :accept(number, _) => @market.follows_acceptance(before.market, number)
   }
+}
+
+// Whether this player's move ends a standing bid.
+spec fn Game.ends_bid(self, player: Str, move: Move, number: Int, bid: Bid) -> Bool {
+  needs_their_cut = bid.is_part and bid.owner == player
+  match move {
+    :cut(piece, _) => bid.piece == piece or needs_their_cut
+    :buy(piece, _) => bid.piece == piece
+    :accept(accepted, _) =>
+      @market.bids.get(accepted)?.piece == bid.piece or (@takes_cut(move) and needs_their_cut)
+    :bid(piece, _, _) => bid.piece == piece and bid.bidder == player
+    :unbid(taken_back) => number == taken_back
+    :done => needs_their_cut
+    :offer(_, _) | :withdraw(_) => false
+  }
+}
+
+// The move has ended just the bids that it should, and the rest are as they were. Only `bid` makes
+// one, which uses up a number, and one of its sender's 20.
+pub spec fn Game.keeps_bids(self, before: Game, player: Str, move: Move) -> Bool {
+  opaque
+  made = Int(move is :bid(_, _, _))
+  @market.next_bid == before.market.next_bid + made
+    and (every anyone: Text {
+      @bids_made(anyone) == before.bids_made(anyone) + if anyone == player { made } else { 0 }
+    })
+    and (every number: Int {
+      if before.market.bids.get(number) is some(bid) {
+        @market.bids.get(number)
+          == if before.ends_bid(player, move, number, bid) { none } else { bid }
+      } else {
+        @market.bids.has(number) == (made == 1 and number == before.market.next_bid)
+      }
+    })
 }
 
 // Only `done` ends a turn, only a cut uses up the turn's cut, and each offer or withdrawal counts.
@@ -271,6 +309,9 @@ pub fn Game.play(edit self, player: Str, move: Move) -> Trade {
   claim if succeeds {
     @follows_move(old self, player, move) and @keeps_turns(old self, move)
   }
+
+  claim if succeeds { @keeps_bids(old self, player, move) }
+  claim @progress() == (old self).progress() and @has_questions_of(old self)
 
   claim if fails { identical(self, old self) }
 
@@ -309,6 +350,8 @@ fn Game.check_turn(self, player: Str) {
 }
 
 fn Game.use_cut(edit self, player: Str) {
+  proved require @turn() == player
+
   @market.end_bids_for_parts(player)
   @open_round().has_cut = true
 }
@@ -333,7 +376,7 @@ fn Game.bid(edit self, player: Str, piece: Int, price: Price, range: Range?) -> 
 }
 
 fn Game.accept(edit self, player: Str, number: Int, price: Price) -> Trade {
-  may_cut = @turn() == player and not @open_round().has_cut
+  may_cut = @round is some(round) and round.turns.first() == player and not round.has_cut
   (piece, parts) = @market.accept(player, number, price, may_cut)
   (left, right) = parts else return :bought(piece, price, player)
   @use_cut(player)
@@ -344,6 +387,7 @@ fn Game.accept(edit self, player: Str, number: Int, price: Price) -> Trade {
 // on by one seat.
 fn Game.start_turns(edit self) {
   proved require @round is some(round) and round.hints_shown > 0
+  proved require @market.bids.is_empty()
 
   players = @market.coins.keys()
   first = (@asked - 1 + @open_round().hints_shown - 1) % players.size
@@ -366,6 +410,7 @@ fn Game.end_turn(edit self) {
 // A player who holds no piece when their turn comes has nothing to do in it, and is passed over.
 fn Game.give_turns(edit self, players: [Text]) {
   proved require @round is some(round) and round.hints_shown > 0
+  proved require every _, bid in @market.bids { not bid.is_part or players.has(bid.owner) }
 
   first = players.find_where(player => @market.pieces.any((_, piece) => piece.owner == player))
   edit round = @open_round()
@@ -385,18 +430,23 @@ pub type Step =
   | turn_skipped(Text)
   | answer_shown(Verdict)
 
-// A host's step has done all that it should to the pieces and the coins, and nothing else. Skipping
-// a player is just like their `done`.
+// A host's step has done all that it should to the pieces, the coins and the bids, and nothing
+// else. Skipping a player is just like their `done`.
 pub spec fn Game.follows_step(self, before: Game) -> Bool {
   opaque
   round = before.round else return identical(@market, before.market)
   if round.sealed is some(sealed) { return @market.follows_dealing(before.market, sealed) }
   if not round.turns.is_empty() {
-    return @market.has_holdings_of(before.market) and @follows_turn(before)
+    return @market.has_holdings_of(before.market)
+      and @follows_turn(before)
+      and @keeps_bids(before, round.turns[0], :done)
   }
 
   if round.hints_shown < round.question.hints.size {
     return @market.follows_withdrawal(before.market)
+      and @market.bids.is_empty()
+      and @market.next_bid == before.market.next_bid
+      and (every player: Text { @bids_made(player) == 0 })
   }
 
   @market.follows_settling(before.market, round.question.answer, round.question.bounds)

@@ -22,6 +22,7 @@ spec fn Round.looks_like(self, twin: Round) -> Bool {
     and @turns == twin.turns
     and @has_cut == twin.has_cut
     and @pricings == twin.pricings
+    and identical(@bids_made, twin.bids_made)
     and match (@sealed, twin.sealed) {
       (some(sealed), some(twin_sealed)) => every player: Text {
         sealed.has(player) == twin_sealed.has(player)

@@ -17,11 +17,16 @@ pub type Market {
   pub readonly pieces: Map<Int, Piece> = Map(),
   pub readonly bids: Map<Int, Bid> = Map(),  // those that stand, by number, oldest first
   next_id: Int = 1,
-  next_bid: Int = 1,
+  pub readonly next_bid: Int = 1,
 }
   claim @coins.size <= max_players
   claim every _, coins in @coins { coins >= 0 }
   claim every id, piece in @pieces { id < @next_id and @coins.has(piece.owner) }
+  claim every number, bid in @bids {
+    number < @next_bid and @coins.has(bid.bidder) and bid.fits(@pieces)
+  }
+  // A player's standing bids never add up to more than their coins.
+  claim every player, coins in @coins { total_bids(@bids, player) <= coins }
 
 pub fn Market.new() -> Market { Market {} }
 
@@ -153,7 +158,10 @@ pub spec fn Market.follows_cut(self, before: Market, id: Int, last: Int) -> Bool
 // is retired, so a buyer who asked for the whole piece can't end up with a part of it.
 pub fn Market.cut(edit self, player: Str, id: Int, last: Number) -> (Int, Int) {
   claim succeeds == (old self).may_cut(player, id, last)
-  claim if succeeds { @follows_cut(old self, id, last) }
+  claim if succeeds {
+    @follows_cut(old self, id, last) and @follows_end_of_bids(old self, id)
+  }
+
   claim if fails { identical(self, old self) }
 
   (left, right) = @own_piece(player, id).range.cut_after(last) else fail Refusal.bad_cut
@@ -185,7 +193,7 @@ pub fn Market.set_price(edit self, player: Str, id: Int, price: Price?) {
   @pieces[id] = Piece { ..@own_piece(player, id), price }
 }
 
-// Nothing is for sale, and that's all that has changed.
+// Nothing is for sale, and that's all that has changed about the pieces and the coins.
 pub spec fn Market.follows_withdrawal(self, before: Market) -> Bool {
   identical(@coins, before.coins)
     and (every id: Int {
@@ -211,15 +219,47 @@ pub spec fn Market.may_buy(self, buyer: Str, id: Int, price: Price) -> Bool {
 pub spec fn Market.follows_sale(self, before: Market, buyer: Str, id: Int, price: Price) -> Bool {
   before.pieces.get(id) is some(piece)
     and @pieces.get(id) == Piece { owner: buyer, range: piece.range }
-    and @gain(before, buyer) == -price
-    and @gain(before, piece.owner) == price
-    and @coins.values().sum() == before.coins.values().sum()
+    and @follows_payment(before, buyer, piece.owner, price)
     and (every other: Int {
       other == id or @pieces.get(other) == before.pieces.get(other)
     })
+}
+
+spec fn Market.follows_payment(
+  self,
+  before: Market,
+  buyer: Str,
+  seller: Str,
+  price: Price,
+) -> Bool {
+  @gain(before, buyer) == -price
+    and @gain(before, seller) == price
+    and @coins.values().sum() == before.coins.values().sum()
     and (every other: Text {
-      other == buyer or other == piece.owner or @coins.get(other) == before.coins.get(other)
+      other == buyer or other == seller or @coins.get(other) == before.coins.get(other)
     })
+}
+
+// The buyer has gained each number in the range, the seller has lost it, and nobody's other numbers
+// have changed.
+spec fn Market.has_moved_numbers(
+  self,
+  before: Market,
+  buyer: Str,
+  seller: Str,
+  range: Range,
+) -> Bool {
+  every anyone: Text {
+    every number: Int {
+      moved = if range.low <= number <= range.high {
+        Int(anyone == buyer) - Int(anyone == seller)
+      } else {
+        0
+      }
+
+      copies(@pieces, anyone, number) == copies(before.pieces, anyone, number) + moved
+    }
+  }
 }
 
 // It's none unless they're a player in both.
@@ -234,7 +274,9 @@ pub fn Market.buy(edit self, buyer: Str, id: Int, price: Price) -> Text {
 
   claim succeeds == (old self).may_buy(buyer, id, price)
   claim if succeeds {
-    @follows_sale(old self, buyer, id, price) and result == (old @pieces)[id].owner
+    @follows_sale(old self, buyer, id, price)
+      and result == (old @pieces)[id].owner
+      and @follows_end_of_bids(old self, id)
   }
 
   claim if fails { identical(self, old self) }
@@ -250,6 +292,12 @@ pub fn Market.buy(edit self, buyer: Str, id: Int, price: Price) -> Text {
 }
 
 fn Market.sell(edit self, id: Int, buyer: Str, price: Price) {
+  proved require @pieces.get(id) is some(sold)
+    and sold.owner != buyer
+    and @can_pay(buyer, id, price)
+  claim @follows_sale(old self, buyer, id, price) and @follows_end_of_bids(old self, id)
+  claim @has_moved_numbers(old self, buyer, (old @pieces)[id].owner, (old @pieces)[id].range)
+
   piece = @pieces[id]
   @end_bids_for(id)
   @coins[buyer] -= price
@@ -290,10 +338,13 @@ fn Market.payouts(self, answer: Number, bounds: Range) -> List<Payout> {
   })
 }
 
-// Each player has gained the prizes of their own correct pieces, and the pieces are gone.
+// Each player has gained the prizes of their own correct pieces, and the pieces and the bids are
+// gone.
 pub spec fn Market.follows_settling(self, before: Market, answer: Number, bounds: Range) -> Bool {
   payouts = before.payouts(answer, bounds)
   @pieces.is_empty()
+    and @bids.is_empty()
+    and @next_bid == 1
     and (every player, _ in before.coins {
       @gain(before, player)
         == payouts.sum(payout => if payout.piece.owner == player { payout.prize } else { 0 })

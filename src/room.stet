@@ -179,6 +179,23 @@ spec fn Room.follows_removal(self, before: Room, name: Str) -> Bool {
     }
 }
 
+// Each piece is still whole and with its owner, unless they've cut it, accepted a bid for it, or
+// offered it at the price that a buyer has named.
+spec fn Room.respects_owners(self, before: Room, name: Str, action: Action) -> Bool {
+  opaque
+  every id, piece in before.game.market.pieces {
+    is_kept = @game.market.pieces.get(id) is some(now)
+      and (now.owner, now.range) == (piece.owner, piece.range)
+    is_kept or match action {
+      :play(:cut(named, _)) => name == piece.owner and named == id
+      :play(:accept(number, _)) =>
+        name == piece.owner and before.game.market.bids.get(number)?.piece == id
+      :play(:buy(named, price)) => named == id and piece.price == price
+      else => false
+    }
+  }
+}
+
 pub fn Room.act(edit self, name: Str, action: Action) -> List<Message> {
   claim if (old @members).get(name)?.role is some(:spectator) { identical(@game, old @game) }
 
@@ -205,6 +222,11 @@ pub fn Room.act(edit self, name: Str, action: Action) -> List<Message> {
   claim if succeeds and action is :play(move) {
     @game.follows_move(old @game, name, move) and @game.keeps_turns(old @game, move)
   }
+
+  claim if succeeds and action is :play(move) { @game.keeps_bids(old @game, name, move) }
+
+  // Until the answer, nobody gets any of a piece unless its owner offered it or accepted their bid.
+  claim if @game.open_question() is not none { @respects_owners(old self, name, action) }
 
   // A player's range is accepted just when the rules allow it, and sealed as they sent it.
   claim if action is :guess(range) and (old @members).get(name)?.role is some(:player) {
@@ -366,9 +388,8 @@ fn Room.play(edit self, name: Str, move: Move) -> List<Message> {
 
 // For each of these bids that no longer stands, its bidder alone is told.
 fn Room.ended_bid_notices(self, bids: Map<Int, Bid>) -> List<Message> {
-  bids.keys()
-    .filter(number => not @game.market.bids.has(number))
-    .map(number => @to_member(bids[number].bidder, "Your bid {number} has ended."))
+  @game.market.ended_bids(bids)
+    .map(((number, bidder)) => @to_member(bidder, "Your bid {number} has ended."))
 }
 
 fn Room.guess_as_spectator(edit self, name: Str, range: Range) -> List<Message> {

@@ -3,7 +3,7 @@ import unicode
 import ./commands { Role, Verb }
 import ./crowd { Crowd, Score }
 import ./game { Game, Step, Trade, Verdict, View, max_guess_width }
-import ./market { Market, starting_coins }
+import ./market { Bid, Market, starting_coins }
 import ./prizes
 import ./ranges { Range, number_text }
 
@@ -199,20 +199,21 @@ fn sale_line(game: Game, id: Int, price: Int, seller: Str) -> Text {
   "{game.market.pieces[id].owner} buys {piece_label(game, id)} from {seller} for {price}."
 }
 
-fn bid_line(game: Game, number: Int) -> Text {
-  bid = game.market.bids[number]
-  worth = prizes.worth(bid.range, open_view(game).bounds)
-  "{bid.bidder} bids {bid.price} for {bid.range.text()} (worth {worth}) "
-    + "of {bid.owner}'s piece {bid.piece}. "
-    + "To take it: `accept {number} {bid.price}`."
+fn bid_line(number: Int, bid: Bid, bounds: Range) -> Text {
+  "{bid.bidder} bids {bid.price} for {bid.range.text()} (worth {prizes.worth(bid.range, bounds)}) "
+    + "of {bid.owner}'s piece {bid.piece}. To take it: `accept {number} {bid.price}`."
+}
+
+fn bids_for(owner: Str, market: Market, bounds: Range) -> List<Text> {
+  market.bids
+    .filter((_, bid) => bid.owner == owner)
+    .map((number, bid) => bid_line(number, bid, bounds))
 }
 
 pub fn your_turn(game: Game, player: Str) -> Text {
   call = "Your turn, with {game.market.coins[player].with_noun("coin", "coins")}: "
     + "`cut PIECE NUMBER` once, `offer PIECE PRICE`, then `done`."
-  numbers =
-    game.market.bids.filter_map((number, bid) => if bid.owner == player { number } else { none })
-  ([call] + numbers.map(number => bid_line(game, number))).join("\n")
+  ([call] + bids_for(player, game.market, open_view(game).bounds)).join("\n")
 }
 
 // What a player has just done, for a game in which they've done it.
@@ -225,7 +226,7 @@ pub fn trade(game: Game, player: Str, made: Trade) -> Text {
     :bought(id, price, seller) => sale_line(game, id, price, seller)
     :cut_and_bought(left, right, id, price) =>
       "{cut_line(game, player, left, right)}\n{sale_line(game, id, price, player)}"
-    :bid_made(number) => bid_line(game, number)
+    :bid_made(number) => bid_line(number, game.market.bids[number], open_view(game).bounds)
     :bid_taken_back(number) => "{player} takes back bid {number}."
     :turn_ended => "{player} is done. {prompt(game)}"
   }

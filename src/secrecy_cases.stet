@@ -66,7 +66,7 @@ fn check_answer(edit room: Room, edit twin: Room, name: Str, action: Action) -> 
 
 fn check_order(edit room: Room, edit twin: Room, name: Str, action: Action) -> ProofOnly<Bool> {
   proved require room.is_twin_for(twin, name, action)
-  proved require action is :host(_) and room.due(name, action) is none
+  proved require action is :host(:load(_) | :remove(_) | :lock | :unlock)
   claim result
 
   proof game.same_view(room.game, twin.game)
@@ -74,6 +74,40 @@ fn check_order(edit room: Room, edit twin: Room, name: Str, action: Action) -> P
   prove room.looks_like(twin)
   proof game.same_view(room.game, twin.game)
   proof_only(is_same and room.looks_like(twin))
+}
+
+fn check_early_next(
+  edit room: Room,
+  edit twin: Room,
+  name: Str,
+  action: Action,
+) -> ProofOnly<Bool> {
+  proved require room.is_twin_for(twin, name, action)
+  proved require action is :host(:next) and room.due(name, action) is none
+  claim result
+
+  proof game.same_view(room.game, twin.game)
+  is_same = room.hear_action(name, action) == twin.hear_action(name, action)
+  prove room.looks_like(twin)
+  proof game.same_view(room.game, twin.game)
+  proof_only(is_same and room.looks_like(twin))
+}
+
+fn check_skip(edit room: Room, edit twin: Room, name: Str, action: Action) -> ProofOnly<Bool> {
+  proved require room.is_twin_for(twin, name, action)
+  proved require action is :host(:skip(_)) and room.due(name, action) is none
+  claim result
+
+  proof game.same_view(room.game, twin.game)
+  heard = room.hear_action(name, action)
+  twin_heard = twin.hear_action(name, action)
+  prove (heard is :told(_)) == (twin_heard is :told(_))
+  prove identical(room.game.market, twin.game.market)
+  prove room.game.looks_like(twin.game)
+  prove room.looks_like(twin)
+  proof game.same_view(room.game, twin.game)
+  prove heard is :told(_) or heard == twin_heard
+  proof_only(heard == twin_heard and room.looks_like(twin))
 }
 
 fn check_pricing(edit room: Room, edit twin: Room, name: Str, action: Action) -> ProofOnly<Bool> {
@@ -90,7 +124,7 @@ fn check_pricing(edit room: Room, edit twin: Room, name: Str, action: Action) ->
 
 fn check_move(edit room: Room, edit twin: Room, name: Str, action: Action) -> ProofOnly<Bool> {
   proved require room.is_twin_for(twin, name, action)
-  proved require action is :play(:cut(_, _) | :buy(_, _) | :done)
+  proved require action is :play(:cut(_, _) | :buy(_, _))
   claim result
 
   proof game.same_view(room.game, twin.game)
@@ -98,6 +132,61 @@ fn check_move(edit room: Room, edit twin: Room, name: Str, action: Action) -> Pr
   prove room.looks_like(twin)
   proof game.same_view(room.game, twin.game)
   proof_only(is_same and room.looks_like(twin))
+}
+
+fn check_done(edit room: Room, edit twin: Room, name: Str, action: Action) -> ProofOnly<Bool> {
+  proved require room.is_twin_for(twin, name, action)
+  proved require action is :play(:done)
+  claim result
+
+  proof game.same_view(room.game, twin.game)
+  is_same = room.hear_action(name, action) == twin.hear_action(name, action)
+  prove room.looks_like(twin)
+  proof game.same_view(room.game, twin.game)
+  proof_only(is_same and room.looks_like(twin))
+}
+
+fn check_bidding(edit room: Room, edit twin: Room, name: Str, action: Action) -> ProofOnly<Bool> {
+  proved require room.is_twin_for(twin, name, action)
+  proved require action is :play(:bid(_, _, _) | :unbid(_))
+  claim result
+
+  proof game.same_view(room.game, twin.game)
+  is_same = room.hear_action(name, action) == twin.hear_action(name, action)
+  prove room.looks_like(twin)
+  proof game.same_view(room.game, twin.game)
+  proof_only(is_same and room.looks_like(twin))
+}
+
+fn check_acceptance(
+  edit room: Room,
+  edit twin: Room,
+  name: Str,
+  action: Action,
+) -> ProofOnly<Bool> {
+  proved require room.is_twin_for(twin, name, action)
+  proved require action is :play(:accept(_, _))
+  claim result
+
+  proof game.same_view(room.game, twin.game)
+
+  // The move is first compared on the games alone, without what the rooms say about it.
+  :play(move) = action else return proof_only(false)
+  var one = copy room.game, twin_game = copy twin.game
+  trade: game.Trade? = one.play(name, move) catch _ { none }
+  twin_trade: game.Trade? = twin_game.play(name, move) catch _ { none }
+  prove identical(one.market, twin_game.market)
+  prove trade == twin_trade and one.looks_like(twin_game)
+
+  heard = room.hear_action(name, action)
+  twin_heard = twin.hear_action(name, action)
+  prove (heard is :told(_)) == (twin_heard is :told(_))
+  prove identical(room.game.market, twin.game.market)
+  prove room.game.looks_like(twin.game)
+  prove room.looks_like(twin)
+  proof game.same_view(room.game, twin.game)
+  prove heard is :told(_) or heard == twin_heard
+  proof_only(heard == twin_heard and room.looks_like(twin))
 }
 
 fn check_guess(edit room: Room, edit twin: Room, name: Str, action: Action) -> ProofOnly<Bool> {
