@@ -70,10 +70,15 @@ fn check_order(edit room: Room, edit twin: Room, name: Str, action: Action) -> P
   claim result
 
   proof game.same_view(room.game, twin.game)
-  is_same = room.hear_action(name, action) == twin.hear_action(name, action)
+  heard = room.hear_action(name, action)
+  twin_heard = twin.hear_action(name, action)
+  prove (heard is :told(_)) == (twin_heard is :told(_))
+  prove identical(room.game.market, twin.game.market)
+  prove room.game.looks_like(twin.game)
   prove room.looks_like(twin)
   proof game.same_view(room.game, twin.game)
-  proof_only(is_same and room.looks_like(twin))
+  prove heard is :told(_) or heard == twin_heard
+  proof_only(heard == twin_heard and room.looks_like(twin))
 }
 
 fn check_early_next(
@@ -195,10 +200,15 @@ fn check_guess(edit room: Room, edit twin: Room, name: Str, action: Action) -> P
   claim result
 
   proof game.same_view(room.game, twin.game)
-  is_same = room.hear_action(name, action) == twin.hear_action(name, action)
+  heard = room.hear_action(name, action)
+  twin_heard = twin.hear_action(name, action)
+  prove (heard is :told(_)) == (twin_heard is :told(_))
+  prove identical(room.game.market, twin.game.market)
+  prove room.game.looks_like(twin.game)
   prove room.looks_like(twin)
   proof game.same_view(room.game, twin.game)
-  proof_only(is_same and room.looks_like(twin))
+  prove heard is :told(_) or heard == twin_heard
+  proof_only(heard == twin_heard and room.looks_like(twin))
 }
 
 fn check_look(edit room: Room, edit twin: Room, name: Str, action: Action) -> ProofOnly<Bool> {
