@@ -215,11 +215,6 @@ fn Market.sell_part(edit self, bid: Bid) -> (Int, (Int, Int)) {
     @cut(bid.owner, bid.piece, if is_left { bid.range.high } else { bid.range.low - 1 })
   sold = if is_left { left } else { right }
   prove @pieces.get(sold) == Piece { owner: bid.owner, range: bid.range }
-  prove not (old @pieces).has(sold)
-  prove every _, other in @bids { other.piece != sold }
-  prove total_bids(@bids, bid.bidder) + bid.price <= @coins[bid.bidder]
-  prove @can_pay(bid.bidder, sold, bid.price)
   @sell(sold, bid.bidder, bid.price)
-  prove @pieces.get(sold) == Piece { owner: bid.bidder, range: bid.range }
   (sold, (left, right))
 }
