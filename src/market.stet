@@ -86,6 +86,7 @@ fn Market.deal(edit self, player: Str, range: Range) -> Int {
 // Each player who sealed a range holds it as one piece, which isn't for sale, and nothing else.
 pub spec fn Market.follows_dealing(self, before: Market, ranges: Map<Text, Range>) -> Bool {
   identical(@coins, before.coins)
+    and @bids.is_empty()
     and (every _, piece in @pieces {
       ranges.get(piece.owner) == piece.range and piece.price is none
     })
@@ -103,7 +104,7 @@ pub fn Market.deal_all(edit self, ranges: Map<Text, Range>) {
 
   players = @coins.keys()
   for at, player in players {
-    invariant identical(@coins, old @coins)
+    invariant identical(@coins, old @coins) and @bids.is_empty()
     invariant every _, piece in @pieces {
       ranges.get(piece.owner) == piece.range and piece.price is none
     }
