@@ -711,7 +711,7 @@ fn Room.expect_to_match(edit self, model: Trading) {
   for player in players {
     free = model.free_coins(player.name)
     lines = @hear(player, "board").lines_for(player).map(line => line.words().list().join(" "))
-    expect free >= 0 and lines[lines.size - 2] == "You have {free} coins free."
+    expect free >= 0 and lines[lines.size - 2] == "You have {free.with_commas()} coins free."
     heading = lines.find("bid bidder piece range worth price")
     expect lines[(heading.map(at => at + 1) else lines.size - 2)..lines.size - 2] == rows
   }
