@@ -1,7 +1,12 @@
 # Notes
 
 ## Open questions about the spec
-None.
+The ticket for `undo` clashes with rules below that it doesn't name, in two places. The rules were
+kept in both.
+- **Is 20 undos in a turn enough?** The ticket gives no limit. But everyone hears of each cut and
+  each undo, so without one a player could flood the room, against rule 10.
+- **Is it right to refuse `undo` once a part has been sold?** The ticket doesn't list that refusal.
+  But joining the parts would take the buyer's piece without their consent, against rules 2 and 15.
 
 ## Rules that must always hold
 1. Cutting my range never loses a number in it, and never gives me one twice.
@@ -26,6 +31,8 @@ None.
 14. An accepted bid gives me exactly the numbers that I bid for, at my price, once. The cut, the
     piece and the payment happen together or not at all.
 15. Nobody gets any of my piece unless I offered it or accepted their bid.
+16. However I use `undo`, no more than one cut stands from each of my turns.
+17. Only I can undo my cut, and only in the turn in which I made it.
 
 ## Other rules
 - The server is for a network whose users are trusted. It has no passwords, no encryption and no
@@ -58,16 +65,23 @@ None.
 - Trading starts at the first hint, and there are turns after the last hint too.
 - A turn has up to 120 offers and withdrawals, which is more than a question can have pieces.
 - A price may be 0. Cutting a piece ends its offer, and gives both parts new numbers.
+- `undo` joins the two parts of this turn's cut into a piece with the next new number, which isn't
+  for sale, and gives the cut back. It ends the offers and the bids for the parts, and brings back
+  none that the cut ended.
+- `undo` is refused while another player holds either part, whether they bought it or their bid for
+  it was accepted. It works again if the player buys that part back in the same turn.
+- A turn has up to 20 undos, and a cut after the last of them stands. Refused ones don't count, and
+  an undo neither uses nor gives back any of the turn's offers and withdrawals.
 - A player may make 20 bids after each hint. Refused ones don't count, and `unbid` is never limited.
 - Bids are numbered from 1 in each question. A player's new bid for a piece replaces their old one
   for it, whichever parts they're for, and has a new number.
 - A bid whose range is the whole piece is an ordinary bid. One for a part is refused unless the
   owner can still cut before the next hint or the answer.
 - A bid and an offer never trade by themselves, and offering or withdrawing a piece ends no bid.
-- Cutting or selling a piece ends the bids for it. A bid for a part also ends once the owner has
-  used their cut, or their turn has ended. The bidder alone is then told, after the news of what
-  ended it, even if they bought the piece themselves. Nobody is told that a bid has ended if it was
-  accepted or replaced, or at a hint or the answer.
+- Cutting, selling or rejoining a piece ends the bids for it. A bid for a part also ends once the
+  owner has used their cut, or their turn has ended. The bidder alone is then told, after the news
+  of what ended it, even if they bought the piece themselves. Nobody is told that a bid has ended if
+  it was accepted or replaced, or at a hint or the answer.
 - Held coins count in `scores`, and in the line that starts a turn. A player's `board` always says
   how many are free, and so does the one that they get when they resume.
 - A player is shown the bids for their pieces when their turn starts, or they resume in it.
