@@ -2,7 +2,7 @@
 // only through `view`, until its answer is shown.
 part game_secrets
 
-import ./market { Bid, Market, Payout, Price }
+import ./market { Bid, Cut, Market, Payout, Price }
 import ./questions { Question }
 import ./ranges { Number, Range }
 import ./refusals { Refusal }
@@ -21,14 +21,14 @@ type Round {
   sealed: Map<Text, Range>?,  // the players' ranges until they're all shown, and then none
   hints_shown: Size = 0,
   turns: List<Text> = [],             // who has yet to finish a turn before the next hint, in order
-  has_cut: Bool = false,              // whether the first of those has made their cut
+  cut: Cut? = none,                   // the cut that the first of those has made in this turn
   pricings: Size = 0,                 // how many offers and withdrawals they've made in this turn
   bids_made: Map<Text, Int> = Map(),  // by player, since the last hint
 }
   claim @hints_shown <= @question.hints.size
   // Trading starts at the first hint.
   claim @hints_shown > 0 or @turns.is_empty()
-  claim not @has_cut or not @turns.is_empty()
+  claim @cut is none or not @turns.is_empty()
 
 pub type Game {
   upcoming: List<Frozen<Question>> = [],  // Frozen, since every change copies its room.
@@ -196,7 +196,7 @@ spec fn Game.bids_made(self, player: Str) -> Int { @round?.bids_made.get(player)
 spec fn can_still_cut(open: Round?, player: Text) -> Bool {
   opaque
   round = open else return false
-  any at, name in round.turns { name == player and (at > 0 or not round.has_cut) }
+  any at, name in round.turns { name == player and (at > 0 or round.cut is none) }
 }
 
 // A cut, or accepting a bid for a part.
@@ -209,8 +209,7 @@ spec fn Game.takes_cut(self, move: Move) -> Bool {
 pub spec fn Game.allows(self, player: Str, move: Move) -> Bool {
   is_turn = @round?.turns.first() is some(first) and first == player
   match move {
-    :cut(piece, last) =>
-      is_turn and @round?.has_cut == false and @market.may_cut(player, piece, last)
+    :cut(piece, last) => is_turn and @round?.cut is none and @market.may_cut(player, piece, last)
     :offer(piece, _) | :withdraw(piece) => is_turn
       and @round is some(round)
       and round.pricings < 120
@@ -224,7 +223,7 @@ pub spec fn Game.allows(self, player: Str, move: Move) -> Bool {
       and (range is none or range == piece.range or can_still_cut(@round, piece.owner))
     :unbid(number) => @market.bids.get(number) is some(bid) and bid.bidder == player
     :accept(number, price) => @market.may_accept(player, number, price)
-      and (not @takes_cut(move) or (is_turn and @round?.has_cut == false))
+      and (not @takes_cut(move) or (is_turn and @round?.cut is none))
     :done => is_turn
   }
 }
@@ -283,7 +282,7 @@ pub spec fn Game.keeps_turns(self, before: Game, move: Move) -> Bool {
   round = @round else return before.round is none
   earlier = before.round else return false
   round.turns == earlier.turns
-    and round.has_cut == (earlier.has_cut or before.takes_cut(move))
+    and (round.cut is not none) == (earlier.cut is not none or before.takes_cut(move))
     and round.pricings == earlier.pricings + Int(move is :offer(_, _) | :withdraw(_))
 }
 
@@ -294,7 +293,7 @@ spec fn Game.follows_turn(self, before: Game) -> Bool {
   passed = line.size - round.turns.size
   passed >= 1
     and round.turns == line[passed..]
-    and not round.has_cut
+    and round.cut is none
     and round.pricings == 0
     and (every at in 1..passed { not @has_piece(line[at]) })
     and (round.turns.is_empty() or @has_piece(round.turns[0]))
@@ -318,9 +317,9 @@ pub fn Game.play(edit self, player: Str, move: Move) -> Trade {
   if move is not :buy(_, _) | :bid(_, _, _) | :unbid(_) | :accept(_, _) { @check_turn(player) }
   match move {
     :cut(piece, last) => {
-      if @open_round().has_cut { fail Refusal.already_cut }
+      if @open_round().cut is not none { fail Refusal.already_cut }
       (left, right) = @market.cut(player, piece, last)
-      @use_cut(player)
+      @use_cut(player, Cut { left, right })
       :was_cut(left, right)
     }
     :offer(piece, price) => {
@@ -349,11 +348,11 @@ fn Game.check_turn(self, player: Str) {
   if not (@turn() is some(turn) and turn == player) { fail Refusal.not_your_turn }
 }
 
-fn Game.use_cut(edit self, player: Str) {
+fn Game.use_cut(edit self, player: Str, cut: Cut) {
   proved require @turn() == player
 
   @market.end_bids_for_parts(player)
-  @open_round().has_cut = true
+  @open_round().cut = cut
 }
 
 fn Game.set_price(edit self, player: Str, piece: Int, price: Price?) {
@@ -369,17 +368,17 @@ fn Game.bid(edit self, player: Str, piece: Int, price: Price, range: Range?) -> 
   made = round.bids_made.get(player) else 0
   if made >= max_bids { fail Refusal.too_many_bids(max_bids) }
 
-  cutters = if round.has_cut { round.turns[1..] } else { round.turns[..] }
+  cutters = if round.cut is none { round.turns[..] } else { round.turns[1..] }
   number = @market.bid(player, piece, price, range, cutters)
   @open_round().bids_made[player] = made + 1
   number
 }
 
 fn Game.accept(edit self, player: Str, number: Int, price: Price) -> Trade {
-  may_cut = @round is some(round) and round.turns.first() == player and not round.has_cut
+  may_cut = @round is some(round) and round.turns.first() == player and round.cut is none
   (piece, parts) = @market.accept(player, number, price, may_cut)
   (left, right) = parts else return :bought(piece, price, player)
-  @use_cut(player)
+  @use_cut(player, Cut { left, right })
   :cut_and_bought(left, right, piece, price)
 }
 
@@ -415,7 +414,7 @@ fn Game.give_turns(edit self, players: [Text]) {
   first = players.find_where(player => @market.pieces.any((_, piece) => piece.owner == player))
   edit round = @open_round()
   round.turns = players[(first else players.size)..]
-  round.has_cut = false
+  round.cut = none
   round.pricings = 0
 }
 
@@ -489,7 +488,7 @@ pub spec fn Game.follows_course(self, before: Game) -> Bool {
     and round.sealed is none
     and round.hints_shown == earlier.hints_shown + Int(is_hint_due)
     and (not is_hint_due or every _, piece in @market.pieces { round.turns.has(piece.owner) })
-    and (not is_hint_due or (not round.has_cut and round.pricings == 0))
+    and (not is_hint_due or (round.cut is none and round.pricings == 0))
 }
 
 // Moves the quiz on, unless somebody has yet to act.

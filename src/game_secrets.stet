@@ -20,7 +20,7 @@ spec fn Round.looks_like(self, twin: Round) -> Bool {
     and @hints_shown == twin.hints_shown
     and @question.hints[..@hints_shown] == twin.question.hints[..@hints_shown]
     and @turns == twin.turns
-    and @has_cut == twin.has_cut
+    and @cut == twin.cut
     and @pricings == twin.pricings
     and identical(@bids_made, twin.bids_made)
     and match (@sealed, twin.sealed) {

@@ -12,6 +12,9 @@ pub type Price = Int where 0 <= it
 // A piece has a price while it's for sale.
 pub data Piece { owner: Text, range: Range, price: Price? = none }
 
+// The ids of the two parts that a cut made.
+pub data Cut { left: Int, right: Int }
+
 pub type Market {
   pub readonly coins: Map<Text, Int> = Map(),  // by player, in the order that they joined
   pub readonly pieces: Map<Int, Piece> = Map(),
