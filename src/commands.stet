@@ -33,6 +33,7 @@ pub table Verb | form: Str                                      | purpose: Str {
   unlock       | "unlock"                                       | "let them in again"
   guess        | "guess LOW HIGH"                               | "seal a range, or replace it"
   cut          | "cut PIECE NUMBER"                             | "split a piece just after NUMBER"
+  undo         | "undo"                                         | "take back this turn's cut"
   offer        | "offer PIECE PRICE"                            | "put a piece up for sale"
   withdraw     | "withdraw PIECE"                               | "take it off sale"
   done         | "done"                                         | "end your turn"
@@ -118,6 +119,7 @@ fn parse_arguments(verb: Verb, text: Str) -> Command {
     (:unlock, []) => :act(:host(:unlock))
     (:guess, _) => :act(:guess(parse_range(words, verb)))
     (:cut, [piece, last]) => :act(:play(:cut(parse_number(piece), parse_number(last))))
+    (:undo, []) => :act(:play(:undo))
     (:offer, [piece, price]) => :act(:play(:offer(parse_number(piece), parse_price(price))))
     (:withdraw, [piece]) => :act(:play(:withdraw(parse_number(piece))))
     (:buy, [piece, price]) => :act(:play(:buy(parse_number(piece), parse_price(price))))

@@ -13,6 +13,7 @@ expect parse("offer 1 -5") fails :negative_price
 expect parse("bid 1") fails :usage(_)
 expect parse("bid 1 5 1 2 3") fails :usage(_)
 expect parse("bid 1 5 9 1") fails :backwards_range
+expect parse("undo 3") fails :usage("undo")
 expect parse("dance") fails :unknown_command
 expect parse("") is none and parse(" # a comment") is none
 expect parse("question Up?\r | 1 9 | 5 | Odd") fails :unprintable
@@ -52,7 +53,7 @@ fn longest_line(verb: Verb) -> Text {
     :bid => "bid 1 5 1 to 5"
     :cut | :offer | :buy | :accept => "{verb.name} 1 5"
     :withdraw | :unbid => "{verb.name} 1"
-    :next | :lock | :unlock | :done | :board | :scores | :help | :quit => verb.name
+    :next | :lock | :unlock | :undo | :done | :board | :scores | :help | :quit => verb.name
   }
 }
 

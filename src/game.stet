@@ -172,6 +172,7 @@ pub fn Game.guess(edit self, player: Str, range: Range) -> Bool {
 
 pub type Move =
   | cut(piece: Int, last: Number)
+  | undo
   | offer(piece: Int, price: Price)
   | withdraw(piece: Int)
   | buy(piece: Int, price: Price)
@@ -182,6 +183,7 @@ pub type Move =
 
 pub type Trade =
   | was_cut(left: Int, right: Int)
+  | cut_undone(piece: Int)
   | offered(piece: Int, price: Price)
   | withdrawn(piece: Int)
   | bought(piece: Int, price: Price, seller: Text)
@@ -210,6 +212,7 @@ pub spec fn Game.allows(self, player: Str, move: Move) -> Bool {
   is_turn = @round?.turns.first() is some(first) and first == player
   match move {
     :cut(piece, last) => is_turn and @round?.cut is none and @market.may_cut(player, piece, last)
+    :undo => is_turn and @round?.cut is some(cut) and @market.may_undo(player, cut)
     :offer(piece, _) | :withdraw(piece) => is_turn
       and @round is some(round)
       and round.pricings < 120
@@ -232,6 +235,7 @@ pub spec fn Game.allows(self, player: Str, move: Move) -> Bool {
 pub spec fn Game.follows_move(self, before: Game, player: Str, move: Move) -> Bool {
   match move {
     :cut(piece, last) => @market.follows_cut(before.market, piece, last)
+    :undo => before.round?.cut is some(cut) and @market.follows_undo(before.market, cut)
     :offer(piece, price) => @market.follows_pricing(before.market, piece, price)
     :withdraw(piece) => @market.follows_pricing(before.market, piece, none)
     :buy(piece, price) => @market.follows_sale(before.market, player, piece, price)
@@ -246,6 +250,7 @@ spec fn Game.ends_bid(self, player: Str, move: Move, number: Int, bid: Bid) -> B
   needs_their_cut = bid.is_part and bid.owner == player
   match move {
     :cut(piece, _) => bid.piece == piece or needs_their_cut
+    :undo => @round?.cut is some(cut) and (bid.piece == cut.left or bid.piece == cut.right)
     :buy(piece, _) => bid.piece == piece
     :accept(accepted, _) =>
       @market.bids.get(accepted)?.piece == bid.piece or (@takes_cut(move) and needs_their_cut)
@@ -275,14 +280,16 @@ pub spec fn Game.keeps_bids(self, before: Game, player: Str, move: Move) -> Bool
     })
 }
 
-// Only `done` ends a turn, only a cut uses up the turn's cut, and each offer or withdrawal counts.
+// Only `done` ends a turn, only a cut uses up the turn's cut, and only `undo` gives it back. Each
+// offer or withdrawal counts.
 pub spec fn Game.keeps_turns(self, before: Game, move: Move) -> Bool {
   opaque
   if move is :done { return @follows_turn(before) }
   round = @round else return before.round is none
   earlier = before.round else return false
   round.turns == earlier.turns
-    and (round.cut is not none) == (earlier.cut is not none or before.takes_cut(move))
+    and (round.cut is not none)
+      == (move is not :undo and (earlier.cut is not none or before.takes_cut(move)))
     and round.pricings == earlier.pricings + Int(move is :offer(_, _) | :withdraw(_))
 }
 
@@ -322,6 +329,7 @@ pub fn Game.play(edit self, player: Str, move: Move) -> Trade {
       @use_cut(player, Cut { left, right })
       :was_cut(left, right)
     }
+    :undo => :cut_undone(@undo_cut(player))
     :offer(piece, price) => {
       @set_price(player, piece, price)
       :offered(piece, price)
@@ -353,6 +361,14 @@ fn Game.use_cut(edit self, player: Str, cut: Cut) {
 
   @market.end_bids_for_parts(player)
   @open_round().cut = cut
+}
+
+// Returns the piece that the two parts have become.
+fn Game.undo_cut(edit self, player: Str) -> Int {
+  cut = @open_round().cut else fail Refusal.no_cut_to_undo
+  piece = @market.rejoin(player, cut)
+  @open_round().cut = none
+  piece
 }
 
 fn Game.set_price(edit self, player: Str, piece: Int, price: Price?) {

@@ -174,6 +174,47 @@ pub fn Market.cut(edit self, player: Str, id: Int, last: Number) -> (Int, Int) {
   (@deal(player, left), @deal(player, right))
 }
 
+pub spec fn Market.may_undo(self, player: Str, cut: Cut) -> Bool {
+  @pieces.get(cut.left) is some(left)
+    and @pieces.get(cut.right) is some(right)
+    and left.owner == player
+    and right.owner == player
+}
+
+// The two parts have given way to one piece, which has the next id and isn't for sale. No other
+// piece, offer or purse has changed.
+pub spec fn Market.follows_undo(self, before: Market, cut: Cut) -> Bool {
+  before.pieces.get(cut.left) is some(left)
+    and before.pieces.get(cut.right) is some(right)
+    and @pieces.get(before.next_id)
+      == Piece { owner: left.owner, range: Range { low: left.range.low, high: right.range.high } }
+    and not @pieces.has(cut.left)
+    and not @pieces.has(cut.right)
+    and @has_numbers_of(before)
+    and identical(@coins, before.coins)
+    and (every other: Int {
+      other == cut.left
+        or other == cut.right
+        or other == before.next_id
+        or @pieces.get(other) == before.pieces.get(other)
+    })
+}
+
+// Replaces a cut's two parts with one piece, and returns its id, which is new. A part that has been
+// sold is its buyer's to keep, so the player has to hold both.
+pub fn Market.rejoin(edit self, player: Str, cut: Cut) -> Int {
+  left = @pieces[cut.left]
+  right = @pieces[cut.right]
+  if left.owner != player or right.owner != player { fail Refusal.part_is_sold }
+
+  whole = Range { low: left.range.low, high: right.range.high }
+  @end_bids_for(cut.left)
+  @end_bids_for(cut.right)
+  @pieces.swap_remove(cut.left)
+  @pieces.swap_remove(cut.right)
+  @deal(player, whole)
+}
+
 pub spec fn Market.may_price(self, player: Str, id: Int) -> Bool {
   @pieces.get(id) is some(piece) and piece.owner == player
 }

@@ -57,6 +57,8 @@ pub type Refusal =
   | bad_part(Range)
   | no_cut_left(Text)
   | part_needs_turn
+  | no_cut_to_undo
+  | part_is_sold
 
 pub fn Refusal.explanation(self) -> Text {
   match self {
@@ -114,5 +116,7 @@ pub fn Refusal.explanation(self) -> Text {
     :bad_part(piece) => "a part has to be within {piece.text()}, and include one of its ends."
     :no_cut_left(owner) => "{owner} has no cut left, so you can only bid for the whole piece."
     :part_needs_turn => "a bid for a part takes your cut, so accept it in your turn."
+    :no_cut_to_undo => "you have no cut of this turn to undo."
+    :part_is_sold => "you can't undo a cut while another player holds one of its parts."
   }
 }

@@ -379,7 +379,7 @@ fn Room.play(edit self, name: Str, move: Move) -> List<Message> {
   news = @to_everyone(screens.trade(@game, name, trade))
   match move {
     :bid(_, _, _) | :unbid(_) | :offer(_, _) | :withdraw(_) => [news]
-    :cut(_, _) | :buy(_, _) => [news] + @ended_bid_notices(bids)
+    :cut(_, _) | :undo | :buy(_, _) => [news] + @ended_bid_notices(bids)
     :accept(accepted, _) =>
       [news] + @ended_bid_notices(bids.filter((number, _) => number != accepted))
     :done => [news] + @turn_notice() + @ended_bid_notices(bids)

@@ -130,7 +130,7 @@ fn Room.winnings(self, player: Who, answer: Int) -> Int {
 fn named_piece(move: Move) -> Int? {
   match move {
     :cut(id, _) | :offer(id, _) | :withdraw(id) | :buy(id, _) => id
-    :bid(_, _, _) | :unbid(_) | :accept(_, _) | :done => none
+    :undo | :bid(_, _, _) | :unbid(_) | :accept(_, _) | :done => none
   }
 }
 
@@ -351,6 +351,7 @@ test "the board shows every piece as it is, all through a game" (
 fn announcement(who: Who, move: Move) -> (Text, Text) {
   match move {
     :cut(_, _) => ("{who.name} cuts: ", ").")
+    :undo => ("{who.name} undoes the cut: ", ").")
     :offer(id, price) => ("{who.name} offers piece {id} ", "`buy {id} {price}`.")
     :withdraw(id) => ("{who.name} takes piece {id} ", "off sale.")
     :buy(id, price) => ("{who.name} buys piece {id} ", " for {price}.")

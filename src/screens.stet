@@ -32,6 +32,7 @@ pub fn help(role: Role?) -> Text {
     some(:player) => [
       :guess,
       :cut,
+      :undo,
       :offer,
       :withdraw,
       :done,
@@ -220,6 +221,7 @@ pub fn your_turn(game: Game, player: Str) -> Text {
 pub fn trade(game: Game, player: Str, made: Trade) -> Text {
   match made {
     :was_cut(left, right) => cut_line(game, player, left, right)
+    :cut_undone(id) => "{player} undoes the cut: {piece_label(game, id)}."
     :offered(id, price) =>
       "{player} offers {piece_label(game, id)}. To take it: `buy {id} {price}`."
     :withdrawn(id) => "{player} takes piece {id} off sale."

@@ -120,7 +120,7 @@ fn Pest.line(self, verb: commands.Verb, attempt: Int) -> Text {
     :buy | :bid => "{verb.name} {3 - piece} {attempt % 2}"
     :unbid => "unbid {attempt + 1}"
     :accept => "accept {attempt + 1} {attempt % 2}"
-    :next | :skip | :lock | :unlock | :done | :board | :scores | :help | :quit => verb.name
+    :next | :skip | :lock | :unlock | :undo | :done | :board | :scores | :help | :quit => verb.name
   }
 }
 
