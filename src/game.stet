@@ -16,6 +16,9 @@ const max_pricings = 120
 // How many bids a player may make after each hint. Everyone hears of those too.
 const max_bids = 20
 
+// An undo gives the cut back, so without a limit the two could flood the room between them.
+const max_undos = 20
+
 type Round {
   question: Frozen<Question>,
   sealed: Map<Text, Range>?,  // the players' ranges until they're all shown, and then none
@@ -23,6 +26,7 @@ type Round {
   turns: List<Text> = [],             // who has yet to finish a turn before the next hint, in order
   cut: Cut? = none,                   // the cut that the first of those has made in this turn
   pricings: Size = 0,                 // how many offers and withdrawals they've made in this turn
+  undos: Size = 0,                    // how many cuts they've undone in this turn
   bids_made: Map<Text, Int> = Map(),  // by player, since the last hint
 }
   claim @hints_shown <= @question.hints.size
@@ -212,7 +216,11 @@ pub spec fn Game.allows(self, player: Str, move: Move) -> Bool {
   is_turn = @round?.turns.first() is some(first) and first == player
   match move {
     :cut(piece, last) => is_turn and @round?.cut is none and @market.may_cut(player, piece, last)
-    :undo => is_turn and @round?.cut is some(cut) and @market.may_undo(player, cut)
+    :undo => is_turn
+      and @round is some(round)
+      and round.undos < 20
+      and round.cut is some(cut)
+      and @market.may_undo(player, cut)
     :offer(piece, _) | :withdraw(piece) => is_turn
       and @round is some(round)
       and round.pricings < 120
@@ -281,7 +289,7 @@ pub spec fn Game.keeps_bids(self, before: Game, player: Str, move: Move) -> Bool
 }
 
 // Only `done` ends a turn, only a cut uses up the turn's cut, and only `undo` gives it back. Each
-// offer or withdrawal counts.
+// offer, withdrawal or undo counts.
 pub spec fn Game.keeps_turns(self, before: Game, move: Move) -> Bool {
   opaque
   if move is :done { return @follows_turn(before) }
@@ -291,6 +299,7 @@ pub spec fn Game.keeps_turns(self, before: Game, move: Move) -> Bool {
     and (round.cut is not none)
       == (move is not :undo and (earlier.cut is not none or before.takes_cut(move)))
     and round.pricings == earlier.pricings + Int(move is :offer(_, _) | :withdraw(_))
+    and round.undos == earlier.undos + Int(move is :undo)
 }
 
 // The turn has gone to the next in line who holds a piece, and they have yet to cut or offer.
@@ -302,6 +311,7 @@ spec fn Game.follows_turn(self, before: Game) -> Bool {
     and round.turns == line[passed..]
     and round.cut is none
     and round.pricings == 0
+    and round.undos == 0
     and (every at in 1..passed { not @has_piece(line[at]) })
     and (round.turns.is_empty() or @has_piece(round.turns[0]))
 }
@@ -366,8 +376,10 @@ fn Game.use_cut(edit self, player: Str, cut: Cut) {
 // Returns the piece that the two parts have become.
 fn Game.undo_cut(edit self, player: Str) -> Int {
   cut = @open_round().cut else fail Refusal.no_cut_to_undo
+  if @open_round().undos >= max_undos { fail Refusal.too_many_undos(max_undos) }
   piece = @market.rejoin(player, cut)
   @open_round().cut = none
+  @open_round().undos += 1
   piece
 }
 
@@ -432,6 +444,7 @@ fn Game.give_turns(edit self, players: [Text]) {
   round.turns = players[(first else players.size)..]
   round.cut = none
   round.pricings = 0
+  round.undos = 0
 }
 
 // ## The host's steps
@@ -504,7 +517,7 @@ pub spec fn Game.follows_course(self, before: Game) -> Bool {
     and round.sealed is none
     and round.hints_shown == earlier.hints_shown + Int(is_hint_due)
     and (not is_hint_due or every _, piece in @market.pieces { round.turns.has(piece.owner) })
-    and (not is_hint_due or (round.cut is none and round.pricings == 0))
+    and (not is_hint_due or (round.cut is none and round.pricings == 0 and round.undos == 0))
 }
 
 // Moves the quiz on, unless somebody has yet to act.

@@ -185,3 +185,34 @@ test "a question that's loaded in the middle of a quiz goes last, and takes an a
     expect game.next() is :answer_shown(verdict) and verdict.answer == answer
   }
 }
+
+test "a turn has 20 undos, and the cut after the last of them stands" {
+  var game = trading_game(), piece = 1
+  expect game.play("ann", :undo) fails :no_cut_to_undo
+  for _ in 0..20 {
+    :was_cut(_, right) = game.play("ann", :cut(piece, 200)) else panic("it's a cut")
+    piece = right + 1
+    expect game.play("ann", :undo) == :cut_undone(piece)
+  }
+
+  expect game.play("ann", :cut(piece, 200)) == :was_cut(63, 64)
+  expect game.play("ann", :undo) fails :too_many_undos(20)
+  for price in 1..=120 { _ = game.play("ann", :offer(63, price)) }
+
+  if each(true, false) { _ = game.play("ann", :done) } else { _ = game.skip("ann") }
+  _ = game.play("bo", :cut(2, 350))
+  expect game.play("bo", :undo) == :cut_undone(67)
+  _ = game.play("bo", :done)
+  _ = game.next()
+  _ = game.play("bo", :done)
+  _ = game.play("ann", :cut(63, 150))
+  expect game.play("ann", :undo) == :cut_undone(70)
+}
+
+test "an undo gives back none of the turn's offers and withdrawals" {
+  var game = trading_game()
+  _ = game.play("ann", :cut(1, 200))
+  for price in 1..=120 { _ = game.play("ann", :offer(3, price)) }
+  expect game.play("ann", :undo) == :cut_undone(5)
+  expect game.play("ann", :offer(5, 1)) fails :too_many_pricings(120)
+}

@@ -22,6 +22,7 @@ spec fn Round.looks_like(self, twin: Round) -> Bool {
     and @turns == twin.turns
     and @cut == twin.cut
     and @pricings == twin.pricings
+    and @undos == twin.undos
     and identical(@bids_made, twin.bids_made)
     and match (@sealed, twin.sealed) {
       (some(sealed), some(twin_sealed)) => every player: Text {

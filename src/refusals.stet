@@ -59,6 +59,7 @@ pub type Refusal =
   | part_needs_turn
   | no_cut_to_undo
   | part_is_sold
+  | too_many_undos(Int)
 
 pub fn Refusal.explanation(self) -> Text {
   match self {
@@ -118,5 +119,6 @@ pub fn Refusal.explanation(self) -> Text {
     :part_needs_turn => "a bid for a part takes your cut, so accept it in your turn."
     :no_cut_to_undo => "you have no cut of this turn to undo."
     :part_is_sold => "you can't undo a cut while another player holds one of its parts."
+    :too_many_undos(limit) => "you get {limit} undos in each turn."
   }
 }

@@ -99,6 +99,26 @@ test "two rivals who pass a piece back and forth by bids can't get a slow reader
   expect not output.is_last and output.text.count(" buys piece 1 ") == 40
 }
 
+test "a rival who cuts and undoes over and over can't get a slow reader dropped" {
+  var state = State {}
+  host = state.open("pub")
+  ann = state.connect()
+  state.send(ann, "join pub ann")
+  for line in ["question One? | 1 9 | 1 | Odd", "next"] { state.send(host, line) }
+  state.send(ann, "guess 1 2")
+  for _ in 0..2 { state.send(host, "next") }
+  for attempt in 0..5000 {
+    for line in ["cut {1 + 3 * attempt} 1", "undo"] {
+      state.send(ann, line) catch _ {}
+    }
+
+    _ = state.take_output(ann)
+  }
+
+  output = state.take_output(host)
+  expect not output.is_last and output.text.count("ann undoes the cut") == 20
+}
+
 // ## Flooding
 
 // A member who may send anything. `id` is their latest connection.
