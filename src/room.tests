@@ -15,6 +15,7 @@ type Input =
   | move_on
   | next(Who)
   | cut(Who?, pick: Digit, offset: Digit)
+  | undo(Who?)
   | offer(Who?, pick: Digit, hundreds: Digit)
   | withdraw(Who?, pick: Digit)
   | done(Who?)
@@ -92,6 +93,7 @@ fn Room.line_for(self, input: Input) -> (Who, Text) {
       low = @game.market.pieces.get(@pick_own(who, pick))?.range.low else 1
       (@actor(who), "cut {@pick_own(who, pick)} {low + offset}")
     }
+    :undo(who) => (@actor(who), "undo")
     :offer(who, pick, hundreds) => (@actor(who), "offer {@pick_own(who, pick)} {hundreds * 100}")
     :withdraw(who, pick) => (@actor(who), "withdraw {@pick_own(who, pick)}")
     :done(who) => (@actor(who), "done")
@@ -165,12 +167,21 @@ test "numbers and coins are accounted for, all through a game" (
 
     if who is :fan { expect room.game == before.game }
     if input is :next(_) { expect who is :host }
-    if input is :cut(_, _, _) | :offer(_, _, _) | :withdraw(_, _) | :done(_) {
+    if input is :cut(_, _, _) | :undo(_) | :offer(_, _, _) | :withdraw(_, _) | :done(_) {
       expect before.game.turn() == who.name
     }
 
-    // A move leaves alone every piece but the one that it names, and their offers.
-    if commands.parse(line) is some(:act(:play(move))) {
+    // A move leaves alone every piece but the one that it names, and their offers. An undo names
+    // none, and takes only the two newest, which have to be its sender's.
+    if input is :undo(_) {
+      ids = before.game.market.pieces.keys().sorted()
+      for id in ids.last_items(2) { expect before.game.market.pieces[id].owner == who.name }
+      for id in ids[..ids.size - 2] {
+        expect room.game.market.pieces.get(id) == before.game.market.pieces[id]
+      }
+
+      expect room.game.market.pieces.size == ids.size - 1
+    } else if commands.parse(line) is some(:act(:play(move))) {
       for id, piece in before.game.market.pieces {
         expect named_piece(move) == id or room.game.market.pieces.get(id) == piece
       }
@@ -503,6 +514,8 @@ data Trading {
   coins: Map<Text, Int> = Map.of_pairs([("ann", 500), ("bo", 500), ("cy", 500)]),
   line: List<Text> = ["ann", "bo", "cy"],
   has_cut: Bool = false,
+  uncut: ModelPiece? = none,  // the piece that was last cut, as it was
+  undos: Int = 0,
   hints: Int = 1,
   last_piece: Int = 2,
   bids: List<ModelBid> = [],
@@ -548,11 +561,25 @@ fn Trading.cut(edit self, player: Str, id: Int, last: Int) -> Bool {
 
   @end_bids(@bids.filter(bid => bid.piece == id))
   @end_bids_for_parts()
-  @pieces.swap_remove(id)
+  @uncut = @pieces.swap_remove(id)
   @pieces[@last_piece + 1] = ModelPiece { owner: player, low, high: last }
   @pieces[@last_piece + 2] = ModelPiece { owner: player, low: last + 1, high }
   @last_piece += 2
   @has_cut = true
+  true
+}
+
+// Only cuts and undos make pieces, so this turn's parts are the newest two.
+fn Trading.undo(edit self, player: Str) -> Bool {
+  parts = [@last_piece - 1, @last_piece]
+  if not @has_cut or not parts.all(id => @may_handle(player, id)) or @undos == 20 { return false }
+
+  @end_bids(@bids.filter(bid => parts.has(bid.piece)))
+  @pieces.retain((id, _) => not parts.has(id))
+  @last_piece += 1
+  @pieces[@last_piece] = ModelPiece { ..(@uncut else panic("there was a cut")), offer: none }
+  @has_cut = false
+  @undos += 1
   true
 }
 
@@ -594,11 +621,13 @@ fn Trading.start_turn(edit self, line: [Text]) {
   first = line.find_where(player => @pieces.any((_, piece) => piece.owner == player))
   @line = line[(first else line.size)..]
   @has_cut = false
+  @undos = 0
 }
 
 fn Trading.play(edit self, player: Str, move: Move) -> Bool {
   match move {
     :cut(id, last) => return @cut(player, id, last)
+    :undo => return @undo(player)
     :accept(number, price) => return @accept(player, number, price)
     :bid(id, price, range) => {
       piece = @pieces.get(id) else return false
@@ -644,6 +673,7 @@ type Deal =
   | accept(Player?, pick: Digit)
   | accept_for_less(pick: Digit)
   | cut(pick: Digit)
+  | undo(Player?)
   | offer(pick: Digit, Hundreds)
   | withdraw(pick: Digit)
   | buy(Player, pick: Digit)
@@ -687,6 +717,7 @@ fn Trading.move_for(self, deal: Deal) -> (Text, Move)? {
       (@pieces[bid.piece].owner, :accept(bid.number, bid.price / 2))
     }
     :cut(pick) => (@piece_at(pick).1.owner, :cut(@piece_at(pick).0, @piece_at(pick).1.low + 1))
+    :undo(player) => (player?.name else try @line.first(), :undo)
     :offer(pick, hundreds) => (@piece_at(pick).1.owner, :offer(@piece_at(pick).0, hundreds * 100))
     :withdraw(pick) => (@piece_at(pick).1.owner, :withdraw(@piece_at(pick).0))
     :buy(player, pick) => (player.name, :buy(@piece_at(pick).0, @piece_at(pick).1.offer else 0))
@@ -719,12 +750,20 @@ fn Room.expect_to_match(edit self, model: Trading) {
 }
 
 // Bids are made first and an offer may have a buyer, since random moves would seldom find either.
-data Haggle { bids: [(Player, Digit, Wanted, Hundreds); 2], deal: Deal, buyer: Player? }
+// Nor would they often put a deal between a cut and its undo, so `undone_cut` picks a piece for
+// that.
+data Haggle {
+  bids: [(Player, Digit, Wanted, Hundreds); 2],
+  deal: Deal,
+  buyer: Player?,
+  undone_cut: Digit?,
+}
 
 fn Haggle.deals(self) -> List<Deal> {
-  @bids.map(((player, pick, wanted, hundreds)) => Deal.bid(player, pick, wanted, hundreds))
+  deals = @bids.map(((player, pick, wanted, hundreds)) => Deal.bid(player, pick, wanted, hundreds))
     + [@deal]
     + if @deal is :offer(pick, _) and @buyer is some(buyer) { [Deal.buy(buyer, pick)] } else { [] }
+  if @undone_cut is some(pick) { [Deal.cut(pick)] + deals + [Deal.undo(none)] } else { deals }
 }
 
 test "bids, trades and who is told of them match a plain model" (haggles: List<Haggle>) {
