@@ -1180,6 +1180,36 @@ test "a cut can't be undone once one buyer holds both parts" with scenarios {
   })
 }
 
+test "a part that's bought just as its cut is undone is either paid for or rejoined"
+    with scenarios {
+  with_server(() => {
+    start_bidding()
+    _ = send("ann", "cut 1 200\noffer 4 90")
+    outcome = race([("ann", "undo"), ("cy", "buy 4 90")])
+    expect outcome[0] != outcome[1]
+    if outcome[0] {
+      expect pieces_shown() == ["5 ann 150 to 240", "2 bo 190 to 230"]
+      expect standings().starts_with("Coins: 1. ann 500 1. bo 500 1. cy 500 ")
+    } else {
+      expect pieces_shown() == ["3 ann 150 to 200", "2 bo 190 to 230", "4 cy 201 to 240"]
+      expect standings().starts_with("Coins: 1. ann 590 2. bo 500 3. cy 410 ")
+    }
+  })
+}
+
+test "an undo that crosses with a bid and a skip holds no coins, and leaves the next player's cut"
+    with scenarios {
+  with_server(() => {
+    start_bidding()
+    _ = send("ann", "cut 1 200")
+    outcome = race([("ann", "undo"), ("cy", "bid 4 90"), ("host", "skip ann")])
+    expect outcome[2] and pieces_shown().size == if outcome[0] { 2 } else { 3 }
+    expect send("cy", "board").contains("You have {if outcome[0] { 500 } else { 410 }} coins free.")
+    expect_refusal("bo", "undo", :no_cut_to_undo)
+    expect send("bo", "cut 2 200").starts_with("bo cuts")
+  })
+}
+
 test "only the players' `help` lists `undo`" with scenarios {
   with_server(() => {
     _ = fill_pub()
@@ -1220,7 +1250,9 @@ fn Secrets.script(self) -> List<(Text, Text)> {
     ("host", "next"),
     ("ann", "bid 2 10\nunbid 3\nbid 2 50 206 210\nbid 6 5 300"),
     ("bo", "accept 4 50"),
-    ("host", "skip bo\nskip ann"),
+    ("host", "skip bo"),
+    ("ann", "cut 3 150\nundo"),
+    ("host", "skip ann"),
     ("host", "next"),
     ("host", "next"),
   ]
@@ -1231,7 +1263,7 @@ fn prying_lines(member: Str) -> List<Text> {
   lines: List<Text> = [
     "board", "scores", "help", "skip nobody", "guess 0 300", "guess 700 1001",
     "cut 1 1000", "cut 2 210", "offer 99 1", "withdraw 99", "buy 2 600", "buy 4 1",
-    "bid 2 999", "bid 2 1 206", "unbid 99", "accept 4 1",
+    "bid 2 999", "bid 2 1 206", "unbid 99", "accept 4 1", "undo",
   ]
   too_wide: List<Text> = ["guess 1 251", "guess 1 500", "guess 501 1000", "guess 1 1000"]
   match member {

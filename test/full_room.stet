@@ -1,6 +1,7 @@
 // Fills a room of the built server over real sockets: 12 players, 200 spectators, and 100 questions
 // with the longest lines, the widest bounds and the most hints. It then plays the first few, with a
-// cut in every turn and as many bids as can stand at once, and removes everyone.
+// cut in every turn and as many bids as can stand at once, and removes everyone. In the last hint's
+// turns, each player first uses all their undos.
 import exec
 import net
 import settings
@@ -56,6 +57,15 @@ fn play_question(edit host: Client, edit players: [Client], edit spectators: [Cl
     host.send("next")
     for _ in 0..12 {
       turn = host.wait_for_turn()
+      if hint == 8 {
+        for _ in 0..20 {
+          players[turn].send("cut {pieces[turn]} {limit >> 10}\nundo")
+          pieces[turn] = next_piece + 2
+          next_piece += 3
+          _ = host.wait_for("p{turn} undoes the cut: piece {pieces[turn]} (0 to ")
+        }
+      }
+
       players[turn].send(
         "cut {pieces[turn]} {limit >> (hint + 1)}\noffer {next_piece + 1} {limit}\ndone"
       )
