@@ -121,6 +121,15 @@ spec fn Market.follows_end_of_bids(self, before: Market, id: Int) -> Bool {
   }
 }
 
+// The bids for the cut's two parts have ended, and no others.
+spec fn Market.follows_end_of_bids_after(self, before: Market, cut: Cut) -> Bool {
+  @next_bid == before.next_bid and every number: Int {
+    piece = before.bids.get(number)?.piece
+    @bids.get(number)
+      == if piece == cut.left or piece == cut.right { none } else { before.bids.get(number) }
+  }
+}
+
 fn Market.end_bids_for(edit self, id: Int) { @bids.retain((_, bid) => bid.piece != id) }
 
 pub fn Market.end_bids_for_parts(edit self, owner: Str) {
@@ -185,6 +194,14 @@ pub fn Market.accept(
       and (result.1 is not none) == accepted.is_part
   }
 
+  claim if succeeds and (old @bids).get(number) is some(accepted) {
+    if result.1 is some((left, right)) {
+      @follows_split(old self, accepted.piece, Cut { left, right })
+    } else {
+      @pieces.size == (old @pieces).size
+    }
+  }
+
   claim if fails { identical(self, old self) }
 
   bid = @bids.get(number) else fail Refusal.no_such_bid
@@ -209,6 +226,9 @@ fn Market.sell_part(edit self, bid: Bid) -> (Int, (Int, Int)) {
   }
 
   claim if succeeds { @follows_end_of_bids(old self, bid.piece) }
+  claim if succeeds and result.1 is (left_id, right_id) {
+    @follows_split(old self, bid.piece, Cut { left: left_id, right: right_id })
+  }
 
   is_left = bid.range.low == @pieces[bid.piece].range.low
   (left, right) =

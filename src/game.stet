@@ -45,6 +45,8 @@ pub type Game {
   claim (@round is some(round) and round.sealed is none) or @market.pieces.is_empty()
   // A bid for a part only stands while its owner can still cut.
   claim every _, bid in @market.bids { not bid.is_part or can_still_cut(@round, bid.owner) }
+  // The two parts of this turn's cut still exist, and meet.
+  claim if @round?.cut is some(cut) { @market.range_before(cut) is not none }
 
 pub fn Game.new() -> Game { Game {} }
 
@@ -243,7 +245,7 @@ pub spec fn Game.allows(self, player: Str, move: Move) -> Bool {
 pub spec fn Game.follows_move(self, before: Game, player: Str, move: Move) -> Bool {
   match move {
     :cut(piece, last) => @market.follows_cut(before.market, piece, last)
-    :undo => before.round?.cut is some(cut) and @market.follows_undo(before.market, cut)
+    :undo => before.round?.cut is some(cut) and @market.follows_undo(before.market, player, cut)
     :offer(piece, price) => @market.follows_pricing(before.market, piece, price)
     :withdraw(piece) => @market.follows_pricing(before.market, piece, none)
     :buy(piece, price) => @market.follows_sale(before.market, player, piece, price)
@@ -258,7 +260,7 @@ spec fn Game.ends_bid(self, player: Str, move: Move, number: Int, bid: Bid) -> B
   needs_their_cut = bid.is_part and bid.owner == player
   match move {
     :cut(piece, _) => bid.piece == piece or needs_their_cut
-    :undo => @round?.cut is some(cut) and (bid.piece == cut.left or bid.piece == cut.right)
+    :undo => @is_part_of_cut(bid.piece)
     :buy(piece, _) => bid.piece == piece
     :accept(accepted, _) =>
       @market.bids.get(accepted)?.piece == bid.piece or (@takes_cut(move) and needs_their_cut)
@@ -302,6 +304,32 @@ pub spec fn Game.keeps_turns(self, before: Game, move: Move) -> Bool {
     and round.undos == earlier.undos + Int(move is :undo)
 }
 
+// What `undo` would join is the two parts of the cut that was made in this turn, and they make up
+// the piece that was cut.
+pub spec fn Game.remembers_cut(self, before: Game, move: Move) -> Bool {
+  opaque
+  cut = @round?.cut else return true
+  if not before.takes_cut(move) {
+    return before.round?.cut == cut and @market.range_before(cut) == before.market.range_before(cut)
+  }
+
+  match move {
+    :cut(piece, _) => @market.follows_split(before.market, piece, cut)
+    :accept(number, _) => before.market.bids.get(number) is some(bid)
+      and @market.follows_split(before.market, bid.piece, cut)
+    else => false
+  }
+}
+
+pub spec fn Game.is_part_of_cut(self, piece: Int) -> Bool {
+  @round?.cut is some(cut) and (piece == cut.left or piece == cut.right)
+}
+
+// How many pieces there were when this turn began, if no more than its one cut stands.
+pub spec fn Game.pieces_before_turn(self) -> Int {
+  @market.pieces.size - Int(@round?.cut is not none)
+}
+
 // The turn has gone to the next in line who holds a piece, and they have yet to cut or offer.
 spec fn Game.follows_turn(self, before: Game) -> Bool {
   round = @round else return false
@@ -327,6 +355,8 @@ pub fn Game.play(edit self, player: Str, move: Move) -> Trade {
   }
 
   claim if succeeds { @keeps_bids(old self, player, move) }
+  claim if succeeds { @remembers_cut(old self, move) }
+  claim if move is not :done { @pieces_before_turn() == (old self).pieces_before_turn() }
   claim @progress() == (old self).progress() and @has_questions_of(old self)
 
   claim if fails { identical(self, old self) }
@@ -368,6 +398,7 @@ fn Game.check_turn(self, player: Str) {
 
 fn Game.use_cut(edit self, player: Str, cut: Cut) {
   proved require @turn() == player
+  proved require @market.range_before(cut) is not none
 
   @market.end_bids_for_parts(player)
   @open_round().cut = cut
@@ -375,6 +406,8 @@ fn Game.use_cut(edit self, player: Str, cut: Cut) {
 
 // Returns the piece that the two parts have become.
 fn Game.undo_cut(edit self, player: Str) -> Int {
+  proved require @turn() == player
+
   cut = @open_round().cut else fail Refusal.no_cut_to_undo
   if @open_round().undos >= max_undos { fail Refusal.too_many_undos(max_undos) }
   piece = @market.rejoin(player, cut)

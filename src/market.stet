@@ -158,6 +158,15 @@ pub spec fn Market.follows_cut(self, before: Market, id: Int, last: Int) -> Bool
     and (every other, piece in @pieces { before.pieces.has(other) or is_part(piece, whole, last) })
 }
 
+// There's one more piece, and the cut's parts are new ones that make up the piece that was cut.
+pub spec fn Market.follows_split(self, before: Market, id: Int, cut: Cut) -> Bool {
+  before.pieces.get(id) is some(whole)
+    and @range_before(cut) == whole.range
+    and not before.pieces.has(cut.left)
+    and not before.pieces.has(cut.right)
+    and @pieces.size == before.pieces.size + 1
+}
+
 // Replaces a piece with its two parts, and returns their ids. Neither is for sale, and the old id
 // is retired, so a buyer who asked for the whole piece can't end up with a part of it.
 pub fn Market.cut(edit self, player: Str, id: Int, last: Number) -> (Int, Int) {
@@ -166,12 +175,24 @@ pub fn Market.cut(edit self, player: Str, id: Int, last: Number) -> (Int, Int) {
     @follows_cut(old self, id, last) and @follows_end_of_bids(old self, id)
   }
 
+  claim if succeeds {
+    @follows_split(old self, id, Cut { left: result.0, right: result.1 })
+  }
+
   claim if fails { identical(self, old self) }
 
   (left, right) = @own_piece(player, id).range.cut_after(last) else fail Refusal.bad_cut
   @end_bids_for(id)
   @pieces.swap_remove(id)
   (@deal(player, left), @deal(player, right))
+}
+
+// The range that a cut's two parts make up. It's none unless both exist and they meet.
+pub spec fn Market.range_before(self, cut: Cut) -> Range? {
+  left = try @pieces.get(cut.left)
+  right = try @pieces.get(cut.right)
+  if left.range.high + 1 != right.range.low { return none }
+  Range { low: left.range.low, high: right.range.high }
 }
 
 pub spec fn Market.may_undo(self, player: Str, cut: Cut) -> Bool {
@@ -183,11 +204,11 @@ pub spec fn Market.may_undo(self, player: Str, cut: Cut) -> Bool {
 
 // The two parts have given way to one piece, which has the next id and isn't for sale. No other
 // piece, offer or purse has changed.
-pub spec fn Market.follows_undo(self, before: Market, cut: Cut) -> Bool {
-  before.pieces.get(cut.left) is some(left)
-    and before.pieces.get(cut.right) is some(right)
-    and @pieces.get(before.next_id)
-      == Piece { owner: left.owner, range: Range { low: left.range.low, high: right.range.high } }
+pub spec fn Market.follows_undo(self, before: Market, player: Str, cut: Cut) -> Bool {
+  opaque
+  before.range_before(cut) is some(range)
+    and @pieces.get(before.next_id) == Piece { owner: player, range }
+    and @next_id == before.next_id + 1
     and not @pieces.has(cut.left)
     and not @pieces.has(cut.right)
     and @has_numbers_of(before)
@@ -203,13 +224,19 @@ pub spec fn Market.follows_undo(self, before: Market, cut: Cut) -> Bool {
 // Replaces a cut's two parts with one piece, and returns its id, which is new. A part that has been
 // sold is its buyer's to keep, so the player has to hold both.
 pub fn Market.rejoin(edit self, player: Str, cut: Cut) -> Int {
+  proved require @range_before(cut) is not none
+  claim succeeds == (old self).may_undo(player, cut)
+  claim if succeeds { @follows_undo(old self, player, cut) }
+  claim if succeeds { @pieces.size == (old @pieces).size - 1 }
+  claim if succeeds { @follows_end_of_bids_after(old self, cut) }
+  claim if fails { identical(self, old self) }
+
   left = @pieces[cut.left]
   right = @pieces[cut.right]
   if left.owner != player or right.owner != player { fail Refusal.part_is_sold }
 
   whole = Range { low: left.range.low, high: right.range.high }
-  @end_bids_for(cut.left)
-  @end_bids_for(cut.right)
+  @bids.retain((_, bid) => bid.piece != cut.left and bid.piece != cut.right)
   @pieces.swap_remove(cut.left)
   @pieces.swap_remove(cut.right)
   @deal(player, whole)

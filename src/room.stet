@@ -179,8 +179,8 @@ spec fn Room.follows_removal(self, before: Room, name: Str) -> Bool {
     }
 }
 
-// Each piece is still whole and with its owner, unless they've cut it, accepted a bid for it, or
-// offered it at the price that a buyer has named.
+// Each piece is still whole and with its owner, unless they've cut it, undone the cut that made it,
+// accepted a bid for it, or offered it at the price that a buyer has named.
 spec fn Room.respects_owners(self, before: Room, name: Str, action: Action) -> Bool {
   opaque
   every id, piece in before.game.market.pieces {
@@ -188,6 +188,7 @@ spec fn Room.respects_owners(self, before: Room, name: Str, action: Action) -> B
       and (now.owner, now.range) == (piece.owner, piece.range)
     is_kept or match action {
       :play(:cut(named, _)) => name == piece.owner and named == id
+      :play(:undo) => name == piece.owner and before.game.is_part_of_cut(id)
       :play(:accept(number, _)) =>
         name == piece.owner and before.game.market.bids.get(number)?.piece == id
       :play(:buy(named, price)) => named == id and piece.price == price
@@ -224,6 +225,13 @@ pub fn Room.act(edit self, name: Str, action: Action) -> List<Message> {
   }
 
   claim if succeeds and action is :play(move) { @game.keeps_bids(old @game, name, move) }
+
+  claim if succeeds and action is :play(move) { @game.remembers_cut(old @game, move) }
+
+  // However a player cuts and undoes, their turn never adds more than one piece.
+  claim if action is not :play(:done) | :host(:next | :skip(_)) {
+    @game.pieces_before_turn() == (old @game).pieces_before_turn()
+  }
 
   // Until the answer, nobody gets any of a piece unless its owner offered it or accepted their bid.
   claim if @game.open_question() is not none { @respects_owners(old self, name, action) }

@@ -66,6 +66,7 @@ pub fn acting_keeps_secrets(
       :play(:offer(_, _) | :withdraw(_)) => check_pricing(edit room, edit twin, name, action)
       :play(:bid(_, _, _) | :unbid(_)) => check_bidding(edit room, edit twin, name, action)
       :play(:accept(_, _)) => check_acceptance(edit room, edit twin, name, action)
+      :play(:undo) => check_undo(edit room, edit twin, name, action)
       :play(:done) => check_done(edit room, edit twin, name, action)
       :play(_) => check_move(edit room, edit twin, name, action)
       :guess(_) => check_guess(edit room, edit twin, name, action)

@@ -139,6 +139,18 @@ fn check_move(edit room: Room, edit twin: Room, name: Str, action: Action) -> Pr
   proof_only(is_same and room.looks_like(twin))
 }
 
+fn check_undo(edit room: Room, edit twin: Room, name: Str, action: Action) -> ProofOnly<Bool> {
+  proved require room.is_twin_for(twin, name, action)
+  proved require action is :play(:undo)
+  claim result
+
+  proof game.same_view(room.game, twin.game)
+  is_same = room.hear_action(name, action) == twin.hear_action(name, action)
+  prove room.looks_like(twin)
+  proof game.same_view(room.game, twin.game)
+  proof_only(is_same and room.looks_like(twin))
+}
+
 fn check_done(edit room: Room, edit twin: Room, name: Str, action: Action) -> ProofOnly<Bool> {
   proved require room.is_twin_for(twin, name, action)
   proved require action is :play(:done)
