@@ -36,3 +36,48 @@ gaps. In a scratch copy, these slips passed the proofs of `Room.enter`, `enterin
 `State.run` and `State.resume`, and tests caught both. README.md now lists them as only tested.
 - `host pub` replaces a room that exists, so a stranger becomes its host without a key.
 - A new spectator wipes the other spectators' points and guesses.
+
+## 2027-01-07, second review (13c1fbd)
+**One small bug found.** This looked where the first review didn't, on the built server.
+
+### Bug: a member partway through an over-long line hears nothing, and can't be disconnected
+- **Input:** In room `pub`, the players ann and bo and the spectator di each send over 2,000 bytes
+  with no newline (2,002 `x`s are enough), and wait. The host sends `remove di`, loads a question
+  and sends `next`. ann resumes on a new connection.
+- **Right answer:** di gets `The host has removed you.` and is disconnected, since NOTES.md says
+  "Whoever is removed is told so, and disconnected." ann's old connection is closed ("Resuming
+  closes their old connection"), and bo gets the question. That's how it goes if the unfinished line
+  has 1,500 bytes.
+- **What it did:** For the 400 s that I waited, it sent none of the three anything, and kept their
+  connections open. Each got its lines only once it sent a newline, and di's and ann's then closed.
+- **Harm:** It's slight. di heard nothing from after the removal, and the game was unchanged. It
+  takes a client that sends part of a line, as when a file with no last newline is piped in.
+
+### What else was tried
+- The real hour: deserted rooms closed at 60 minutes, counted from the last resume, and refused
+  entrances didn't put that off. A room with only a silent spectator stayed open.
+- 1,000 rooms: a new one replaced the longest deserted, and was refused when none was deserted.
+- The limits on connections (819 with 1 GB) and on memory (128 MB). Connected members carried on.
+- 200 spectators who never read, through 12 questions. No player or host was cut off, the server
+  peaked at 75 MB, and it dropped the stalled ones after a minute.
+- 200 spectators repeating `scores`, endless blank lines, and one endless line. Another room's reply
+  or a `resume` took about 50 ms at worst.
+- 260,000 connections, 12 at a time, that joined, resumed, quit or were reset, during 12,500
+  removals and the lock going on and off. There was no panic, and no member or socket was left over.
+- 200 spectators through 30 questions, with replaced guesses, resumes and removals. Their score
+  lines, the best three scores and the shared places matched my own sums.
+- Clients that close their sending side, lines after `quit`, capitals, odd question lines (Persian,
+  Hebrew, CR alone, stray `|`, the smallest 64-bit number), bad options, and SIGTERM.
+
+### For the owner to decide
+These add to the six above. All were seen.
+
+7. **A full server keeps a cut-off player out.** One local address took 817 of the 819 connections
+   by opening rooms. The next connection was told that the server is full before it could send a
+   key. By the listener's docs, the limit of half doesn't apply on a private network.
+8. **Deserted rooms can use up the memory.** With 128 MB, a stranger filled about 370 rooms with
+   questions and left. A game under way finished, but `question`, `watch` and `host` were refused
+   as `the server is full`, and no deserted room gave way. NOTES.md only gives the limit of 1,000
+   rooms, which would take about 400 MB at that size.
+9. **A quiz file that starts with a byte-order mark loses its first line,** which may be a question.
+   Some Windows editors add one. The host only gets `No: that isn't a command.`
