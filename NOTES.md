@@ -1,12 +1,7 @@
 # Notes
 
 ## Open questions about the spec
-The ticket for `undo` clashes with rules below that it doesn't name, in two places. The rules were
-kept in both.
-- **Is 20 undos in a turn enough?** The ticket gives no limit. But everyone hears of each cut and
-  each undo, so without one a player could flood the room, against rule 10.
-- **Is it right to refuse `undo` once a part has been sold?** The ticket doesn't list that refusal.
-  But joining the parts would take the buyer's piece without their consent, against rules 2 and 15.
+None.
 
 ## Rules that must always hold
 1. Cutting my range never loses a number in it, and never gives me one twice.
