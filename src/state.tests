@@ -321,3 +321,87 @@ test "seats, keys and connections match a plain model, as people come, go and ar
     expect listed == model.places.keys().sorted_by(guest => not model.places[guest].is_player)
   }
 }
+
+// ## Rooms that give way
+
+// Sends a line on a new connection and hangs up. Returns the reply, or fails if it's refused.
+fn State.visit(edit self, line: Str) -> Text {
+  id = @connect()
+  @send(id, line)
+  reply = @take_output(id).text
+  @hang_up(id)
+  reply
+}
+
+fn State.hang_up(edit self, id: ClientId) {
+  var tx = Tx.for_test()
+  @disconnect(edit tx, id)
+}
+
+// The host asks a question of one player, who then hangs up.
+fn State.start_quiz(edit self, room: Str, host: ClientId) {
+  _ = @visit("join {room} ann")
+  for line in ["question One? | 1 9 | 1 | Odd", "next"] { @send(host, line) }
+}
+
+test "a paused game outlasts a stranger who opens and leaves 1,000 rooms" {
+  var state = State {}
+  members = List.filled_by(5, _ => state.connect())
+  entrances: List<Str> = ["host pub", "join pub ann", "join pub bo", "join pub cy", "watch pub di"]
+  resumes = List.filled_by(5, at => state.enter_by(members[at], entrances[at]))
+  for (at, line) in [
+    (0, "question Bones? | 1 1000 | 206 | Even | Over 100"),
+    (0, "next"),
+    (1, "guess 150 240"),
+    (2, "guess 190 230"),
+    (0, "skip"),
+    (0, "next"),
+  ] {
+    state.send(members[at], line)
+  }
+
+  for id in members { state.hang_up(id) }
+  game = state.visit(resumes[1])
+  expect game.contains("1  ann    150 to 240") and game.contains("2  bo     190 to 230")
+  expect game.contains("It's ann's turn.")
+
+  for number in 1..=1000 {
+    _ = tasks.sleep(1ms)
+    _ = state.visit("host r{number}")
+  }
+
+  expect state.visit("watch r1 ed") fails :no_such_room
+  expect state.visit("watch r2 ed").contains("Welcome, ed.")
+  expect state.visit("host pub") fails :room_exists
+  expect state.visit(resumes[0]).contains("host is back.")
+  expect state.visit(resumes[1]) == game
+}
+
+test "started quizzes, even one that has ended, can fill the server for their hour" {
+  var state = State {}, resumes = List<Text>()
+  for number in 0..999 {
+    host = state.connect()
+    resumes.push(state.enter_by(host, "host r{number}"))
+    state.start_quiz("r{number}", host)
+    if number == 0 {
+      for line in ["skip", "next", "next"] { state.send(host, line) }
+    }
+
+    state.hang_up(host)
+  }
+
+  lobby = state.open("lobby")
+  expect state.visit("host new") fails :server_full
+  state.hang_up(lobby)
+  _ = state.open("new")
+  expect state.visit("watch lobby ed") fails :no_such_room
+
+  _ = tasks.sleep(59m)
+  state.close_old_rooms()
+  expect state.visit(resumes[0]).contains("THE END")
+  for resume in resumes { expect state.visit(resume).contains("host is back.") }
+
+  _ = tasks.sleep(1h)
+  state.close_old_rooms()
+  expect state.rooms.keys() == ["new"]
+}
