@@ -107,6 +107,9 @@ pub fn Room.owner_of_key(self, key: Str) -> Text? {
 
 pub fn Room.is_deserted(self) -> Bool { @members.all((_, member) => member.client is none) }
 
+// Its first question has been asked. That stays true once the quiz has ended.
+pub fn Room.has_started(self) -> Bool { @game.asked > 0 }
+
 pub fn Room.role_of(self, name: Str) -> Role { @members[name].role }
 
 pub fn Room.client_of(self, name: Str) -> ClientId? { @members.get(name)?.client }

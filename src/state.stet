@@ -38,6 +38,14 @@ pub type State {
   clients: Table<ClientId, Client> = Table(),
   connections_made: Int = 0,
 }
+  // Only the passing of time closes a room whose quiz has started, and no new room replaces it.
+  claim every pub method except [close_old_rooms] {
+    every name: Text { @has_started(name) or not (old self).has_started(name) }
+  }
+
+spec fn State.has_started(self, name: Text) -> Bool {
+  @rooms.get(name) is some(room) and room.has_started()
+}
 
 fn Client.visit_tables(edit self, edit visitor: Visitor) { @outbox.visit(edit visitor) }
 
@@ -152,8 +160,21 @@ fn State.close_room(edit self, name: Str) {
 }
 
 pub fn State.close_old_rooms(edit self) {
+  // A room is left as it was, unless it has been deserted for an hour.
+  claim every name: Text {
+    identical(@rooms.get(name), (old @rooms).get(name))
+      or ((old @deserted).get(name) is some(since)
+        and last Clock.monotonic returned now
+        and now - since >= 1h)
+  }
+
   now = Clock.monotonic()
-  for name in @deserted.keys_where((_, since) => now - since >= deserted_room_life) {
+  expired = @deserted.keys().filter(name => now - @deserted.at(name) >= deserted_room_life)
+  for name in expired {
+    invariant every other: Text {
+      expired.has(other) or identical(@rooms.get(other), (old @rooms).get(other))
+    }
+
     @close_room(name)
   }
 }

@@ -47,6 +47,10 @@ fn State.send(edit self, id: ClientId, line: Str) {
 // Enters a room, and returns the line that gets the place back.
 fn State.enter_by(edit self, id: ClientId, line: Str) -> Text {
   @send(id, line)
+  @take_resume_line(id)
+}
+
+fn State.take_resume_line(edit self, id: ClientId) -> Text {
   rest = copy @take_output(id).text.cut_text("send: ").1 else panic("there's no key")
   rest.cut('\n').0
 }
@@ -404,4 +408,106 @@ test "started quizzes, even one that has ended, can fill the server for their ho
   _ = tasks.sleep(1h)
   state.close_old_rooms()
   expect state.rooms.keys() == ["new"]
+}
+
+// Few names make it likely that a room is opened again, or entered as it's about to close.
+type Venue = inn | club | hall | barn
+type Minutes = Int where 0 <= it <= 70
+
+type Visit =
+  | open(Venue)
+  | start(Venue)
+  | leave(Venue)
+  | resume(Venue)
+  | watch(Venue)
+  | wait(Minutes)
+
+data Booking { resume: Text, host: ClientId?, has_started: Bool = false, minutes_deserted: Int = 0 }
+
+// A plain model of which rooms are open, on a server that has space for three more.
+data Bookings {
+  rooms: Map<Venue, Booking> = Map(),
+  deserted: List<Venue> = [],  // the longest deserted first
+}
+
+fn Bookings.close(edit self, venue: Venue) {
+  @rooms.swap_remove(venue)
+  @deserted.retain(other => other != venue)
+}
+
+// Someone has just come or gone.
+fn Bookings.note_visit(edit self, venue: Venue) {
+  @rooms[venue].minutes_deserted = 0
+  @deserted.retain(other => other != venue)
+  if @rooms[venue].host is none { @deserted.push(venue) }
+}
+
+fn Bookings.follow(edit self, edit state: State, visit: Visit) {
+  match visit {
+    :open(venue) => {
+      spare = @deserted.first_where(other => not @rooms[other].has_started)
+      host = state.connect()
+      is_accepted = state.accepts(host, "host {venue.name}")
+      expect is_accepted == (not @rooms.has(venue) and (@rooms.size < 3 or spare is not none))
+      if not is_accepted { return }
+      if @rooms.size == 3 and spare is some(other) { @close(other) }
+      @rooms[venue] = Booking { resume: state.take_resume_line(host), host }
+    }
+    :start(venue) => {
+      host = @rooms.get(venue)?.host else return
+      if not @rooms[venue].has_started { state.start_quiz(venue.name, host) }
+      @rooms[venue].has_started = true
+    }
+    :leave(venue) => {
+      state.hang_up(@rooms.get(venue)?.host else return)
+      @rooms[venue].host = none
+      @note_visit(venue)
+    }
+    :resume(venue) => {
+      edit booking = @rooms.get(venue) else return
+      host = state.connect()
+      state.send(host, booking.resume)
+      booking.host = host
+      @note_visit(venue)
+    }
+    :watch(venue) => {
+      id = state.connect()
+      expect state.accepts(id, "watch {venue.name} s{Int(id)}") == @rooms.has(venue)
+      state.hang_up(id)
+      if @rooms.has(venue) { @note_visit(venue) }
+    }
+    :wait(minutes) => {
+      _ = tasks.sleep(1m * minutes)
+      state.close_old_rooms()
+      for venue in copy @deserted {
+        @rooms[venue].minutes_deserted += minutes
+        if @rooms[venue].minutes_deserted >= 60 { @close(venue) }
+      }
+    }
+  }
+}
+
+test "the rooms that stay open on a full server match a plain model" (
+  firsts: [(Venue, Bool); 4],
+  visits: List<Visit>,
+) {
+  var state = State {}, model = Bookings {}
+  for number in 0..997 { state.rooms.put("busy-{number}", Room()) }
+
+  // Most runs would otherwise never fill the server.
+  var opening = List<Visit>()
+  for (venue, is_started) in firsts {
+    opening.push(:open(venue))
+    if is_started { opening.push(:start(venue)) }
+    opening.push(:leave(venue))
+  }
+
+  for visit in opening + visits {
+    model.follow(edit state, visit)
+    expect state.rooms.size() == 997 + model.rooms.size
+    for venue in Venue.all {
+      expect state.rooms.get(venue.name).map(room => room.has_started())
+        == model.rooms.get(venue)?.has_started
+    }
+  }
 }
