@@ -28,6 +28,8 @@ None.
 15. Nobody gets any of my piece unless I offered it or accepted their bid.
 16. However I use `undo`, no more than one cut stands from each of my turns.
 17. Only I can undo my cut, and only in the turn in which I made it.
+18. Once my quiz has started, nothing that anyone sends closes or replaces my room. It closes only
+    after an hour with nobody in it, or when the server stops.
 
 ## Other rules
 - The server is for a network whose users are trusted. It has no passwords, no encryption and no
@@ -96,7 +98,10 @@ None.
 - Before a client is in a room, a line that isn't a command, a wrong key or five minutes of silence
   closes its connection. Any client that falls 256 KB behind is disconnected, and so is one that
   reads nothing for a minute while the server is waiting to send to it.
-- A room closes an hour after its last client leaves. The server holds 1,000 rooms, and when it's
-  full, a new one replaces the one that has been deserted longest, if any is.
+- A room closes an hour after its last client leaves. Before that, only a deserted room whose first
+  question hasn't been asked may give way, the longest deserted first. A quiz that has ended keeps
+  its hour.
+- The server holds 1,000 rooms. One more takes the place of a room that may give way, and if there's
+  none, `host` is refused as full.
 - The server admits about 800 connections for each GB of its memory, and tells the next that it's
   full. One Internet address may be held to half of them, so a full room at one venue needs 1 GB.

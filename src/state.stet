@@ -179,6 +179,13 @@ pub fn State.close_old_rooms(edit self) {
   }
 }
 
+// The room that's next to give way, which is the longest deserted of those with no quiz started.
+fn State.spare_room(self) -> Text? {
+  @deserted.keys()
+    .filter(name => not @rooms.at(name).has_started())
+    .min_by(name => @deserted.at(name))
+}
+
 fn State.take_seat(edit self, id: ClientId, take seat: Seat) {
   @deserted.remove(seat.room)
   @clients.at_to_edit(id).seat = seat
@@ -195,10 +202,7 @@ fn State.open_room(edit self, name: Str) {
   if @rooms.has(name) { fail Refusal.room_exists }
 
   // Otherwise one client could shut out every host, by opening rooms and leaving them.
-  if @rooms.size() >= max_rooms {
-    @close_room(@deserted.keys().min_by(room => @deserted.at(room)) else fail Refusal.server_full)
-  }
-
+  if @rooms.size() >= max_rooms { @close_room(@spare_room() else fail Refusal.server_full) }
   @rooms.put(name, Room())
 }
 
