@@ -369,11 +369,7 @@ test "a paused game outlasts a stranger who opens and leaves 1,000 rooms" {
   expect game.contains("1  ann    150 to 240") and game.contains("2  bo     190 to 230")
   expect game.contains("It's ann's turn.")
 
-  for number in 1..=1000 {
-    _ = tasks.sleep(1ms)
-    _ = state.visit("host r{number}")
-  }
-
+  for number in 1..=1000 { _ = state.visit("host r{number}") }
   expect state.visit("watch r1 ed") fails :no_such_room
   expect state.visit("watch r2 ed").contains("Welcome, ed.")
   expect state.visit("host pub") fails :room_exists
@@ -408,6 +404,15 @@ test "started quizzes, even one that has ended, can fill the server for their ho
   _ = tasks.sleep(1h)
   state.close_old_rooms()
   expect state.rooms.keys() == ["new"]
+}
+
+test "rooms that were deserted in the same millisecond give way in that order" {
+  var state = State {}
+  for number in 0..1000 { _ = state.visit("host r{number}") }
+  for number in 0..10 {
+    _ = state.open("late-{number}")
+    expect not state.rooms.has("r{number}")
+  }
 }
 
 // Few names make it likely that a room is opened again, or entered as it's about to close.
