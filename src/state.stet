@@ -28,15 +28,19 @@ data Client {
 
 spec fn Client.is_ousted(self) -> Bool { @seat is none and @is_ending }
 
+// When a room lost its last client. `number` puts those of the same millisecond in order.
+data Desertion { time: MonotonicTime, number: Int }
+
 pub data Output { text: Text, is_last: Bool, is_seated: Bool }
 
 pub shared port Shared = SharedState<State>
 
 pub type State {
   rooms: Table<Text, Room> = Table(),
-  deserted: Table<Text, MonotonicTime> = Table(),  // since when, for each room with no client
+  deserted: Table<Text, Desertion> = Table(),  // for each room with no client
   clients: Table<ClientId, Client> = Table(),
   connections_made: Int = 0,
+  desertions: Int = 0,
 }
   // Only the passing of time closes a room whose quiz has started, and no new room replaces it.
   claim every pub method except [close_old_rooms] {
@@ -151,7 +155,10 @@ pub fn State.disconnect(edit self, edit tx: Tx, id: ClientId) {
   @clients.remove(id)
   Seat { room, name } = seat else return
   @deliver(edit tx, @rooms.at_to_edit(room).disconnect(name))
-  if @rooms.at(room).is_deserted() { @deserted.put(room, Clock.monotonic()) }
+  if @rooms.at(room).is_deserted() {
+    @desertions += 1
+    @deserted.put(room, Desertion { time: Clock.monotonic(), number: @desertions })
+  }
 }
 
 fn State.close_room(edit self, name: Str) {
@@ -163,13 +170,13 @@ pub fn State.close_old_rooms(edit self) {
   // A room is left as it was, unless it has been deserted for an hour.
   claim every name: Text {
     identical(@rooms.get(name), (old @rooms).get(name))
-      or ((old @deserted).get(name) is some(since)
+      or ((old @deserted).get(name)?.time is some(since)
         and last Clock.monotonic returned now
         and now - since >= 1h)
   }
 
   now = Clock.monotonic()
-  expired = @deserted.keys().filter(name => now - @deserted.at(name) >= deserted_room_life)
+  expired = @deserted.keys().filter(name => now - @deserted.at(name).time >= deserted_room_life)
   for name in expired {
     invariant every other: Text {
       expired.has(other) or identical(@rooms.get(other), (old @rooms).get(other))
@@ -183,7 +190,7 @@ pub fn State.close_old_rooms(edit self) {
 fn State.spare_room(self) -> Text? {
   @deserted.keys()
     .filter(name => not @rooms.at(name).has_started())
-    .min_by(name => @deserted.at(name))
+    .min_by(name => @deserted.at(name).number)
 }
 
 fn State.take_seat(edit self, id: ClientId, take seat: Seat) {
