@@ -64,6 +64,34 @@ test "a line may have 2,000 bytes, and no part of a longer one is obeyed" with s
   })
 }
 
+const mark = "\u{feff}"
+
+test "a quiz file may begin with a byte-order mark, which counts toward its line's size"
+    with scenarios {
+  with_server(() => {
+    open_pub([])
+    expect send("host", "{mark}question Bones? | 1 1000 | 206 | Even\r")
+      == "Loaded question 1: Bones?\n"
+    for line in ["# round two", ""] { expect send("host", "{mark}{line}") == "" }
+    expect send("host", "{mark}nonsense") == "No: that isn't a command. `help` lists them.\n"
+
+    question = "question Long? | 1 9 | 5 | Odd"
+    ending = each("", "\r")
+    expect send("host", "{mark}{question.pad_end(1997, '!')}{ending}")
+      == "Loaded question 2: Long?\n"
+    expect send("host", "{mark}{question.pad_end(1998, '!')}{ending}")
+      == "No: that line is too long.\n"
+  })
+}
+
+test "a connection's first bytes may be a byte-order mark" with scenarios {
+  with_server(() => {
+    expect send("host", "{mark}host pub").contains("You're the host.")
+    expect send("ann", "{mark}join pub ann").contains("Welcome, ann.")
+    expect receive("host") == "ann joins as a player.\n"
+  })
+}
+
 const bones = "question How many bones? | 1 1000 | 206 | It's under 300. | It's even."
 
 test "only the host loads questions, up to a hundred, and nobody else sees them" with scenarios {
