@@ -98,3 +98,40 @@ expect parse_question("Nine hints? | 1 9 | 5{" | Odd".repeat(9)}") fails :too_ma
 test "no line makes the parser panic" (line: List<u8>) {
   _ = parse(line) catch _ { return }
 }
+
+type Reading = command(Command?) | refused(Refusal)
+
+fn reading(line: [u8]) -> Reading {
+  :command(parse(line) catch refusal { return :refused(refusal) })
+}
+
+// Lines that are made of these are often commands, comments or blank, and often nearly so.
+type Fragment = line(Verb) | space | tab | hash | mark | bytes(List<u8>)
+
+fn Fragment.text(self) -> List<u8> {
+  match self {
+    :line(verb) => longest_line(verb).into_bytes()
+    :space => [' ']
+    :tab => ['\t']
+    :hash => ['#']
+    :mark => [0xef, 0xbb, 0xbf]
+    :bytes(bytes) => bytes
+  }
+}
+
+test "a byte-order mark at the start of a line never changes what it does" (
+  fragments: List<Fragment>,
+) {
+  for count in 0..=fragments.size {
+    line = fragments[..count].flat_map(fragment => fragment.text())
+    expect reading(Fragment.mark.text() + line) == reading(line)
+  }
+}
+
+// Anywhere else, it's a character like any other.
+expect parse(" \u{feff}help") fails :unknown_command
+expect parse("help\u{feff}") fails :unknown_command
+expect parse("host \u{feff}pub") fails :bad_name
+
+expect parse("question \u{feff}Why? | 1 9 | 5 | Odd") is some(:act(:host(:load(question))))
+  and question.text == "\u{feff}Why?"
