@@ -30,6 +30,8 @@ None.
 17. Only I can undo my cut, and only in the turn in which I made it.
 18. Once my quiz has started, nothing that anyone sends closes or replaces my room. It closes only
     after an hour with nobody in it, or when the server stops.
+19. A byte-order mark at the start of a line that's within the limit never changes what the line
+    does.
 
 ## Other rules
 - The server is for a network whose users are trusted. It has no passwords, no encryption and no
@@ -95,6 +97,9 @@ None.
 - A line is at most 2,000 bytes of UTF-8, with no control characters but tabs, and no marks that
   change the direction of text. It's only obeyed once its newline arrives. Blank lines and lines
   that start with `#` are ignored. A question's text and hints can't contain `|`.
+- A byte-order mark (EF BB BF) at the start of a line is ignored, in a room or not, but counts toward
+  the 2,000 bytes. By rule 19, so are several in a row. After anything else, even a space, it's an
+  ordinary character.
 - Before a client is in a room, a line that isn't a command, a wrong key or five minutes of silence
   closes its connection. Any client that falls 256 KB behind is disconnected, and so is one that
   reads nothing for a minute while the server is waiting to send to it.

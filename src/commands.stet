@@ -88,9 +88,17 @@ fn parse_question(text: Str) -> Question {
   Question { text: fields[0], bounds, answer, hints }
 }
 
+// Some Windows editors begin a file with a byte-order mark, and a host may pipe one in at any
+// point.
+fn without_leading_marks(line: [u8]) -> [u8] {
+  var rest = line
+  while rest.strip_prefix("\u{feff}") is some(after) { rest = after }
+  rest
+}
+
 // Returns none for a blank line or a comment, which a file of questions may have.
 pub fn parse(line: [u8]) -> Command? {
-  text = (line.utf8() else fail Refusal.unprintable).replace("\t", " ")
+  text = (without_leading_marks(line).utf8() else fail Refusal.unprintable).replace("\t", " ")
   if text.is_blank() or text.trim().starts_with("#") { return none }
 
   // With a control character, a question could redraw other people's screens.
