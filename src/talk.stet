@@ -4,7 +4,7 @@ import shared_state
 import tasks
 import server/config
 import server/listener
-import ./commands
+import ./commands { Command }
 import ./refusals { Refusal }
 import ./room { ClientId }
 import ./screens
@@ -60,8 +60,12 @@ fn serve_next_line(edit connection: listener.Connection, id: ClientId) {
 
   line = received else return
   command = commands.parse(line) else return
+  obey(id, command, () => config.has_memory_for_growth())
+}
+
+fn obey(id: ClientId, command: Command, has_memory: fn() -> Bool) {
   adds_data = command is :enter(_) | :act(:host(:load(_)))
-  if adds_data and not config.has_memory_for_growth() { fail Refusal.server_full }
+  if adds_data and not has_memory() { fail Refusal.server_full }
   shared_state.change(Shared, (shared, tx) => shared.run(edit tx, id, command))
 }
 
