@@ -186,11 +186,20 @@ pub fn State.close_old_rooms(edit self) {
   }
 }
 
-// The room that's next to give way, which is the longest deserted of those with no quiz started.
-fn State.spare_room(self) -> Text? {
-  @deserted.keys()
-    .filter(name => not @rooms.at(name).has_started())
-    .min_by(name => @deserted.at(name).number)
+// The rooms that may give way when the server is full, or short of memory.
+fn State.spare_rooms(self) -> List<Text> {
+  @deserted.keys().filter(name => not @rooms.at(name).has_started())
+}
+
+// A room never gives way to someone who is entering it.
+pub fn State.can_give_way_to(self, command: Command) -> Bool {
+  @spare_rooms().any(name => not (command is :enter(entrance) and entrance.room == name))
+}
+
+// Closes the one that has been deserted longest. Returns false if there's none.
+pub fn State.close_spare_room(edit self) -> Bool {
+  @close_room(@spare_rooms().min_by(name => @deserted.at(name).number) else return false)
+  true
 }
 
 fn State.take_seat(edit self, id: ClientId, take seat: Seat) {
@@ -209,7 +218,7 @@ fn State.open_room(edit self, name: Str) {
   if @rooms.has(name) { fail Refusal.room_exists }
 
   // Otherwise one client could shut out every host, by opening rooms and leaving them.
-  if @rooms.size() >= max_rooms { @close_room(@spare_room() else fail Refusal.server_full) }
+  if @rooms.size() >= max_rooms and not @close_spare_room() { fail Refusal.server_full }
   @rooms.put(name, Room())
 }
 

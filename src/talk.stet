@@ -63,10 +63,19 @@ fn serve_next_line(edit connection: listener.Connection, id: ClientId) {
   obey(id, command, () => config.has_memory_for_growth())
 }
 
+// When memory is short, rooms give way after the command and not before it. That way a refused one
+// closes none, and a room that's being entered is no longer deserted.
 fn obey(id: ClientId, command: Command, has_memory: fn() -> Bool) {
-  adds_data = command is :enter(_) | :act(:host(:load(_)))
-  if adds_data and not has_memory() { fail Refusal.server_full }
-  shared_state.change(Shared, (shared, tx) => shared.run(edit tx, id, command))
+  is_short = command is :enter(_) | :act(:host(:load(_))) and not has_memory()
+  shared_state.change(Shared, (shared, tx) => {
+    if is_short and not shared.can_give_way_to(command) { fail Refusal.server_full }
+    shared.run(edit tx, id, command)
+  })
+
+  // A room's memory is only freed as its change is committed, so each has a change of its own.
+  while is_short and not has_memory() {
+    if not shared_state.change(Shared, (shared, _) => shared.close_spare_room()) { break }
+  }
 }
 
 // A member's typing slips are forgiven, but a stranger may be speaking some other protocol, or
