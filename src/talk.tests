@@ -48,6 +48,9 @@ type Request =
   | resume(RoomIndex)
   | load
   | load_as_stranger
+  | ask
+  | guess
+  | offer
   | scores
 
 // Here memory is short while more of the five rooms are open than its capacity.
@@ -57,7 +60,10 @@ test "when memory is short, the fewest rooms give way, in order, and only for a 
   request: Request,
 ) with Shared = state.new() {
   host = connect()
+  ann = connect()
   send(host, "host pub")
+  send(ann, "join pub ann")
+  send(host, question)
   resumes = List.filled_by(5, at => venues[at].open(rooms[at]))
 
   var sender = connect(), line: Text = question, named: Int? = none, fault: Refusal? = none
@@ -73,6 +79,18 @@ test "when memory is short, the fewest rooms give way, in order, and only for a 
     :resume(at) => line = resumes[at]
     :load => sender = host
     :load_as_stranger => fault = :not_in_room
+    :ask => (sender, line) = (host, "next")
+    :guess => {
+      send(host, "next")
+      (sender, line) = (ann, "guess 1")
+    }
+    :offer => {
+      for (id, step) in [(host, "next"), (ann, "guess 1"), (host, "next"), (host, "next")] {
+        send(id, step)
+      }
+
+      (sender, line) = (ann, "offer 1 5")
+    }
     :scores => (sender, line) = (host, "scores")
   }
 
@@ -80,7 +98,10 @@ test "when memory is short, the fewest rooms give way, in order, and only for a 
     at => venues[at].is_deserted and not venues[at].has_started and named != at
   )
   excess = if request is :resume(_) | :scores { 0 } else { 5 - capacity }
-  if excess > 0 and spares.is_empty() { fault = :server_full }
+  if excess > 0 and spares.is_empty() and request is not :ask | :guess | :offer {
+    fault = :server_full
+  }
+
   closed = spares.first_items(if fault is none { excess } else { 0 })
 
   expect refusal_of(sender, line, () => rooms.count(room => is_open(room)) <= capacity) == fault

@@ -68,6 +68,35 @@ fn start_game(port: net.Port, room: Str) -> (List<Client>, Text) {
   (members, resume)
 }
 
+// The news that waits for spectators who don't read takes memory too, though no question is loaded.
+fn play_to_stalled_spectators(port: net.Port) {
+  var host = connect(port), ann = connect(port), spectators = List<net.Conn>()
+  _ = host.enter("host club")
+  _ = ann.enter("join club ann")
+  for _ in 0..4 {
+    _ = host.ask("question One? | 1 9 | 5{" | Odd".repeat(8)}", "Loaded")
+  }
+
+  for seat in 0..80 {
+    spectator = net.connect("127.0.0.1", port)
+    _ = Net.write(spectator, "watch club s{seat}\n" + "help\n".repeat(4000))
+    _ = host.reply("s{seat} joins")
+    spectators.push(spectator)
+  }
+
+  for _ in 0..4 {
+    _ = host.ask("next", "QUESTION")
+    _ = ann.ask("guess 5", "Sealed")
+    _ = host.ask("next", "THE RANGES")
+    for _ in 0..8 {
+      _ = host.ask("next", "HINT")
+      _ = ann.ask("offer 1 1\n".repeat(120) + "done", "ann is done.")
+    }
+
+    _ = host.ask("next", "THE ANSWER")
+  }
+}
+
 fn main() {
   program = Env.get("PROGRAM") else panic("PROGRAM isn't set")
   port = settings.port("PORT") else panic("PORT isn't set")
@@ -97,6 +126,7 @@ fn main() {
   if are_open[0] or not are_open.is_sorted() { panic("the oldest rooms didn't give way first") }
   if not are_open[abandoned - 300] { panic("too many rooms gave way") }
 
+  play_to_stalled_spectators(port)
   var host = connect(port)
   _ = host.ask(paused.1, "It's ann's turn.")
   _ = live.0[1].ask("done", "ann is done.")
