@@ -109,8 +109,9 @@ None.
 - The server holds 1,000 rooms. One more takes the place of a room that may give way, and if there's
   none, `host` is refused as full.
 - Memory is short once the server's data takes 70% of it, which with 128 MB is about 410 rooms of
-  100 long questions. `host`, `join`, `watch` and `question` then make rooms give way, until it's no
-  longer short or none is left. They're refused as full only if no room may give way. A room never
-  gives way to someone who is entering it, or to a command that's refused.
+  100 long questions. Each `host`, `join`, `watch`, guess, move or host's command then makes rooms
+  give way, until it's no longer short or none is left. If no room may give way, `host`, `join`,
+  `watch` and `question` are refused as full, and games carry on. A room never gives way to someone
+  who is entering it, or to a command that's refused.
 - The server admits about 800 connections for each GB of its memory, and tells the next that it's
   full. One Internet address may be held to half of them, so a full room at one venue needs 1 GB.

@@ -66,14 +66,17 @@ fn serve_next_line(edit connection: listener.Connection, id: ClientId) {
 // When memory is short, rooms give way after the command and not before it. That way a refused one
 // closes none, and a room that's being entered is no longer deserted.
 fn obey(id: ClientId, command: Command, has_memory: fn() -> Bool) {
-  is_short = command is :enter(_) | :act(:host(:load(_))) and not has_memory()
+  adds_data = command is :enter(_) | :act(:host(:load(_)))
+  needs_room = adds_data and not has_memory()
   shared_state.change(Shared, (shared, tx) => {
-    if is_short and not shared.can_give_way_to(command) { fail Refusal.server_full }
+    if needs_room and not shared.can_give_way_to(command) { fail Refusal.server_full }
     shared.run(edit tx, id, command)
   })
 
-  // A room's memory is only freed as its change is committed, so each has a change of its own.
-  while is_short and not has_memory() {
+  // A game's news takes memory too, until it's sent, and one line can grow many outboxes at once.
+  // A room's memory is only freed at the commit, so each is closed in a change of its own.
+  may_have_grown = command is :enter(_) | :act(:host(_) | :guess(_) | :play(_))
+  while may_have_grown and not has_memory() {
     if not shared_state.change(Shared, (shared, _) => shared.close_spare_room()) { break }
   }
 }

@@ -107,3 +107,19 @@ test "when memory is short, the fewest rooms give way, in order, and only for a 
   expect refusal_of(sender, line, () => rooms.count(room => is_open(room)) <= capacity) == fault
   for at, room in rooms { expect is_open(room) == not closed.has(at) }
 }
+
+// By the next command, there might be too little memory to run it.
+test "a room gives way as soon as a game's news has made memory short" with Shared = state.new() {
+  host = connect()
+  ann = connect()
+  for (id, line) in [(host, "host pub"), (ann, "join pub ann"), (host, question)] { send(id, line) }
+  _ = Venue { has_started: false, is_deserted: true }.open("lobby")
+  _ = shared_state.change(Shared, (shared, _) => shared.take_output(ann))
+
+  expect refusal_of(
+    host,
+    "next",
+    () => not shared_state.read(Shared, shared => shared.has_output(ann)),
+  ) is none
+  expect not is_open("lobby")
+}
