@@ -1247,6 +1247,40 @@ test "only the players' `help` lists `undo`" with scenarios {
   })
 }
 
+// ## Unfinished lines
+
+const too_long = "No: that line is too long.\n"
+
+// Sends bytes with no newline after them, and returns what has arrived.
+fn send_part(client: Str, part: Str) -> Text { write_bytes(client, part, 1s).bytes().utf8_lossy() }
+
+fn is_told_of_resuming(client: Str) -> Bool {
+  farewell = write_bytes(client, "", 1s)
+  farewell.bytes().ends_with("You've resumed on another connection.\n") and farewell.is_closed()
+}
+
+test "a member partway through an over-long line still hears the room, and can be disconnected"
+    with scenarios {
+  size = each(2002, 100_000)
+  with_server(() => {
+    resumes = show_ranges()
+    _ = send("host", "next")
+    catch_up()
+    for name in ["ann", "bo", "di"] { expect send_part(name, "x".repeat(size)) == "" }
+
+    _ = send("host", "remove di")
+    expect is_told_of_removal("di")
+    _ = send("host", "skip ann")
+    expect receive("bo").contains("It's bo's turn.\n")
+    _ = send("new", resumes["ann"])
+    expect is_told_of_resuming("ann")
+
+    expect send("bo", " done") == "ann is back.\n{too_long}"
+    expect send("bo", "board").ends_with("It's bo's turn.\n")
+    expect send("bo", "done").starts_with("bo is done.")
+  })
+}
+
 // ## Secrets
 // Two rooms play the same game, but for one secret. Until its time, nobody who doesn't already know
 // it may be sent a byte that differs.
