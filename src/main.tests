@@ -1281,6 +1281,64 @@ test "a member partway through an over-long line still hears the room, and can b
   })
 }
 
+// Each line is some spaces and then `scores`, so any tail of it would be obeyed if it were read.
+table Padding | size: Int {
+  one_space   | 1
+  half        | 997
+  just_fits   | 1994
+  limit       | 2000
+  over        | 2002
+  huge        | 70_000
+}
+
+type Typing = pad(Padding) | finish(has_cr: Bool)
+
+test "however a member's lines arrive, they hear all the news, and each line gets one reply" (
+  steps: [Typing; 6],
+  is_removed: Bool,
+) with scenarios {
+  with_server(() => {
+    open_pub([])
+    resume = enter("ann", "join pub ann")
+    var size = 0
+    for at, step in steps {
+      match step {
+        :pad(padding) => {
+          expect send_part("ann", " ".repeat(padding.size)) == ""
+          size += padding.size
+        }
+        :finish(has_cr) => {
+          reply = send("ann", if has_cr { "scores\r" } else { "scores" })
+          expect reply == if size + 6 > 2000 { too_long } else { send("ann", "scores") }
+          size = 0
+        }
+      }
+
+      _ = send("s{at}", "watch pub s{at}")
+      expect receive("ann") == "s{at} joins as a spectator.\n"
+    }
+
+    if is_removed {
+      _ = send("host", "remove ann")
+      expect is_told_of_removal("ann")
+    } else {
+      _ = send("new", resume)
+      expect is_told_of_resuming("ann")
+    }
+  })
+}
+
+test "an unfinished line neither keeps a silent stranger nor loses a silent member" with scenarios {
+  size = each(1500, 2002)
+  with_server(() => {
+    open_pub(["ann"])
+    for name in ["ann", "stranger"] { _ = send_part(name, "x".repeat(size)) }
+    wait(6m)
+    expect receive("stranger") == "You didn't enter a room in time. Goodbye.\n"
+    expect send("ann", "\nscores").contains("Coins:")
+  })
+}
+
 // ## Secrets
 // Two rooms play the same game, but for one secret. Until its time, nobody who doesn't already know
 // it may be sent a byte that differs.
