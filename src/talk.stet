@@ -31,6 +31,9 @@ fn disconnect(id: ClientId) {
 }
 
 pub fn handle_connection(edit connection: listener.Connection) {
+  // It only ever waits for input in the one call that also returns for output.
+  claim never uses network except [listener.Connection.read_line_or, listener.Connection.send]
+
   presence = Presence { id: shared_state.change(Shared, (shared, _) => shared.connect()) }
   connection.send("{screens.greeting()}\n")
   loop {
