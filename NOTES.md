@@ -32,6 +32,8 @@ None.
     after an hour with nobody in it, or when the server stops.
 19. A byte-order mark at the start of a line that's within the limit never changes what the line
     does.
+20. However much of a line I've sent, I still hear my room, and I'm disconnected if I'm removed or
+    resume elsewhere.
 
 ## Other rules
 - The server is for a network whose users are trusted. It has no passwords, no encryption and no
@@ -95,8 +97,9 @@ None.
 - A name is 1 to 16 of a-z, 0-9, `-` and `_`. Case is ignored in names and commands, and the host's
   name is `host`.
 - A line is at most 2,000 bytes of UTF-8, with no control characters but tabs, and no marks that
-  change the direction of text. It's only obeyed once its newline arrives. Blank lines and lines
-  that start with `#` are ignored. A question's text and hints can't contain `|`.
+  change the direction of text. It's only obeyed once its newline arrives. A longer one is refused
+  then, once, and no part of it is obeyed. Blank lines and lines that start with `#` are ignored. A
+  question's text and hints can't contain `|`.
 - A byte-order mark (EF BB BF) at the start of a line is ignored, in a room or not, but counts toward
   the 2,000 bytes. By rule 19, so are several in a row. After anything else, even a space, it's an
   ordinary character.

@@ -36,6 +36,7 @@ pub fn handle_connection(edit connection: listener.Connection) {
 
   presence = Presence { id: shared_state.change(Shared, (shared, _) => shared.connect()) }
   connection.send("{screens.greeting()}\n")
+  var is_too_long = false
   loop {
     output = shared_state.change(Shared, (shared, _) => shared.take_output(presence.id))
     connection.send(output.text)
@@ -44,24 +45,27 @@ pub fn handle_connection(edit connection: listener.Connection) {
     // A member may only listen for a long time. TCP keepalive drops a dead one.
     if output.is_seated { connection.idle_timeout = forever }
     connection.mark_idle()
-    serve_next_line(edit connection, presence.id) catch Refusal(refusal) {
+    serve_next_line(edit connection, presence.id, edit is_too_long) catch Refusal(refusal) {
       refuse(presence.id, refusal, output.is_seated)
     }
   }
 }
 
-// Returns early if the client has output waiting.
-fn serve_next_line(edit connection: listener.Connection, id: ClientId) {
+// Returns early if the client has output waiting. An over-long line is dropped as it arrives, over
+// several calls, and `is_too_long` is set until it's refused at its newline.
+fn serve_next_line(edit connection: listener.Connection, id: ClientId, edit is_too_long: Bool) {
   received = connection.read_line_or(
     max_line_size,
     state.output_notify(id),
     () => shared_state.read(Shared, shared => shared.has_output(id)),
   ) catch :too_long {
-    connection.skip_line()
-    fail Refusal.too_long
+    connection.skip(connection.buffered().find_or_end('\n'))
+    is_too_long = true
+    return
   }
 
   line = received else return
+  if replace(edit is_too_long, false) { fail Refusal.too_long }
   command = commands.parse(line) else return
   obey(id, command, () => config.has_memory_for_growth())
 }
