@@ -188,6 +188,8 @@ pub fn State.close_old_rooms(edit self) {
 
 // The rooms that may give way when the server is full, or short of memory.
 fn State.spare_rooms(self) -> List<Text> {
+  claim every name in result { not @has_started(name) }
+
   @deserted.keys().filter(name => not @rooms.at(name).has_started())
 }
 
