@@ -100,9 +100,9 @@ None.
   change the direction of text. It's only obeyed once its newline arrives. A longer one is refused
   then, once, and no part of it is obeyed. Blank lines and lines that start with `#` are ignored. A
   question's text and hints can't contain `|`.
-- A byte-order mark (EF BB BF) at the start of a line is ignored, in a room or not, but counts toward
-  the 2,000 bytes. By rule 19, so are several in a row. After anything else, even a space, it's an
-  ordinary character.
+- A byte-order mark (EF BB BF) at the start of a line is ignored, in a room or not, and by rule 19
+  so are several in a row. They count toward the 2,000 bytes. After anything else, even a space, the
+  mark is an ordinary character.
 - Before a client is in a room, a line that isn't a command, a wrong key or five minutes of silence
   closes its connection. Any client that falls 256 KB behind is disconnected, and so is one that
   reads nothing for a minute while the server is waiting to send to it.

@@ -1,4 +1,6 @@
 # Reviews
+Points 1, 8 and 9 and the bug with over-long lines have since been mended, and the owner has kept
+point 5 as it is. NOTES.md has today's rules.
 
 ## 2027-01-07, after `undo` (db3cdc3)
 **No bug found.** All of this was tried on the built server, over real sockets.
