@@ -97,9 +97,9 @@ None.
 - A name is 1 to 16 of a-z, 0-9, `-` and `_`. Case is ignored in names and commands, and the host's
   name is `host`.
 - A line is at most 2,000 bytes of UTF-8, with no control characters but tabs, and no marks that
-  change the direction of text. It's only obeyed once its newline arrives. A longer one is refused
-  then, once, and no part of it is obeyed. Blank lines and lines that start with `#` are ignored. A
-  question's text and hints can't contain `|`.
+  change the direction of text. It's only obeyed once its newline arrives. An over-long line is
+  refused once, at its newline, and no part of it is obeyed. Blank lines and lines that start with
+  `#` are ignored. A question's text and hints can't contain `|`.
 - A byte-order mark (EF BB BF) at the start of a line is ignored, in a room or not, and by rule 19
   so are several in a row. They count toward the 2,000 bytes. After anything else, even a space, the
   mark is an ordinary character.
