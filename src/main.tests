@@ -64,6 +64,30 @@ test "a line may have 2,000 bytes, and no part of a longer one is obeyed" with s
   })
 }
 
+test "a line's CR and LF may arrive apart, and each over-long line of a batch is refused once"
+    with scenarios {
+  with_server(() => {
+    open_pub([])
+    expect send_part("host", "{" ".repeat(1994)}scores\r") == ""
+    wait(1s)
+    expect send_part("host", "\n") == "Coins: nobody yet.\n"
+    expect send("host", "{"x".repeat(5000)}\n".repeat(2) + "scores")
+      == "{too_long}{too_long}Coins: nobody yet.\n"
+  })
+}
+
+test "a stranger's over-long line is refused at its newline, and nothing after it is obeyed"
+    with scenarios {
+  with_server(() => {
+    _ = receive("stranger")
+    expect send_part("stranger", "x".repeat(2002)) == ""
+    farewell = write_bytes("stranger", "\nhost club\n", 1s)
+    expect farewell.bytes() == "{too_long}Goodbye. Connect again to start over.\n".bytes
+    expect farewell.is_closed()
+    expect send("di", "watch club di").ends_with("No: there's no room with that name.\n")
+  })
+}
+
 const mark = "\u{feff}"
 
 test "a quiz file may begin with a byte-order mark, which counts toward its line's size"
@@ -169,6 +193,20 @@ test "nobody but the host can end another player's turn" with scenarios {
   })
 }
 
+test "a piece that isn't for sale may be withdrawn, and only `help` ignores an extra word"
+    with scenarios {
+  with_server(() => {
+    start_bidding()
+    expect_news("ann", "withdraw 1", "ann takes piece 1 off sale.")
+    expect send("ann", "help me") == send("ann", "help")
+    for verb in ["quit", "done"] {
+      expect send("ann", "{verb} now") == "No: write it as: {verb}\n"
+    }
+
+    expect send("ann", "board").ends_with("\nIt's ann's turn.\n")
+  })
+}
+
 test "a piece is cut, sold and paid for" with scenarios {
   with_server(() => {
     start_trading(["ann", "bo"])
@@ -256,6 +294,31 @@ test "a latecomer watches, and guesses for points but can't trade" with scenario
     expect receive("cy").contains("Your guess of 206 scores 500. Your total is 500.")
     expect send("cy", "scores").ends_with("Spectators' points:\n   1. cy                  500\n")
     expect send("cy", "guess 206") == "No: no question is open.\n"
+  })
+}
+
+test "the best three spectators are named, even if no player guessed" with scenarios {
+  with_server(() => {
+    open_pub(["ann"])
+    _ = send("host", "question Bones? | 1 1000 | 206 | Even\nnext")
+    for (name, range) in [
+      ("di", "1 to 1000"),
+      ("ed", "201 to 210"),
+      ("flo", "206"),
+      ("gus", "101 to 300"),
+      ("hal", "207"),
+    ] {
+      _ = send(name, "watch pub {name}\nguess {range}")
+    }
+
+    expect send("host", "skip").contains("\nNobody holds a piece.\n")
+    answer = send("host", "next\nnext").lines().map(line => "{line}")
+    expect answer.has("No piece held it.")
+    expect answer.has(
+      "Spectators: 4 of 5 right. flo scores 1000 for 206. ed scores 853 for 201 to 210. "
+        + "gus scores 209 for 101 to 300."
+    )
+    expect standings().ends_with(" 4. di 50 5. hal 0")
   })
 }
 
@@ -873,6 +936,45 @@ test "accepting a bid for a part cuts the piece and sells the part, and uses the
   })
 }
 
+test "numbers below zero are guessed, cut and paid for like any others" with scenarios {
+  with_server(() => {
+    open_pub(["ann", "bo"])
+    _ = send("host", "question Debt? | -20,000 19,999 | -10,000 | Round\nnext")
+    expect send("host", "skip bo") == "No: write it as: skip\n"
+    _ = receive("ann")
+    expect send("ann", "guess -12,000 to -2000")
+      == "No: your range can cover at most 10,000 of the numbers.\n"
+    expect send("ann", "guess -12,000 to -2001")
+      .starts_with("Sealed: -12,000 to -2001, worth up to 173.\n")
+    _ = send("host", "skip\nnext")
+    _ = send("bo", "bid 1 100 -12,000 -10,000")
+    catch_up()
+
+    news = """
+      ann cuts: piece 2 (-12,000 to -10,000, worth 512) and piece 3 (-9999 to -2001, worth 208).
+      bo buys piece 2 (-12,000 to -10,000, worth 512) from ann for 100.
+
+      """
+    expect send("ann", "accept 1 100") == news
+    for name in ["host", "bo"] { expect receive(name) == news }
+    for name in ["ann", "bo"] { _ = send(name, "done") }
+    _ = send("host", "next")
+    expect standings() == "Coins: 1. bo 912 2. ann 600"
+  })
+}
+
+test "a player who had no piece at the hint gets a turn by buying one, with the coins that are left"
+    with scenarios {
+  with_server(() => {
+    start_bidding()
+    expect bid_number("cy", "bid 1 499") == 1
+    expect send("cy", "board").contains("\nYou have 1 coin free.\n")
+    _ = send("ann", "accept 1 499\ndone")
+    _ = send("bo", "done")
+    expect receive("cy").contains("It's cy's turn.\nYour turn, with 1 coin:")
+  })
+}
+
 test "a bid for a part waits for the owner's turn, and ends with it" with scenarios {
   with_server(() => {
     start_bidding()
@@ -1205,6 +1307,28 @@ test "a cut can't be undone once one buyer holds both parts" with scenarios {
     _ = send("cy", "buy 3 10\nbuy 4 10")
     expect_refusal("ann", "undo", :part_is_sold)
     expect_refusal("cy", "undo", :not_your_turn)
+  })
+}
+
+test "a player who gives both parts away can't undo the cut, and has no more turns" with scenarios {
+  with_server(() => {
+    start_bidding()
+    _ = send("ann", "cut 1 205\noffer 3 0\noffer 4 0")
+    _ = send("cy", "buy 3 0")
+    _ = send("bo", "buy 4 0")
+    catch_up()
+    expect send("ann", "undo")
+      == "No: you can't undo a cut while another player holds one of its parts.\n"
+    for name in ["ann", "bo", "cy"] { expect send(name, "done").contains("{name} is done.") }
+
+    expect send("host", "next").ends_with("\nIt's bo's turn.\n")
+    expect send("bo", "done").ends_with("bo is done. It's cy's turn.\n")
+    expect send("cy", "done").ends_with("cy is done. The host's `next` shows the answer.\n")
+    expect send("host", "next").contains("""
+      bo wins 607 for 206 to 240 (worth 607, no rival).
+      bo wins 568 for 190 to 230 (worth 568, no rival).
+      """)
+    expect standings().starts_with("Coins: 1. bo 1,675 2. ann 500 2. cy 500 ")
   })
 }
 
