@@ -145,6 +145,9 @@ pub fn Market.ended_bids(self, earlier: Map<Int, Bid>) -> List<(Int, Text)> {
 
 // ## Accepting
 
+// The piece that the bidder has bought, and the cut that freed it if their bid was for a part.
+pub data Sale { piece: Int, cut: Cut? = none }
+
 pub spec fn Market.may_accept(self, seller: Str, number: Int, price: Price) -> Bool {
   @bids.get(number) is some(bid)
     and @pieces.get(bid.piece) is some(piece)
@@ -175,15 +178,8 @@ pub spec fn Market.follows_acceptance(self, before: Market, number: Int) -> Bool
     }
 }
 
-// Returns the piece that's sold, and the two parts if it took a cut. The seller names the price, so
-// that a slip in the bid's number can't sell it for less.
-pub fn Market.accept(
-  edit self,
-  seller: Str,
-  number: Int,
-  price: Price,
-  may_cut: Bool,
-) -> (Int, (Int, Int)?) {
+// The seller names the price, so that a slip in the bid's number can't sell the piece for less.
+pub fn Market.accept(edit self, seller: Str, number: Int, price: Price, may_cut: Bool) -> Sale {
   claim succeeds
     == ((old self).may_accept(seller, number, price)
       and (may_cut or (old @bids).get(number)?.is_part == false))
@@ -191,12 +187,12 @@ pub fn Market.accept(
     (old @bids).get(number) is some(accepted)
       and @follows_acceptance(old self, number)
       and @follows_end_of_bids(old self, accepted.piece)
-      and (result.1 is not none) == accepted.is_part
+      and (result.cut is not none) == accepted.is_part
   }
 
   claim if succeeds and (old @bids).get(number) is some(accepted) {
-    if result.1 is some((left, right)) {
-      @follows_split(old self, accepted.piece, Cut { left, right })
+    if result.cut is some(cut) {
+      @follows_split(old self, accepted.piece, cut)
     } else {
       @pieces.size == (old @pieces).size
     }
@@ -209,15 +205,14 @@ pub fn Market.accept(
   if price != bid.price { fail Refusal.wrong_bid_price(bid.price) }
   if not bid.is_part {
     @sell(bid.piece, bid.bidder, price)
-    return (bid.piece, none)
+    return Sale { piece: bid.piece }
   }
 
   if not may_cut { fail Refusal.part_needs_turn }
-  (sold, parts) = @sell_part(bid)
-  (sold, parts)
+  @sell_part(bid)
 }
 
-fn Market.sell_part(edit self, bid: Bid) -> (Int, (Int, Int)) {
+fn Market.sell_part(edit self, bid: Bid) -> Sale {
   proved require bid.is_part and bid.fits(@pieces) and @can_pay(bid.bidder, bid.piece, bid.price)
   claim succeeds
   claim if succeeds { @follows_sale_of_part(old self, bid) }
@@ -226,15 +221,14 @@ fn Market.sell_part(edit self, bid: Bid) -> (Int, (Int, Int)) {
   }
 
   claim if succeeds { @follows_end_of_bids(old self, bid.piece) }
-  claim if succeeds and result.1 is (left_id, right_id) {
-    @follows_split(old self, bid.piece, Cut { left: left_id, right: right_id })
+  claim if succeeds {
+    result.cut is some(cut) and @follows_split(old self, bid.piece, cut)
   }
 
   is_left = bid.range.low == @pieces[bid.piece].range.low
-  (left, right) =
-    @cut(bid.owner, bid.piece, if is_left { bid.range.high } else { bid.range.low - 1 })
-  sold = if is_left { left } else { right }
+  cut = @cut(bid.owner, bid.piece, if is_left { bid.range.high } else { bid.range.low - 1 })
+  sold = if is_left { cut.left } else { cut.right }
   prove @pieces.get(sold) == Piece { owner: bid.owner, range: bid.range }
   @sell(sold, bid.bidder, bid.price)
-  (sold, (left, right))
+  Sale { piece: sold, cut }
 }

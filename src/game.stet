@@ -188,12 +188,12 @@ pub type Move =
   | done
 
 pub type Trade =
-  | was_cut(left: Int, right: Int)
+  | was_cut(Cut)
   | cut_undone(piece: Int)
   | offered(piece: Int, price: Price)
   | withdrawn(piece: Int)
   | bought(piece: Int, price: Price, seller: Text)
-  | cut_and_bought(left: Int, right: Int, piece: Int, price: Price)
+  | cut_and_bought(cut: Cut, piece: Int, price: Price)
   | bid_made(bid: Int)
   | bid_taken_back(bid: Int)
   | turn_ended
@@ -365,9 +365,9 @@ pub fn Game.play(edit self, player: Str, move: Move) -> Trade {
   match move {
     :cut(piece, last) => {
       if @open_round().cut is not none { fail Refusal.already_cut }
-      (left, right) = @market.cut(player, piece, last)
-      @use_cut(player, Cut { left, right })
-      :was_cut(left, right)
+      cut = @market.cut(player, piece, last)
+      @use_cut(player, cut)
+      :was_cut(cut)
     }
     :undo => :cut_undone(@undo_cut(player))
     :offer(piece, price) => {
@@ -437,10 +437,10 @@ fn Game.bid(edit self, player: Str, piece: Int, price: Price, range: Range?) -> 
 
 fn Game.accept(edit self, player: Str, number: Int, price: Price) -> Trade {
   may_cut = @round is some(round) and round.turns.first() == player and round.cut is none
-  (piece, parts) = @market.accept(player, number, price, may_cut)
-  (left, right) = parts else return :bought(piece, price, player)
-  @use_cut(player, Cut { left, right })
-  :cut_and_bought(left, right, piece, price)
+  sale = @market.accept(player, number, price, may_cut)
+  cut = sale.cut else return :bought(sale.piece, price, player)
+  @use_cut(player, cut)
+  :cut_and_bought(cut, sale.piece, price)
 }
 
 // Going first and going last both have their uses, so each hint and each question moves the start

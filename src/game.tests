@@ -76,12 +76,12 @@ test "a player cuts once and offers in their turn, and buys at any time" {
   var game = trading_game()
   expect game.play("bo", each(:cut(2, 350), :offer(2, 5), :withdraw(2), :done)) fails :not_your_turn
   expect game.play("ann", :cut(1, 999)) fails :bad_cut
-  expect game.play("ann", :cut(1, 200)) == :was_cut(3, 4)
+  expect game.play("ann", :cut(1, 200)) == :was_cut(Cut { left: 3, right: 4 })
   expect game.play("ann", :cut(3, 150)) fails :already_cut
   _ = game.play("ann", :offer(4, 60))
   expect game.play("bo", :buy(4, 60)) == :bought(4, 60, "ann")
   _ = game.play("ann", :done)
-  expect game.play("bo", :cut(4, 250)) == :was_cut(5, 6)
+  expect game.play("bo", :cut(4, 250)) == :was_cut(Cut { left: 5, right: 6 })
 }
 
 test "a turn has 120 offers and withdrawals, and using them up costs nothing else" {
@@ -94,7 +94,7 @@ test "a turn has 120 offers and withdrawals, and using them up costs nothing els
 
   expect game.play("ann", each(:offer(1, 5), :withdraw(1))) fails :too_many_pricings(120)
   expect game.market.pieces[1].price == 60
-  expect game.play("ann", :cut(1, 200)) == :was_cut(3, 4)
+  expect game.play("ann", :cut(1, 200)) == :was_cut(Cut { left: 3, right: 4 })
   if each(true, false) { _ = game.play("ann", :done) } else { _ = game.skip("ann") }
   for price in 1..=120 { _ = game.play("bo", :offer(2, price)) }
   expect game.play("ann", :buy(2, 120)) == :bought(2, 120, "bo")
@@ -126,7 +126,7 @@ test "a player who is skipped doesn't use up the next one's cut" {
   var game = trading_game()
   _ = game.play("ann", :cut(1, 200))
   _ = game.skip("ann")
-  expect game.play("bo", :cut(2, 350)) == :was_cut(5, 6)
+  expect game.play("bo", :cut(2, 350)) == :was_cut(Cut { left: 5, right: 6 })
 }
 
 test "a player with no piece is passed over" {
@@ -190,12 +190,12 @@ test "a turn has 20 undos, and the cut after the last of them stands" {
   var game = trading_game(), piece = 1
   expect game.play("ann", :undo) fails :no_cut_to_undo
   for _ in 0..20 {
-    :was_cut(_, right) = game.play("ann", :cut(piece, 200)) else panic("it's a cut")
-    piece = right + 1
+    :was_cut(cut) = game.play("ann", :cut(piece, 200)) else panic("it's a cut")
+    piece = cut.right + 1
     expect game.play("ann", :undo) == :cut_undone(piece)
   }
 
-  expect game.play("ann", :cut(piece, 200)) == :was_cut(63, 64)
+  expect game.play("ann", :cut(piece, 200)) == :was_cut(Cut { left: 63, right: 64 })
   expect game.play("ann", :undo) fails :too_many_undos(20)
   for price in 1..=120 { _ = game.play("ann", :offer(63, price)) }
 

@@ -167,24 +167,21 @@ pub spec fn Market.follows_split(self, before: Market, id: Int, cut: Cut) -> Boo
     and @pieces.size == before.pieces.size + 1
 }
 
-// Replaces a piece with its two parts, and returns their ids. Neither is for sale, and the old id
-// is retired, so a buyer who asked for the whole piece can't end up with a part of it.
-pub fn Market.cut(edit self, player: Str, id: Int, last: Number) -> (Int, Int) {
+// Replaces a piece with its two parts. Neither is for sale, and the old id is retired, so a buyer
+// who asked for the whole piece can't end up with a part of it.
+pub fn Market.cut(edit self, player: Str, id: Int, last: Number) -> Cut {
   claim succeeds == (old self).may_cut(player, id, last)
   claim if succeeds {
     @follows_cut(old self, id, last) and @follows_end_of_bids(old self, id)
   }
 
-  claim if succeeds {
-    @follows_split(old self, id, Cut { left: result.0, right: result.1 })
-  }
-
+  claim if succeeds { @follows_split(old self, id, result) }
   claim if fails { identical(self, old self) }
 
   (left, right) = @own_piece(player, id).range.cut_after(last) else fail Refusal.bad_cut
   @end_bids_for(id)
   @pieces.swap_remove(id)
-  (@deal(player, left), @deal(player, right))
+  Cut { left: @deal(player, left), right: @deal(player, right) }
 }
 
 // The range that a cut's two parts make up. It's none unless both exist and they meet.

@@ -11,7 +11,7 @@ fn two_players() -> Market {
 
 test "a cut replaces a piece with its two parts" {
   var market = two_players()
-  expect market.cut("ann", 1, 120) == (3, 4)
+  expect market.cut("ann", 1, 120) == Cut { left: 3, right: 4 }
   expect not market.pieces.has(1)
   expect market.pieces[3] == Piece { owner: "ann", range: Range { low: 100, high: 120 } }
   expect market.pieces[4] == Piece { owner: "ann", range: Range { low: 121, high: 199 } }

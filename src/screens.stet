@@ -3,7 +3,7 @@ import unicode
 import ./commands { Role, Verb }
 import ./crowd { Crowd, Score }
 import ./game { Game, Step, Trade, Verdict, View, max_guess_width }
-import ./market { Bid, Market, starting_coins }
+import ./market { Bid, Cut, Market, starting_coins }
 import ./prizes
 import ./ranges { Range, number_text }
 
@@ -192,8 +192,8 @@ fn piece_label(game: Game, id: Int) -> Text {
   "piece {id} ({range.text()}, worth {prizes.worth(range, open_view(game).bounds)})"
 }
 
-fn cut_line(game: Game, player: Str, left: Int, right: Int) -> Text {
-  "{player} cuts: {piece_label(game, left)} and {piece_label(game, right)}."
+fn cut_line(game: Game, player: Str, cut: Cut) -> Text {
+  "{player} cuts: {piece_label(game, cut.left)} and {piece_label(game, cut.right)}."
 }
 
 fn sale_line(game: Game, id: Int, price: Int, seller: Str) -> Text {
@@ -220,14 +220,14 @@ pub fn your_turn(game: Game, player: Str) -> Text {
 // What a player has just done, for a game in which they've done it.
 pub fn trade(game: Game, player: Str, made: Trade) -> Text {
   match made {
-    :was_cut(left, right) => cut_line(game, player, left, right)
+    :was_cut(cut) => cut_line(game, player, cut)
     :cut_undone(id) => "{player} undoes the cut: {piece_label(game, id)}."
     :offered(id, price) =>
       "{player} offers {piece_label(game, id)}. To take it: `buy {id} {price}`."
     :withdrawn(id) => "{player} takes piece {id} off sale."
     :bought(id, price, seller) => sale_line(game, id, price, seller)
-    :cut_and_bought(left, right, id, price) =>
-      "{cut_line(game, player, left, right)}\n{sale_line(game, id, price, player)}"
+    :cut_and_bought(cut, id, price) =>
+      "{cut_line(game, player, cut)}\n{sale_line(game, id, price, player)}"
     :bid_made(number) => bid_line(number, game.market.bids[number], open_view(game).bounds)
     :bid_taken_back(number) => "{player} takes back bid {number}."
     :turn_ended => "{player} is done. {prompt(game)}"
