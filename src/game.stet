@@ -19,20 +19,27 @@ const max_bids = 20
 // An undo gives the cut back, so without a limit the two could flood the room between them.
 const max_undos = 20
 
+// What a player has used so far in one turn.
+type Turn {
+  cut: Cut? = none,    // the cut that they've made, unless they've undone it
+  pricings: Size = 0,  // their offers and withdrawals
+  undos: Size = 0,
+}
+
+spec fn Turn.is_fresh(self) -> Bool { @cut is none and @pricings == 0 and @undos == 0 }
+
 type Round {
   question: Frozen<Question>,
   sealed: Map<Text, Range>?,  // the players' ranges until they're all shown, and then none
   hints_shown: Size = 0,
   turns: List<Text> = [],             // who has yet to finish a turn before the next hint, in order
-  cut: Cut? = none,                   // the cut that the first of those has made in this turn
-  pricings: Size = 0,                 // how many offers and withdrawals they've made in this turn
-  undos: Size = 0,                    // how many cuts they've undone in this turn
+  this_turn: Turn = Turn {},          // the turn of the first of those
   bids_made: Map<Text, Int> = Map(),  // by player, since the last hint
 }
   claim @hints_shown <= @question.hints.size
   // Trading starts at the first hint.
   claim @hints_shown > 0 or @turns.is_empty()
-  claim @cut is none or not @turns.is_empty()
+  claim @this_turn.cut is none or not @turns.is_empty()
 
 pub type Game {
   upcoming: List<Frozen<Question>> = [],  // Frozen, since every change copies its room.
@@ -46,9 +53,13 @@ pub type Game {
   // A bid for a part only stands while its owner can still cut.
   claim every _, bid in @market.bids { not bid.is_part or can_still_cut(@round, bid.owner) }
   // The two parts of this turn's cut still exist, and meet.
-  claim if @round?.cut is some(cut) { @market.range_before(cut) is not none }
+  claim if @round?.this_turn.cut is some(cut) { @market.range_before(cut) is not none }
 
 pub fn Game.new() -> Game { Game {} }
+
+fn Game.open_round(self) -> edit Round { @round else panic("a question is open") }
+
+fn Game.this_turn(self) -> edit Turn { @open_round().this_turn }
 
 pub fn Game.total_questions(self) -> Int { @asked + @upcoming.size }
 
@@ -204,7 +215,7 @@ spec fn Game.bids_made(self, player: Str) -> Int { @round?.bids_made.get(player)
 spec fn can_still_cut(open: Round?, player: Text) -> Bool {
   opaque
   round = open else return false
-  any at, name in round.turns { name == player and (at > 0 or round.cut is none) }
+  any at, name in round.turns { name == player and (at > 0 or round.this_turn.cut is none) }
 }
 
 // A cut, or accepting a bid for a part.
@@ -217,15 +228,16 @@ spec fn Game.takes_cut(self, move: Move) -> Bool {
 pub spec fn Game.allows(self, player: Str, move: Move) -> Bool {
   is_turn = @round?.turns.first() is some(first) and first == player
   match move {
-    :cut(piece, last) => is_turn and @round?.cut is none and @market.may_cut(player, piece, last)
+    :cut(piece, last) =>
+      is_turn and @round?.this_turn.cut is none and @market.may_cut(player, piece, last)
     :undo => is_turn
       and @round is some(round)
-      and round.undos < 20
-      and round.cut is some(cut)
+      and round.this_turn.undos < 20
+      and round.this_turn.cut is some(cut)
       and @market.may_undo(player, cut)
     :offer(piece, _) | :withdraw(piece) => is_turn
       and @round is some(round)
-      and round.pricings < 120
+      and round.this_turn.pricings < 120
       and @market.may_price(player, piece)
     :buy(piece, price) => @market.may_buy(player, piece, price)
     :bid(id, price, range) => @round is some(round)
@@ -236,7 +248,7 @@ pub spec fn Game.allows(self, player: Str, move: Move) -> Bool {
       and (range is none or range == piece.range or can_still_cut(@round, piece.owner))
     :unbid(number) => @market.bids.get(number) is some(bid) and bid.bidder == player
     :accept(number, price) => @market.may_accept(player, number, price)
-      and (not @takes_cut(move) or (is_turn and @round?.cut is none))
+      and (not @takes_cut(move) or (is_turn and @round?.this_turn.cut is none))
     :done => is_turn
   }
 }
@@ -245,7 +257,8 @@ pub spec fn Game.allows(self, player: Str, move: Move) -> Bool {
 pub spec fn Game.follows_move(self, before: Game, player: Str, move: Move) -> Bool {
   match move {
     :cut(piece, last) => @market.follows_cut(before.market, piece, last)
-    :undo => before.round?.cut is some(cut) and @market.follows_undo(before.market, player, cut)
+    :undo =>
+      before.round?.this_turn.cut is some(cut) and @market.follows_undo(before.market, player, cut)
     :offer(piece, price) => @market.follows_pricing(before.market, piece, price)
     :withdraw(piece) => @market.follows_pricing(before.market, piece, none)
     :buy(piece, price) => @market.follows_sale(before.market, player, piece, price)
@@ -297,20 +310,22 @@ pub spec fn Game.keeps_turns(self, before: Game, move: Move) -> Bool {
   if move is :done { return @follows_turn(before) }
   round = @round else return before.round is none
   earlier = before.round else return false
+  (now, then) = (round.this_turn, earlier.this_turn)
   round.turns == earlier.turns
-    and (round.cut is not none)
-      == (move is not :undo and (earlier.cut is not none or before.takes_cut(move)))
-    and round.pricings == earlier.pricings + Int(move is :offer(_, _) | :withdraw(_))
-    and round.undos == earlier.undos + Int(move is :undo)
+    and (now.cut is not none)
+      == (move is not :undo and (then.cut is not none or before.takes_cut(move)))
+    and now.pricings == then.pricings + Int(move is :offer(_, _) | :withdraw(_))
+    and now.undos == then.undos + Int(move is :undo)
 }
 
 // What `undo` would join is the two parts of the cut that was made in this turn, and they make up
 // the piece that was cut.
 pub spec fn Game.remembers_cut(self, before: Game, move: Move) -> Bool {
   opaque
-  cut = @round?.cut else return true
+  cut = @round?.this_turn.cut else return true
   if not before.takes_cut(move) {
-    return before.round?.cut == cut and @market.range_before(cut) == before.market.range_before(cut)
+    return before.round?.this_turn.cut == cut
+      and @market.range_before(cut) == before.market.range_before(cut)
   }
 
   match move {
@@ -322,12 +337,12 @@ pub spec fn Game.remembers_cut(self, before: Game, move: Move) -> Bool {
 }
 
 pub spec fn Game.is_part_of_cut(self, piece: Int) -> Bool {
-  @round?.cut is some(cut) and (piece == cut.left or piece == cut.right)
+  @round?.this_turn.cut is some(cut) and (piece == cut.left or piece == cut.right)
 }
 
 // How many pieces there were when this turn began, if no more than its one cut stands.
 pub spec fn Game.pieces_before_turn(self) -> Int {
-  @market.pieces.size - Int(@round?.cut is not none)
+  @market.pieces.size - Int(@round?.this_turn.cut is not none)
 }
 
 // The turn has gone to the next in line who holds a piece, and they have yet to cut or offer.
@@ -337,9 +352,7 @@ spec fn Game.follows_turn(self, before: Game) -> Bool {
   passed = line.size - round.turns.size
   passed >= 1
     and round.turns == line[passed..]
-    and round.cut is none
-    and round.pricings == 0
-    and round.undos == 0
+    and round.this_turn.is_fresh()
     and (every at in 1..passed { not @has_piece(line[at]) })
     and (round.turns.is_empty() or @has_piece(round.turns[0]))
 }
@@ -364,7 +377,7 @@ pub fn Game.play(edit self, player: Str, move: Move) -> Trade {
   if move is not :buy(_, _) | :bid(_, _, _) | :unbid(_) | :accept(_, _) { @check_turn(player) }
   match move {
     :cut(piece, last) => {
-      if @open_round().cut is not none { fail Refusal.already_cut }
+      if @this_turn().cut is not none { fail Refusal.already_cut }
       cut = @market.cut(player, piece, last)
       @use_cut(player, cut)
       :was_cut(cut)
@@ -401,25 +414,25 @@ fn Game.use_cut(edit self, player: Str, cut: Cut) {
   proved require @market.range_before(cut) is not none
 
   @market.end_bids_for_parts(player)
-  @open_round().cut = cut
+  @this_turn().cut = cut
 }
 
 // Returns the piece that the two parts have become.
 fn Game.undo_cut(edit self, player: Str) -> Int {
   proved require @turn() == player
 
-  cut = @open_round().cut else fail Refusal.no_cut_to_undo
-  if @open_round().undos >= max_undos { fail Refusal.too_many_undos(max_undos) }
+  cut = @this_turn().cut else fail Refusal.no_cut_to_undo
+  if @this_turn().undos >= max_undos { fail Refusal.too_many_undos(max_undos) }
   piece = @market.rejoin(player, cut)
-  @open_round().cut = none
-  @open_round().undos += 1
+  @this_turn().cut = none
+  @this_turn().undos += 1
   piece
 }
 
 fn Game.set_price(edit self, player: Str, piece: Int, price: Price?) {
-  if @open_round().pricings >= max_pricings { fail Refusal.too_many_pricings(max_pricings) }
+  if @this_turn().pricings >= max_pricings { fail Refusal.too_many_pricings(max_pricings) }
   @market.set_price(player, piece, price)
-  @open_round().pricings += 1
+  @this_turn().pricings += 1
 }
 
 // Returns the bid's number.
@@ -429,14 +442,14 @@ fn Game.bid(edit self, player: Str, piece: Int, price: Price, range: Range?) -> 
   made = round.bids_made.get(player) else 0
   if made >= max_bids { fail Refusal.too_many_bids(max_bids) }
 
-  cutters = if round.cut is none { round.turns[..] } else { round.turns[1..] }
+  cutters = if round.this_turn.cut is none { round.turns[..] } else { round.turns[1..] }
   number = @market.bid(player, piece, price, range, cutters)
   @open_round().bids_made[player] = made + 1
   number
 }
 
 fn Game.accept(edit self, player: Str, number: Int, price: Price) -> Trade {
-  may_cut = @round is some(round) and round.turns.first() == player and round.cut is none
+  may_cut = @round is some(round) and round.turns.first() == player and round.this_turn.cut is none
   sale = @market.accept(player, number, price, may_cut)
   cut = sale.cut else return :bought(sale.piece, price, player)
   @use_cut(player, cut)
@@ -475,9 +488,7 @@ fn Game.give_turns(edit self, players: [Text]) {
   first = players.find_where(player => @market.pieces.any((_, piece) => piece.owner == player))
   edit round = @open_round()
   round.turns = players[(first else players.size)..]
-  round.cut = none
-  round.pricings = 0
-  round.undos = 0
+  round.this_turn = Turn {}
 }
 
 // ## The host's steps
@@ -550,7 +561,7 @@ pub spec fn Game.follows_course(self, before: Game) -> Bool {
     and round.sealed is none
     and round.hints_shown == earlier.hints_shown + Int(is_hint_due)
     and (not is_hint_due or every _, piece in @market.pieces { round.turns.has(piece.owner) })
-    and (not is_hint_due or (round.cut is none and round.pricings == 0 and round.undos == 0))
+    and (not is_hint_due or round.this_turn.is_fresh())
 }
 
 // Moves the quiz on, unless somebody has yet to act.
@@ -584,8 +595,6 @@ pub fn Game.skip(edit self, named: Text? = none) -> Step {
     some(:after_turns) | none => fail Refusal.nobody_to_skip
   }
 }
-
-fn Game.open_round(self) -> edit Round { @round else panic("a question is open") }
 
 fn Game.ask(edit self) -> Step {
   proved require @round is none

@@ -20,9 +20,7 @@ spec fn Round.looks_like(self, twin: Round) -> Bool {
     and @hints_shown == twin.hints_shown
     and @question.hints[..@hints_shown] == twin.question.hints[..@hints_shown]
     and @turns == twin.turns
-    and @cut == twin.cut
-    and @pricings == twin.pricings
-    and @undos == twin.undos
+    and @this_turn == twin.this_turn
     and identical(@bids_made, twin.bids_made)
     and match (@sealed, twin.sealed) {
       (some(sealed), some(twin_sealed)) => every player: Text {
