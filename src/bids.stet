@@ -80,14 +80,14 @@ pub spec fn Market.follows_bid(
 }
 
 // Returns the bid's number. A bid that it replaces takes its number with it, so an owner who asked
-// for that one can't get this one. `cutters` are the players who can still cut.
+// for that one can't get this one.
 pub fn Market.bid(
   edit self,
   bidder: Str,
   id: Int,
   price: Price,
   wanted: Range?,
-  cutters: [Text],
+  cutters: Cutters,
 ) -> Int {
   require @coins.has(bidder)
 
@@ -179,10 +179,10 @@ pub spec fn Market.follows_acceptance(self, before: Market, number: Int) -> Bool
 }
 
 // The seller names the price, so that a slip in the bid's number can't sell the piece for less.
-pub fn Market.accept(edit self, seller: Str, number: Int, price: Price, may_cut: Bool) -> Sale {
+pub fn Market.accept(edit self, seller: Str, number: Int, price: Price, cutters: Cutters) -> Sale {
   claim succeeds
     == ((old self).may_accept(seller, number, price)
-      and (may_cut or (old @bids).get(number)?.is_part == false))
+      and (cutters.now == seller or (old @bids).get(number)?.is_part == false))
   claim if succeeds {
     (old @bids).get(number) is some(accepted)
       and @follows_acceptance(old self, number)
@@ -208,7 +208,7 @@ pub fn Market.accept(edit self, seller: Str, number: Int, price: Price, may_cut:
     return Sale { piece: bid.piece }
   }
 
-  if not may_cut { fail Refusal.part_needs_turn }
+  if cutters.now != seller { fail Refusal.part_needs_turn }
   @sell_part(bid)
 }
 

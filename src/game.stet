@@ -2,7 +2,7 @@
 // only through `view`, until its answer is shown.
 part game_secrets
 
-import ./market { Bid, Cut, Market, Payout, Price }
+import ./market { Bid, Cut, Cutters, Market, Payout, Price }
 import ./questions { Question }
 import ./ranges { Number, Range }
 import ./refusals { Refusal }
@@ -40,6 +40,11 @@ type Round {
   // Trading starts at the first hint.
   claim @hints_shown > 0 or @turns.is_empty()
   claim @this_turn.cut is none or not @turns.is_empty()
+
+fn Round.cutters(self) -> Cutters {
+  player = @turns.first() else return Cutters {}
+  Cutters { now: if @this_turn.cut is none { player } else { none }, later: @turns[1..] }
+}
 
 pub type Game {
   upcoming: List<Frozen<Question>> = [],  // Frozen, since every change copies its room.
@@ -377,7 +382,7 @@ pub fn Game.play(edit self, player: Str, move: Move) -> Trade {
   if move is not :buy(_, _) | :bid(_, _, _) | :unbid(_) | :accept(_, _) { @check_turn(player) }
   match move {
     :cut(piece, last) => {
-      if @this_turn().cut is not none { fail Refusal.already_cut }
+      if @open_round().cutters().now != player { fail Refusal.already_cut }
       cut = @market.cut(player, piece, last)
       @use_cut(player, cut)
       :was_cut(cut)
@@ -442,15 +447,14 @@ fn Game.bid(edit self, player: Str, piece: Int, price: Price, range: Range?) -> 
   made = round.bids_made.get(player) else 0
   if made >= max_bids { fail Refusal.too_many_bids(max_bids) }
 
-  cutters = if round.this_turn.cut is none { round.turns[..] } else { round.turns[1..] }
-  number = @market.bid(player, piece, price, range, cutters)
+  number = @market.bid(player, piece, price, range, round.cutters())
   @open_round().bids_made[player] = made + 1
   number
 }
 
 fn Game.accept(edit self, player: Str, number: Int, price: Price) -> Trade {
-  may_cut = @round is some(round) and round.turns.first() == player and round.this_turn.cut is none
-  sale = @market.accept(player, number, price, may_cut)
+  cutters = if @round is some(round) { round.cutters() } else { Cutters {} }
+  sale = @market.accept(player, number, price, cutters)
   cut = sale.cut else return :bought(sale.piece, price, player)
   @use_cut(player, cut)
   :cut_and_bought(cut, sale.piece, price)

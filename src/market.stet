@@ -15,6 +15,12 @@ pub data Piece { owner: Text, range: Range, price: Price? = none }
 // The ids of the two parts that a cut made.
 pub data Cut { left: Int, right: Int }
 
+// Who can still cut before the next hint or the answer: the player whose turn it is, unless they've
+// used its cut, and those whose turns are to come.
+pub data Cutters { now: Str? = none, later: [Text] = [] }
+
+pub fn Cutters.has(self, player: Str) -> Bool { @now == player or @later.has(player) }
+
 pub type Market {
   pub readonly coins: Map<Text, Int> = Map(),  // by player, in the order that they joined
   pub readonly pieces: Map<Int, Piece> = Map(),
