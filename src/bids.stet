@@ -179,10 +179,10 @@ pub spec fn Market.follows_acceptance(self, before: Market, number: Int) -> Bool
 }
 
 // The seller names the price, so that a slip in the bid's number can't sell the piece for less.
-pub fn Market.accept(edit self, seller: Str, number: Int, price: Price, cutters: Cutters) -> Sale {
+pub fn Market.accept(edit self, seller: Str, number: Int, price: Price, can_cut: Bool) -> Sale {
   claim succeeds
     == ((old self).may_accept(seller, number, price)
-      and (cutters.now == seller or (old @bids).get(number)?.is_part == false))
+      and (can_cut or (old @bids).get(number)?.is_part == false))
   claim if succeeds {
     (old @bids).get(number) is some(accepted)
       and @follows_acceptance(old self, number)
@@ -208,7 +208,7 @@ pub fn Market.accept(edit self, seller: Str, number: Int, price: Price, cutters:
     return Sale { piece: bid.piece }
   }
 
-  if cutters.now != seller { fail Refusal.part_needs_turn }
+  if not can_cut { fail Refusal.part_needs_turn }
   @sell_part(bid)
 }
 

@@ -382,7 +382,7 @@ pub fn Game.play(edit self, player: Str, move: Move) -> Trade {
   if move is not :buy(_, _) | :bid(_, _, _) | :unbid(_) | :accept(_, _) { @check_turn(player) }
   match move {
     :cut(piece, last) => {
-      if @open_round().cutters().now != player { fail Refusal.already_cut }
+      if not @can_cut_now(player) { fail Refusal.already_cut }
       cut = @market.cut(player, piece, last)
       @use_cut(player, cut)
       :was_cut(cut)
@@ -412,6 +412,10 @@ pub fn Game.play(edit self, player: Str, move: Move) -> Trade {
 
 fn Game.check_turn(self, player: Str) {
   if not (@turn() is some(turn) and turn == player) { fail Refusal.not_your_turn }
+}
+
+fn Game.can_cut_now(self, player: Str) -> Bool {
+  @round is some(round) and round.cutters().now == player
 }
 
 fn Game.use_cut(edit self, player: Str, cut: Cut) {
@@ -453,8 +457,7 @@ fn Game.bid(edit self, player: Str, piece: Int, price: Price, range: Range?) -> 
 }
 
 fn Game.accept(edit self, player: Str, number: Int, price: Price) -> Trade {
-  cutters = if @round is some(round) { round.cutters() } else { Cutters {} }
-  sale = @market.accept(player, number, price, cutters)
+  sale = @market.accept(player, number, price, @can_cut_now(player))
   cut = sale.cut else return :bought(sale.piece, price, player)
   @use_cut(player, cut)
   :cut_and_bought(cut, sale.piece, price)
