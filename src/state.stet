@@ -1,6 +1,8 @@
 // The state that all connections share: the rooms, and what each client has yet to be sent. A
 // change runs on a draft, so if it fails or panics, the state stays as it was and the other
 // connections carry on.
+part giving_way
+
 import codec
 import shared_state { Queue, SharedState, Table, Tx, Visitor }
 import tasks
@@ -9,7 +11,6 @@ import ./refusals { Refusal }
 import ./room { ClientId, Message, Room }
 import ./screens
 
-const max_rooms = 1000
 const deserted_room_life = 1h
 const output_added = tasks.Notify.new()
 
@@ -135,30 +136,12 @@ pub fn State.take_output(edit self, id: ClientId) -> Output {
   Output { text, is_last: client.is_ending, is_seated: client.seat is not none }
 }
 
-// ## Coming and going
+// ## Opening and closing rooms
 
-pub fn State.connect(edit self) -> ClientId {
-  @connections_made += 1
-  id = ClientId(@connections_made)
-  @clients.put(id, Client {})
-  id
-}
-
-// It's safe to call this twice, as an interrupted cleanup does.
-pub fn State.disconnect(edit self, edit tx: Tx, id: ClientId) {
-  // A client with no seat, such as one that was removed, leaves without any room noticing.
-  claim if (old @clients).get(id)?.seat is none {
-    Room.disconnect never called and State.deliver never called
-  }
-
-  seat = copy @clients.get(id)?.seat
-  @clients.remove(id)
-  Seat { room, name } = seat else return
-  @deliver(edit tx, @rooms.at_to_edit(room).disconnect(name))
-  if @rooms.at(room).is_deserted() {
-    @desertions += 1
-    @deserted.put(room, Desertion { time: Clock.monotonic(), number: @desertions })
-  }
+fn State.open_room(edit self, name: Str) {
+  if @rooms.has(name) { fail Refusal.room_exists }
+  @give_way_to_new_room()
+  @rooms.put(name, Room())
 }
 
 fn State.close_room(edit self, name: Str) {
@@ -186,22 +169,30 @@ pub fn State.close_old_rooms(edit self) {
   }
 }
 
-// The rooms that may give way when the server is full, or short of memory.
-fn State.spare_rooms(self) -> List<Text> {
-  claim every name in result { not @has_started(name) }
+// ## Coming and going
 
-  @deserted.keys().filter(name => not @rooms.at(name).has_started())
+pub fn State.connect(edit self) -> ClientId {
+  @connections_made += 1
+  id = ClientId(@connections_made)
+  @clients.put(id, Client {})
+  id
 }
 
-// A room never gives way to someone who is entering it.
-pub fn State.can_give_way_to(self, command: Command) -> Bool {
-  @spare_rooms().any(name => not (command is :enter(entrance) and entrance.room == name))
-}
+// It's safe to call this twice, as an interrupted cleanup does.
+pub fn State.disconnect(edit self, edit tx: Tx, id: ClientId) {
+  // A client with no seat, such as one that was removed, leaves without any room noticing.
+  claim if (old @clients).get(id)?.seat is none {
+    Room.disconnect never called and State.deliver never called
+  }
 
-// Closes the one that has been deserted longest. Returns false if there's none.
-pub fn State.close_spare_room(edit self) -> Bool {
-  @close_room(@spare_rooms().min_by(name => @deserted.at(name).number) else return false)
-  true
+  seat = copy @clients.get(id)?.seat
+  @clients.remove(id)
+  Seat { room, name } = seat else return
+  @deliver(edit tx, @rooms.at_to_edit(room).disconnect(name))
+  if @rooms.at(room).is_deserted() {
+    @desertions += 1
+    @deserted.put(room, Desertion { time: Clock.monotonic(), number: @desertions })
+  }
 }
 
 fn State.take_seat(edit self, id: ClientId, take seat: Seat) {
@@ -214,14 +205,6 @@ fn State.oust(edit self, id: ClientId) {
   edit client = @clients.at_to_edit(id)
   client.seat = none
   client.is_ending = true
-}
-
-fn State.open_room(edit self, name: Str) {
-  if @rooms.has(name) { fail Refusal.room_exists }
-
-  // Otherwise one client could shut out every host, by opening rooms and leaving them.
-  if @rooms.size() >= max_rooms and not @close_spare_room() { fail Refusal.server_full }
-  @rooms.put(name, Room())
 }
 
 fn State.enter(edit self, id: ClientId, entrance: Entrance) -> List<Message> {

@@ -4,7 +4,7 @@ import shared_state
 import tasks
 import server/config
 import server/listener
-import ./commands { Command }
+import ./commands
 import ./refusals { Refusal }
 import ./room { ClientId }
 import ./screens
@@ -67,25 +67,7 @@ fn serve_next_line(edit connection: listener.Connection, id: ClientId, edit is_t
   line = received else return
   if replace(edit is_too_long, false) { fail Refusal.too_long }
   command = commands.parse(line) else return
-  obey(id, command, () => config.has_memory_for_growth())
-}
-
-// When memory is short, rooms give way after the command and not before it. That way a refused one
-// closes none, and a room that's being entered is no longer deserted.
-fn obey(id: ClientId, command: Command, has_memory: fn() -> Bool) {
-  adds_data = command is :enter(_) | :act(:host(:load(_)))
-  needs_room = adds_data and not has_memory()
-  shared_state.change(Shared, (shared, tx) => {
-    if needs_room and not shared.can_give_way_to(command) { fail Refusal.server_full }
-    shared.run(edit tx, id, command)
-  })
-
-  // A game's news takes memory too, until it's sent, and one line can grow many outboxes at once.
-  // A room's memory is only freed at the commit, so each is closed in a change of its own.
-  may_have_grown = command is :enter(_) | :act(:host(_) | :guess(_) | :play(_))
-  while may_have_grown and not has_memory() {
-    if not shared_state.change(Shared, (shared, _) => shared.close_spare_room()) { break }
-  }
+  state.run_and_give_way(id, command, () => config.has_memory_for_growth())
 }
 
 // A member's typing slips are forgiven, but a stranger may be speaking some other protocol, or

@@ -1,9 +1,13 @@
 fn connect() -> ClientId { shared_state.change(Shared, (shared, _) => shared.connect()) }
 
+fn disconnect(id: ClientId) {
+  shared_state.change(Shared, (shared, tx) => shared.disconnect(edit tx, id))
+}
+
 // Returns why the line was refused, if it was.
 fn refusal_of(id: ClientId, line: Str, has_memory: fn() -> Bool) -> Refusal? {
   command = commands.parse(line) else panic("it's a command")
-  obey(id, command, has_memory) catch refusal { return refusal }
+  run_and_give_way(id, command, has_memory) catch refusal { return refusal }
   none
 }
 
@@ -58,7 +62,7 @@ test "when memory is short, the fewest rooms give way, in order, and only for a 
   venues: [Venue; 5],
   capacity: Capacity,
   request: Request,
-) with Shared = state.new() {
+) with Shared = new() {
   host = connect()
   ann = connect()
   send(host, "host pub")
@@ -109,7 +113,7 @@ test "when memory is short, the fewest rooms give way, in order, and only for a 
 }
 
 // By the next command, there might be too little memory to run it.
-test "a room gives way as soon as a game's news has made memory short" with Shared = state.new() {
+test "a room gives way as soon as a game's news has made memory short" with Shared = new() {
   host = connect()
   ann = connect()
   for (id, line) in [(host, "host pub"), (ann, "join pub ann"), (host, question)] { send(id, line) }
