@@ -6,7 +6,7 @@ part giving_way
 import codec
 import shared_state { Queue, SharedState, Table, Tx, Visitor }
 import tasks
-import ./commands { Command, Entrance }
+import ./commands { Action, Command, Entrance }
 import ./refusals { Refusal }
 import ./room { ClientId, Message, Room }
 import ./screens
@@ -241,6 +241,16 @@ fn State.resume(edit self, edit tx: Tx, id: ClientId, room: Str, key: Str) {
   @deliver(edit tx, @rooms.at_to_edit(room).reconnect(name, id))
 }
 
+// ## Commands
+
+// A member who is removed is told so, and then loses their connection.
+fn State.act(edit self, edit tx: Tx, id: ClientId, action: Action) {
+  Seat { room, name } = copy @clients.at(id).seat else fail Refusal.not_in_room
+  removed = if action is :host(:remove(member)) { @rooms.at(room).client_of(member) } else { none }
+  @deliver(edit tx, @rooms.at_to_edit(room).act(name, action))
+  if removed is some(client) { @oust(client) }
+}
+
 pub fn State.run(edit self, edit tx: Tx, id: ClientId, command: Command) {
   // A place is only handed to a client that has just sent its key, and named its room.
   claim before Room.reconnect(room, name, client) {
@@ -338,16 +348,6 @@ pub fn State.run(edit self, edit tx: Tx, id: ClientId, command: Command) {
       @tell(edit tx, id, screens.help(role))
     }
     :quit => @dismiss(edit tx, id, "Goodbye.")
-    :act(action) => {
-      Seat { room, name } = copy @clients.at(id).seat else fail Refusal.not_in_room
-      removed = if action is :host(:remove(member)) {
-        @rooms.at(room).client_of(member)
-      } else {
-        none
-      }
-
-      @deliver(edit tx, @rooms.at_to_edit(room).act(name, action))
-      if removed is some(client) { @oust(client) }
-    }
+    :act(action) => @act(edit tx, id, action)
   }
 }
