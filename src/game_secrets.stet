@@ -50,6 +50,42 @@ pub proof fn same_view(game: Game, twin: Game) {
   }
 }
 
+pub type Outcome = made(Trade) | refused(Refusal)
+
+pub data Played { game: Game, outcome: Outcome }
+
+// Plays the move on a copy, since a lemma can't make a call that edits.
+pub fn Game.after_move(self, player: Str, move: Move) -> Played {
+  var game = copy self
+  trade = game.play(player, move) catch refusal {
+    return Played { game, outcome: :refused(refusal) }
+  }
+
+  Played { game, outcome: :made(trade) }
+}
+
+// A move has the same outcome in both games, and they still differ only in their secrets.
+pub proof fn same_move(game: Game, twin: Game, player: Str, move: Move) {
+  require game.looks_like(twin)
+
+  claim if game.after_move(player, move) returns one
+      and twin.after_move(player, move) returns other {
+    one.outcome == other.outcome and one.game.looks_like(other.game)
+  }
+
+  if game.after_move(player, move) returns one and twin.after_move(player, move) returns other {
+    // A move that may cut changes the pieces, the bids and the turn, which is too much for one
+    // step.
+    if move is :cut(_, _) | :accept(_, _) {
+      prove one.outcome == other.outcome
+      prove identical(one.game.market, other.game.market)
+      prove one.game.round?.this_turn == other.game.round?.this_turn
+    } else {
+      cases move
+    }
+  }
+}
+
 pub type Secret = next_question | ranges | next_hint | answer
 
 // What the host's `next` may show. It's none while someone has yet to guess or finish their turn.

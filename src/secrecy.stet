@@ -63,12 +63,7 @@ pub fn acting_keeps_secrets(
       :host(:skip(_)) => check_skip(edit room, edit twin, name, action)
       :host(:next) => check_early_next(edit room, edit twin, name, action)
       :host(_) => check_order(edit room, edit twin, name, action)
-      :play(:offer(_, _) | :withdraw(_)) => check_pricing(edit room, edit twin, name, action)
-      :play(:bid(_, _, _) | :unbid(_)) => check_bidding(edit room, edit twin, name, action)
-      :play(:accept(_, _)) => check_acceptance(edit room, edit twin, name, action)
-      :play(:undo) => check_undo(edit room, edit twin, name, action)
-      :play(:done) => check_done(edit room, edit twin, name, action)
-      :play(_) => check_move(edit room, edit twin, name, action)
+      :play(move) => check_move(edit room, edit twin, name, move)
       :guess(_) => check_guess(edit room, edit twin, name, action)
       :board | :scores => check_look(edit room, edit twin, name, action)
     }

@@ -13,6 +13,26 @@ proof fn same_board(one: Game, twin: Game, reader: Text?) {
   game.same_view(one, twin)
 }
 
+proof fn same_news(one: Game, twin: Game, player: Str, trade: game.Trade) {
+  require one.looks_like(twin)
+
+  claim if screens.trade(one, player, trade) returns news
+      and screens.trade(twin, player, trade) returns twin_news {
+    news == twin_news
+  }
+
+  game.same_view(one, twin)
+}
+
+// Does the action in both rooms, and says whether they said the same and still look alike. It has
+// no claim, so that the prover looks inside it for each kind of action.
+fn compare(edit room: Room, edit twin: Room, name: Str, action: Action) -> ProofOnly<Bool> {
+  proof if room.game.looks_like(twin.game) { game.same_view(room.game, twin.game) }
+  is_same = room.hear_action(name, action) == twin.hear_action(name, action)
+  proof if room.game.looks_like(twin.game) { game.same_view(room.game, twin.game) }
+  proof_only(room.looks_like(twin) and is_same)
+}
+
 fn check_question(edit room: Room, edit twin: Room, name: Str, action: Action) -> ProofOnly<Bool> {
   proved require room.is_twin_for(twin, name, action)
   proved require room.due(name, action) is some(:next_question)
@@ -115,95 +135,21 @@ fn check_skip(edit room: Room, edit twin: Room, name: Str, action: Action) -> Pr
   proof_only(heard == twin_heard and room.looks_like(twin))
 }
 
-fn check_pricing(edit room: Room, edit twin: Room, name: Str, action: Action) -> ProofOnly<Bool> {
-  proved require room.is_twin_for(twin, name, action)
-  proved require action is :play(:offer(_, _) | :withdraw(_))
+// The move is first compared on the games alone, which leaves only what the rooms say about it.
+fn check_move(edit room: Room, edit twin: Room, name: Str, move: Move) -> ProofOnly<Bool> {
+  proved require room.looks_like(twin)
   claim result
 
-  proof game.same_view(room.game, twin.game)
-  is_same = room.hear_action(name, action) == twin.hear_action(name, action)
-  prove room.looks_like(twin)
-  proof game.same_view(room.game, twin.game)
-  proof_only(is_same and room.looks_like(twin))
-}
+  one = room.game.after_move(name, move)
+  other = twin.game.after_move(name, move)
+  proof game.same_move(room.game, twin.game, name, move)
+  proof if one.outcome is :made(trade) { same_news(one.game, other.game, name, trade) }
 
-fn check_move(edit room: Room, edit twin: Room, name: Str, action: Action) -> ProofOnly<Bool> {
-  proved require room.is_twin_for(twin, name, action)
-  proved require action is :play(:cut(_, _) | :buy(_, _))
-  claim result
-
-  proof game.same_view(room.game, twin.game)
-  is_same = room.hear_action(name, action) == twin.hear_action(name, action)
-  prove room.looks_like(twin)
-  proof game.same_view(room.game, twin.game)
-  proof_only(is_same and room.looks_like(twin))
-}
-
-fn check_undo(edit room: Room, edit twin: Room, name: Str, action: Action) -> ProofOnly<Bool> {
-  proved require room.is_twin_for(twin, name, action)
-  proved require action is :play(:undo)
-  claim result
-
-  proof game.same_view(room.game, twin.game)
-  is_same = room.hear_action(name, action) == twin.hear_action(name, action)
-  prove room.looks_like(twin)
-  proof game.same_view(room.game, twin.game)
-  proof_only(is_same and room.looks_like(twin))
-}
-
-fn check_done(edit room: Room, edit twin: Room, name: Str, action: Action) -> ProofOnly<Bool> {
-  proved require room.is_twin_for(twin, name, action)
-  proved require action is :play(:done)
-  claim result
-
-  proof game.same_view(room.game, twin.game)
-  is_same = room.hear_action(name, action) == twin.hear_action(name, action)
-  prove room.looks_like(twin)
-  proof game.same_view(room.game, twin.game)
-  proof_only(is_same and room.looks_like(twin))
-}
-
-fn check_bidding(edit room: Room, edit twin: Room, name: Str, action: Action) -> ProofOnly<Bool> {
-  proved require room.is_twin_for(twin, name, action)
-  proved require action is :play(:bid(_, _, _) | :unbid(_))
-  claim result
-
-  proof game.same_view(room.game, twin.game)
-  is_same = room.hear_action(name, action) == twin.hear_action(name, action)
-  prove room.looks_like(twin)
-  proof game.same_view(room.game, twin.game)
-  proof_only(is_same and room.looks_like(twin))
-}
-
-fn check_acceptance(
-  edit room: Room,
-  edit twin: Room,
-  name: Str,
-  action: Action,
-) -> ProofOnly<Bool> {
-  proved require room.is_twin_for(twin, name, action)
-  proved require action is :play(:accept(_, _))
-  claim result
-
-  proof game.same_view(room.game, twin.game)
-
-  // The move is first compared on the games alone, without what the rooms say about it.
-  :play(move) = action else return proof_only(false)
-  var one = copy room.game, twin_game = copy twin.game
-  trade: game.Trade? = one.play(name, move) catch _ { none }
-  twin_trade: game.Trade? = twin_game.play(name, move) catch _ { none }
-  prove identical(one.market, twin_game.market)
-  prove trade == twin_trade and one.looks_like(twin_game)
-
-  heard = room.hear_action(name, action)
-  twin_heard = twin.hear_action(name, action)
-  prove (heard is :told(_)) == (twin_heard is :told(_))
-  prove identical(room.game.market, twin.game.market)
+  agreed = compare(edit room, edit twin, name, :play(move))
   prove room.game.looks_like(twin.game)
   prove room.looks_like(twin)
-  proof game.same_view(room.game, twin.game)
-  prove heard is :told(_) or heard == twin_heard
-  proof_only(heard == twin_heard and room.looks_like(twin))
+  prove agreed by { cases move }
+  agreed
 }
 
 fn check_guess(edit room: Room, edit twin: Room, name: Str, action: Action) -> ProofOnly<Bool> {
