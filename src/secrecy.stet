@@ -1,6 +1,6 @@
-// Proves that what a room says doesn't depend on its secrets. Nothing calls this code. Each proof
-// does the same thing in two rooms that differ only in their secrets, and shows that they say the
-// same and still differ only in their secrets. So it holds all through a game.
+// Proves that what a room says doesn't depend on its secrets. The server never calls this code.
+// Each proof does the same thing in two rooms that differ only in their secrets, and shows that
+// they say the same and still differ only in their secrets. So it holds all through a game.
 part of room
 
 // The rooms differ only in their games' secrets, and in their spectators' guesses.
@@ -33,7 +33,8 @@ pub spec fn Room.is_twin_for(self, twin: Room, name: Str, action: Action) -> Boo
   @game.shares(twin.game, secret) and (secret is not :answer or identical(@crowd, twin.crowd))
 }
 
-// A refusal can give a secret away too, so it's compared like any other reply.
+// A refusal can give a secret away too, so it's compared like any other reply. The tests in
+// room.tests also use `Heard` and `hear_action`, to compare rooms in the same way.
 type Heard = told(List<Message>) | refused(Refusal)
 
 fn Room.hear_action(edit self, name: Str, action: Action) -> Heard {
@@ -54,19 +55,14 @@ pub fn acting_keeps_secrets(
   proved require room.is_twin_for(twin, name, action)
   claim result
 
-  match room.due(name, action) {
-    some(:next_question) => check_question(edit room, edit twin, name, action)
-    some(:ranges) => check_ranges(edit room, edit twin, name, action)
-    some(:next_hint) => check_hint(edit room, edit twin, name, action)
-    some(:answer) => check_answer(edit room, edit twin, name, action)
-    none => match action {
-      :host(:skip(_)) => check_skip(edit room, edit twin, name, action)
-      :host(:next) => check_early_next(edit room, edit twin, name, action)
-      :host(_) => check_order(edit room, edit twin, name, action)
-      :play(move) => check_move(edit room, edit twin, name, move)
-      :guess(_) => check_guess(edit room, edit twin, name, action)
-      :board | :scores => check_look(edit room, edit twin, name, action)
-    }
+  if room.due(name, action) is not none { return check_showing(edit room, edit twin, name, action) }
+  match action {
+    :host(:next) => check_refused_next(edit room, edit twin, name, action)
+    :host(:skip(_)) => check_skip(edit room, edit twin, name, action)
+    :host(_) => check_load_or_seats(edit room, edit twin, name, action)
+    :play(move) => check_move(edit room, edit twin, name, move)
+    :guess(_) => check_guess(edit room, edit twin, name, action)
+    :board | :scores => check_board_or_scores(edit room, edit twin, name, action)
   }
 }
 

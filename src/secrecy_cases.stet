@@ -1,5 +1,6 @@
-// The steps of the proofs in secrecy.stet. A reader can skip this file. Each kind of action has a
-// function of its own, since a proof of several at once is beyond the prover's search.
+// The steps of the proofs in secrecy.stet. A reader can skip this file. Every kind of action is
+// checked by `compare`, but each from a function of its own, since a proof of several kinds at once
+// is beyond the prover's search.
 part of room
 
 proof fn same_board(one: Game, twin: Game, reader: Text?) {
@@ -33,75 +34,19 @@ fn compare(edit room: Room, edit twin: Room, name: Str, action: Action) -> Proof
   proof_only(room.looks_like(twin) and is_same)
 }
 
-fn check_question(edit room: Room, edit twin: Room, name: Str, action: Action) -> ProofOnly<Bool> {
+// ## The host's commands
+
+// A `next` or a `skip` that shows a secret.
+fn check_showing(edit room: Room, edit twin: Room, name: Str, action: Action) -> ProofOnly<Bool> {
   proved require room.is_twin_for(twin, name, action)
-  proved require room.due(name, action) is some(:next_question)
+  proved require room.due(name, action) is not none
   claim result
 
-  proof game.same_view(room.game, twin.game)
-  heard = room.hear_action(name, action)
-  twin_heard = twin.hear_action(name, action)
-  prove room.looks_like(twin)
-  proof game.same_view(room.game, twin.game)
-  prove (heard is :told(_)) == (twin_heard is :told(_))
-  prove heard is :told(_) or heard == twin_heard
-  proof_only(heard == twin_heard and room.looks_like(twin))
+  compare(edit room, edit twin, name, action)
 }
 
-fn check_ranges(edit room: Room, edit twin: Room, name: Str, action: Action) -> ProofOnly<Bool> {
-  proved require room.is_twin_for(twin, name, action)
-  proved require room.due(name, action) is some(:ranges)
-  claim result
-
-  proof game.same_view(room.game, twin.game)
-  is_same = room.hear_action(name, action) == twin.hear_action(name, action)
-  prove room.looks_like(twin)
-  proof game.same_view(room.game, twin.game)
-  proof_only(is_same and room.looks_like(twin))
-}
-
-fn check_hint(edit room: Room, edit twin: Room, name: Str, action: Action) -> ProofOnly<Bool> {
-  proved require room.is_twin_for(twin, name, action)
-  proved require room.due(name, action) is some(:next_hint)
-  claim result
-
-  proof game.same_view(room.game, twin.game)
-  is_same = room.hear_action(name, action) == twin.hear_action(name, action)
-  prove room.looks_like(twin)
-  proof game.same_view(room.game, twin.game)
-  proof_only(is_same and room.looks_like(twin))
-}
-
-fn check_answer(edit room: Room, edit twin: Room, name: Str, action: Action) -> ProofOnly<Bool> {
-  proved require room.is_twin_for(twin, name, action)
-  proved require room.due(name, action) is some(:answer)
-  claim result
-
-  proof game.same_view(room.game, twin.game)
-  is_same = room.hear_action(name, action) == twin.hear_action(name, action)
-  prove room.looks_like(twin)
-  proof game.same_view(room.game, twin.game)
-  proof_only(is_same and room.looks_like(twin))
-}
-
-fn check_order(edit room: Room, edit twin: Room, name: Str, action: Action) -> ProofOnly<Bool> {
-  proved require room.is_twin_for(twin, name, action)
-  proved require action is :host(:load(_) | :remove(_) | :lock | :unlock)
-  claim result
-
-  proof game.same_view(room.game, twin.game)
-  heard = room.hear_action(name, action)
-  twin_heard = twin.hear_action(name, action)
-  prove (heard is :told(_)) == (twin_heard is :told(_))
-  prove identical(room.game.market, twin.game.market)
-  prove room.game.looks_like(twin.game)
-  prove room.looks_like(twin)
-  proof game.same_view(room.game, twin.game)
-  prove heard is :told(_) or heard == twin_heard
-  proof_only(heard == twin_heard and room.looks_like(twin))
-}
-
-fn check_early_next(
+// A `next` that comes too early, or not from the host.
+fn check_refused_next(
   edit room: Room,
   edit twin: Room,
   name: Str,
@@ -111,29 +56,36 @@ fn check_early_next(
   proved require action is :host(:next) and room.due(name, action) is none
   claim result
 
-  proof game.same_view(room.game, twin.game)
-  is_same = room.hear_action(name, action) == twin.hear_action(name, action)
-  prove room.looks_like(twin)
-  proof game.same_view(room.game, twin.game)
-  proof_only(is_same and room.looks_like(twin))
+  compare(edit room, edit twin, name, action)
 }
 
+// A `skip` that ends a turn, or is refused.
 fn check_skip(edit room: Room, edit twin: Room, name: Str, action: Action) -> ProofOnly<Bool> {
   proved require room.is_twin_for(twin, name, action)
   proved require action is :host(:skip(_)) and room.due(name, action) is none
   claim result
 
-  proof game.same_view(room.game, twin.game)
-  heard = room.hear_action(name, action)
-  twin_heard = twin.hear_action(name, action)
-  prove (heard is :told(_)) == (twin_heard is :told(_))
-  prove identical(room.game.market, twin.game.market)
-  prove room.game.looks_like(twin.game)
-  prove room.looks_like(twin)
-  proof game.same_view(room.game, twin.game)
-  prove heard is :told(_) or heard == twin_heard
-  proof_only(heard == twin_heard and room.looks_like(twin))
+  compare(edit room, edit twin, name, action)
 }
+
+// These change different parts of a room, so the prover needs the rooms compared before the
+// replies.
+fn check_load_or_seats(
+  edit room: Room,
+  edit twin: Room,
+  name: Str,
+  action: Action,
+) -> ProofOnly<Bool> {
+  proved require room.is_twin_for(twin, name, action)
+  proved require action is :host(:load(_) | :remove(_) | :lock | :unlock)
+  claim result
+
+  agreed = compare(edit room, edit twin, name, action)
+  prove room.looks_like(twin)
+  agreed
+}
+
+// ## The other actions
 
 // The move is first compared on the games alone, which leaves only what the rooms say about it.
 fn check_move(edit room: Room, edit twin: Room, name: Str, move: Move) -> ProofOnly<Bool> {
@@ -152,31 +104,28 @@ fn check_move(edit room: Room, edit twin: Room, name: Str, move: Move) -> ProofO
   agreed
 }
 
+// A guess changes a secret, so the prover needs to be led to what stays the same.
 fn check_guess(edit room: Room, edit twin: Room, name: Str, action: Action) -> ProofOnly<Bool> {
   proved require room.is_twin_for(twin, name, action)
   proved require action is :guess(_)
   claim result
 
-  proof game.same_view(room.game, twin.game)
-  heard = room.hear_action(name, action)
-  twin_heard = twin.hear_action(name, action)
-  prove (heard is :told(_)) == (twin_heard is :told(_))
+  agreed = compare(edit room, edit twin, name, action)
   prove identical(room.game.market, twin.game.market)
-  prove room.game.looks_like(twin.game)
   prove room.looks_like(twin)
-  proof game.same_view(room.game, twin.game)
-  prove heard is :told(_) or heard == twin_heard
-  proof_only(heard == twin_heard and room.looks_like(twin))
+  agreed
 }
 
-fn check_look(edit room: Room, edit twin: Room, name: Str, action: Action) -> ProofOnly<Bool> {
+fn check_board_or_scores(
+  edit room: Room,
+  edit twin: Room,
+  name: Str,
+  action: Action,
+) -> ProofOnly<Bool> {
   proved require room.is_twin_for(twin, name, action)
   proved require action is :board | :scores
   claim result
 
-  proof game.same_view(room.game, twin.game)
-  is_same = room.hear_action(name, action) == twin.hear_action(name, action)
-  prove room.looks_like(twin)
   proof same_board(room.game, twin.game, name)
-  proof_only(is_same and room.looks_like(twin))
+  compare(edit room, edit twin, name, action)
 }
