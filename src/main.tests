@@ -9,12 +9,23 @@ fn with_server(scenario: fn()) {
   scenarios.run(main, settings: ["--listen", "127.0.0.1:8090"], scenario)
 }
 
-// Sends a line on the named connection, which stays open, and returns what has arrived on it.
-fn send(client: Str, line: Str) -> Text { write_bytes(client, "{line}\n", 1s).bytes().utf8_lossy() }
+// Sends text on the named connection, which stays open, and returns what has arrived on it.
+fn send_part(client: Str, text: Str) -> Text { write_bytes(client, text, 1s).bytes().utf8_lossy() }
 
-fn receive(client: Str) -> Text { write_bytes(client, "", 1s).bytes().utf8_lossy() }
+fn send(client: Str, line: Str) -> Text { send_part(client, "{line}\n") }
 
-fn is_closed_by(client: Str, line: Str) -> Bool { write_bytes(client, "{line}\n", 1s).is_closed() }
+fn receive(client: Str) -> Text { send_part(client, "") }
+
+// What has arrived on a connection that the server has closed. It's none if it's still open.
+fn last_words(client: Str, text: Str = "") -> Text? {
+  reply = write_bytes(client, text, 1s)
+  if reply.is_closed() { reply.bytes().utf8_lossy() } else { none }
+}
+
+const removed = "The host has removed you.\n"
+const replaced = "You've resumed on another connection.\n"
+
+fn is_closed_by(client: Str, line: Str) -> Bool { last_words(client, "{line}\n") is not none }
 
 // Opens the room "pub", with each player on a connection of the same name.
 fn open_pub(players: [Str]) {
@@ -81,9 +92,8 @@ test "a stranger's over-long line is refused at its newline, and nothing after i
   with_server(() => {
     _ = receive("stranger")
     expect send_part("stranger", "x".repeat(2002)) == ""
-    farewell = write_bytes("stranger", "\nhost club\n", 1s)
-    expect farewell.bytes() == "{too_long}Goodbye. Connect again to start over.\n".bytes
-    expect farewell.is_closed()
+    expect last_words("stranger", "\nhost club\n")
+      == "{too_long}Goodbye. Connect again to start over.\n"
     expect send("di", "watch club di").ends_with("No: there's no room with that name.\n")
   })
 }
@@ -358,9 +368,7 @@ test "a key gets back its own place and role, and the old connection loses them"
     expect send("new", resumes[at]).contains("\n{name} is back.\n")
     help = send("new", "help")
     expect ["next", "cut", "guess"].first_where(word => help.contains("\n  {word} ")) == verb
-    farewell = write_bytes(name, "", 1s)
-    expect farewell.bytes().ends_with("You've resumed on another connection.\n")
-    expect farewell.is_closed()
+    expect last_words(name) is some(words) and words.ends_with(replaced)
     expect send(name, "scores").ends_with("No: you aren't in a room yet.\n")
   })
 }
@@ -485,8 +493,7 @@ test "a member who stops reading is dropped, while one who keeps up gets every l
       expect receive("ann").count("THE ANSWER IS 5.") == 10
     }
 
-    backlog = write_bytes("bo", "", 1s)
-    expect backlog.is_closed() and backlog.bytes().ends_with("\nYou fell too far behind.\n")
+    expect last_words("bo") is some(backlog) and backlog.ends_with("\nYou fell too far behind.\n")
     expect receive("ann") == "bo has left.\n"
   })
 }
@@ -586,17 +593,12 @@ test "only the host has the commands for seats, or sees them in `help`" with sce
 // What `scores` says, without its padding.
 fn standings() -> Text { send("host", "scores").words().list().join(" ") }
 
-fn is_told_of_removal(client: Str) -> Bool {
-  farewell = write_bytes(client, "", 1s)
-  farewell.bytes() == "The host has removed you.\n".bytes and farewell.is_closed()
-}
-
 test "a removed player is disconnected, everyone is told, and the quiz goes on without them"
     with scenarios {
   with_server(() => {
     _ = fill_pub()
     expect send("host", "remove BO") == "bo has been removed.\n"
-    expect is_told_of_removal("bo")
+    expect last_words("bo") == removed
     for name in ["ann", "cy", "di"] { expect receive(name) == "bo has been removed.\n" }
     expect standings() == "Coins: 1. ann 500 1. cy 500 Spectators' points: 1. di 0"
     expect send("host", "next").ends_with("\nWaiting for ann, cy.\n")
@@ -665,7 +667,7 @@ test "a spectator's guess goes with them, and only the host is told" with scenar
     catch_up()
     _ = receive("eve")
     expect send("host", "remove di") == "di has been removed.\n"
-    expect is_told_of_removal("di")
+    expect last_words("di") == removed
     for name in ["ann", "bo", "cy", "eve"] { expect receive(name) == "" }
 
     if each(true, false) { expect send("new", "watch pub di").contains("Welcome, di.") }
@@ -747,7 +749,7 @@ test "of those who ask for a name just as the host frees it, one gets it" with s
     late_reply = send("late", "join pub bo")
     expect (replies + [late_reply]).count(reply => reply.contains("Welcome, bo.")) == 1
     expect standings().count(". bo ") == 1
-    expect is_told_of_removal("bo")
+    expect last_words("bo") == removed
   })
 }
 
@@ -1375,14 +1377,6 @@ test "only the players' `help` lists `undo`" with scenarios {
 
 const too_long = "No: that line is too long.\n"
 
-// Sends bytes with no newline after them, and returns what has arrived.
-fn send_part(client: Str, part: Str) -> Text { write_bytes(client, part, 1s).bytes().utf8_lossy() }
-
-fn is_told_of_resuming(client: Str) -> Bool {
-  farewell = write_bytes(client, "", 1s)
-  farewell.bytes().ends_with("You've resumed on another connection.\n") and farewell.is_closed()
-}
-
 test "a member partway through an over-long line still hears the room, and can be disconnected"
     with scenarios {
   size = each(2002, 100_000)
@@ -1393,11 +1387,11 @@ test "a member partway through an over-long line still hears the room, and can b
     for name in ["ann", "bo", "di"] { expect send_part(name, "x".repeat(size)) == "" }
 
     _ = send("host", "remove di")
-    expect is_told_of_removal("di")
+    expect last_words("di") == removed
     _ = send("host", "skip ann")
     expect receive("bo").contains("It's bo's turn.\n")
     _ = send("new", resumes["ann"])
-    expect is_told_of_resuming("ann")
+    expect last_words("ann") is some(words) and words.ends_with(replaced)
 
     expect send("bo", " done") == "ann is back.\n{too_long}"
     expect send("bo", "board").ends_with("It's bo's turn.\n")
@@ -1444,10 +1438,10 @@ test "however a member's lines arrive, they hear all the news, and each line get
 
     if is_removed {
       _ = send("host", "remove ann")
-      expect is_told_of_removal("ann")
+      expect last_words("ann") == removed
     } else {
       _ = send("new", resume)
-      expect is_told_of_resuming("ann")
+      expect last_words("ann") is some(words) and words.ends_with(replaced)
     }
   })
 }
