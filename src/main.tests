@@ -27,16 +27,76 @@ const replaced = "You've resumed on another connection.\n"
 
 fn is_closed_by(client: Str, line: Str) -> Bool { last_words(client, "{line}\n") is not none }
 
-// Opens the room "pub", with each player on a connection of the same name.
-fn open_pub(players: [Str]) {
-  _ = send("host", "host pub")
-  for player in players { _ = send(player, "join pub {player}") }
+// Enters a room, and returns the line that gets the place back.
+fn enter(client: Str, line: Str) -> Text {
+  rest = send(client, line).cut_text("If you're cut off, send: ").1 else panic("there's no key")
+  rest.cut('\n').0
+}
+
+// ## The usual start
+// Each of these setups goes one step further than the one before, in the room "pub". Everyone is on
+// a connection of their own name. Di watches, and the other guests play.
+
+const usual_guests: List<Str> = ["ann", "bo", "cy", "di"]
+const regulars: List<Str> = ["host", "ann", "bo", "cy", "di"]
+const bones = "question Bones? | 1 1000 | 206 | Even | Over 100"
+
+// The line that gets each member's place back, by their name.
+type Resumes = Map<Text, Text>
+
+// The guests enter in order.
+fn open_pub(guests: [Str] = usual_guests) -> Resumes {
+  var resumes = Resumes()
+  resumes["host"] = enter("host", "host pub")
+  for name in guests {
+    resumes[name] = enter(name, "{if name == "di" { "watch" } else { "join" }} pub {name}")
+  }
+
+  resumes
+}
+
+// Reads all that the host and the guests have been sent. The setups below end with this.
+fn catch_up(guests: [Str] = usual_guests) {
+  _ = receive("host")
+  for name in guests { _ = receive(name) }
+}
+
+fn load_bones(guests: [Str] = usual_guests) -> Resumes {
+  resumes = open_pub(guests)
+  _ = send("host", bones)
+  catch_up(guests)
+  resumes
+}
+
+fn ask_bones(guests: [Str] = usual_guests) -> Resumes {
+  resumes = load_bones(guests)
+  _ = send("host", "next")
+  catch_up(guests)
+  resumes
+}
+
+// Ann holds piece 1, Bo holds piece 2, and nobody else holds any.
+fn show_ranges(guests: [Str] = usual_guests) -> Resumes {
+  resumes = ask_bones(guests)
+  _ = send("ann", "guess 150 240")
+  _ = send("bo", "guess 190 230")
+  _ = send("host", "skip")
+  catch_up(guests)
+  resumes
+}
+
+// The first hint is out, and it's Ann's turn.
+fn start_trading(guests: [Str] = usual_guests) -> Resumes {
+  resumes = show_ranges(guests)
+  _ = send("host", "next")
+  catch_up(guests)
+  resumes
 }
 
 test "a room hears who comes and goes, and another room doesn't" with scenarios {
   with_server(() => {
     _ = send("other", "host club")
-    open_pub(["ann", "bo"])
+    _ = open_pub(["ann", "bo"])
     close("bo")
     expect receive("ann") == "bo joins as a player.\nbo has left.\n"
     expect is_closed_by("ann", "quit")
@@ -47,7 +107,7 @@ test "a room hears who comes and goes, and another room doesn't" with scenarios 
 
 test "a refused entrance leaves the client outside" with scenarios {
   with_server(() => {
-    open_pub(["ann"])
+    _ = open_pub(["ann"])
     expect send("cy", "join club cy").ends_with("No: there's no room with that name.\n")
     expect send("cy", "join pub {each("ANN", "host")}")
       == "No: {Refusal.name_taken.explanation()}\n"
@@ -58,7 +118,7 @@ test "a refused entrance leaves the client outside" with scenarios {
 
 test "nonsense closes a stranger's connection, but not a member's" with scenarios {
   with_server(() => {
-    open_pub(["ann"])
+    _ = open_pub(["ann"])
     nonsense = each("dance", "x".repeat(3000), "help \u{1b}[2J")
     expect is_closed_by("stranger", nonsense)
     expect send("ann", nonsense).starts_with("No: ")
@@ -68,7 +128,7 @@ test "nonsense closes a stranger's connection, but not a member's" with scenario
 
 test "a line may have 2,000 bytes, and no part of a longer one is obeyed" with scenarios {
   with_server(() => {
-    open_pub([])
+    _ = open_pub([])
     expect send("host", "scores".pad_start(2000)) == "Coins: nobody yet.\n"
     expect send("host", "scores".pad_start(each(2001, 2006, 9000)))
       == "No: that line is too long.\n"
@@ -78,7 +138,7 @@ test "a line may have 2,000 bytes, and no part of a longer one is obeyed" with s
 test "a line's CR and LF may arrive apart, and each over-long line of a batch is refused once"
     with scenarios {
   with_server(() => {
-    open_pub([])
+    _ = open_pub([])
     expect send_part("host", "{" ".repeat(1994)}scores\r") == ""
     wait(1s)
     expect send_part("host", "\n") == "Coins: nobody yet.\n"
@@ -103,7 +163,7 @@ const mark = "\u{feff}"
 test "a quiz file may begin with a byte-order mark, which counts toward its line's size"
     with scenarios {
   with_server(() => {
-    open_pub([])
+    _ = open_pub([])
     expect send("host", "{mark}question Bones? | 1 1000 | 206 | Even\r")
       == "Loaded question 1: Bones?\n"
     for line in ["# round two", ""] { expect send("host", "{mark}{line}") == "" }
@@ -126,27 +186,18 @@ test "a connection's first bytes may be a byte-order mark" with scenarios {
   })
 }
 
-const bones = "question How many bones? | 1 1000 | 206 | It's under 300. | It's even."
-
 test "only the host loads questions, up to a hundred, and nobody else sees them" with scenarios {
   with_server(() => {
-    open_pub(["ann"])
+    _ = open_pub(["ann"])
     replies = send("host", "# A file may have comments.\n\n" + "{bones}\n".repeat(101))
-    expect replies.contains("Loaded question 100: How many bones?\nNo: the room is full")
+    expect replies.contains("Loaded question 100: Bones?\nNo: the room is full")
     expect send("ann", bones) == "No: only the host can do that.\n"
   })
 }
 
-// Asks the question about bones, and leaves the players with nothing to read.
-fn ask_bones(players: [Str]) {
-  open_pub(players)
-  _ = send("host", "{bones}\nnext")
-  for player in players { _ = receive(player) }
-}
-
 test "ranges are private until the host shows them together" with scenarios {
   with_server(() => {
-    ask_bones(["ann", "bo"])
+    _ = ask_bones(["ann", "bo"])
     expect send("ann", "guess 151 250") == """
       Sealed: 151 to 250, worth up to 347.
       ann has guessed. Waiting for bo.
@@ -173,8 +224,7 @@ test "ranges are private until the host shows them together" with scenarios {
 
 test "only its sender hears of a refusal" with scenarios {
   with_server(() => {
-    ask_bones(["ann", "bo"])
-    _ = receive("host")
+    _ = ask_bones(["ann", "bo"])
     for line in [
       "guess 1 500", "guess 0 5", "guess 9 5", "gues 1 5", "cut 1 5", "buy 1 5", "next",
     ] {
@@ -185,18 +235,9 @@ test "only its sender hears of a refusal" with scenarios {
   })
 }
 
-// The first hint is out, and it's Ann's turn. She holds piece 1, and nobody else holds any.
-fn start_trading(players: [Str]) {
-  ask_bones(players)
-  _ = send("ann", "guess 101 300")
-  _ = send("host", "skip\nnext")
-  for player in players { _ = receive(player) }
-}
-
 test "nobody but the host can end another player's turn" with scenarios {
   with_server(() => {
-    start_trading(["ann", "bo"])
-    _ = send("di", "watch pub di")
+    _ = start_trading()
     expect send(each("bo", "di"), "skip ann").ends_with("No: only the host can do that.\n")
     expect send("bo", "done").ends_with("No: it isn't your turn.\n")
     expect send("ann", "cut 1 200").contains("ann cuts")
@@ -206,7 +247,7 @@ test "nobody but the host can end another player's turn" with scenarios {
 test "a piece that isn't for sale may be withdrawn, and only `help` ignores an extra word"
     with scenarios {
   with_server(() => {
-    start_bidding()
+    _ = start_trading()
     expect_news("ann", "withdraw 1", "ann takes piece 1 off sale.")
     expect send("ann", "help me") == send("ann", "help")
     for verb in ["quit", "done"] {
@@ -219,7 +260,10 @@ test "a piece that isn't for sale may be withdrawn, and only `help` ignores an e
 
 test "a piece is cut, sold and paid for" with scenarios {
   with_server(() => {
-    start_trading(["ann", "bo"])
+    _ = ask_bones(["ann", "bo"])
+    _ = send("ann", "guess 101 300")
+    _ = send("host", "skip\nnext")
+    _ = receive("bo")
     _ = send("ann", "cut 1 200\noffer 3 90\ndone")
     expect receive("bo") == """
       ann cuts: piece 2 (101 to 200, worth 347) and piece 3 (201 to 300, worth 347).
@@ -247,7 +291,7 @@ test "a piece is cut, sold and paid for" with scenarios {
 
 test "rivals are told the prizes that they're paid, and can share first place" with scenarios {
   with_server(() => {
-    ask_bones(["ann", "bo", "cy"])
+    _ = ask_bones(["ann", "bo", "cy"])
     _ = send("ann", "guess 197 206")
     _ = send("bo", "guess 206 215")
     _ = send("cy", "guess 101 300")
@@ -270,8 +314,8 @@ test "rivals are told the prizes that they're paid, and can share first place" w
 
 test "of the players who buy a piece at once, one gets it and only that one pays" with scenarios {
   with_server(() => {
-    buyers: List<Str> = ["bo", "cy", "di"]
-    start_trading(["ann", "bo", "cy", "di"])
+    buyers: List<Str> = ["bo", "cy", "ed"]
+    _ = start_trading(["ann", "bo", "cy", "ed"])
     _ = send("ann", "offer 1 90")
     for buyer in buyers { _ = receive(buyer) }
     replies = simulate(only: [], () => tasks.map(buyers, buyer => send(buyer, "buy 1 90")))
@@ -288,10 +332,12 @@ test "of the players who buy a piece at once, one gets it and only that one pays
 
 test "a latecomer watches, and guesses for points but can't trade" with scenarios {
   with_server(() => {
-    start_trading(["ann"])
+    _ = ask_bones(["ann"])
+    _ = send("ann", "guess 101 300")
+    _ = send("host", "skip\nnext")
     _ = send("ann", "offer 1 0")
     expect send("cy", "join pub cy").ends_with("so you can only `watch`.\n")
-    expect send("cy", "watch pub cy").contains("HINT 1 of 2: It's under 300.")
+    expect send("cy", "watch pub cy").contains("HINT 1 of 2: Even")
     expect send("cy", "buy 1 0") == "No: only a player can do that.\n"
     expect send("cy", "guess 0 5") == "No: that has to be within 1 to 1000.\n"
     expect send("cy", "guess 206") == "Sealed: 206, for 500 points.\n"
@@ -309,7 +355,7 @@ test "a latecomer watches, and guesses for points but can't trade" with scenario
 
 test "the best three spectators are named, even if no player guessed" with scenarios {
   with_server(() => {
-    open_pub(["ann"])
+    _ = open_pub(["ann"])
     _ = send("host", "question Bones? | 1 1000 | 206 | Even\nnext")
     for (name, range) in [
       ("di", "1 to 1000"),
@@ -332,16 +378,9 @@ test "the best three spectators are named, even if no player guessed" with scena
   })
 }
 
-// Enters a room, and returns the line that gets the place back.
-fn enter(client: Str, line: Str) -> Text {
-  rest = send(client, line).cut_text("If you're cut off, send: ").1 else panic("there's no key")
-  rest.cut('\n').0
-}
-
 test "a player who is cut off comes back to their pieces and their turn" with scenarios {
   with_server(() => {
-    open_pub([])
-    resume = enter("ann", "join pub ann")
+    resume = open_pub(["ann"])["ann"]
     _ = send("host", "{bones}\nnext")
     _ = send("ann", "guess 101 300")
     _ = send("host", "next\nnext")
@@ -410,8 +449,7 @@ test "of the connections that resume one place at once, only one stays" with sce
 
 test "a room stays open while any one member is connected" with scenarios {
   with_server(() => {
-    open_pub(["ann"])
-    _ = send("di", "watch pub di")
+    _ = open_pub(["ann", "di"])
     members: List<Str> = ["host", "ann", "di"]
     last = members[each(0..3)]
     for member in members {
@@ -440,7 +478,7 @@ test "a room closes an hour after its last client leaves, and no sooner" with sc
 
 test "a refused entrance doesn't keep a deserted room open" with scenarios {
   with_server(() => {
-    open_pub([])
+    _ = open_pub([])
     close("host")
     wait(55m, jumps: 10)
     expect send("cy", each("join pub host", "host pub", "resume pub 00")).contains("No: ")
@@ -453,7 +491,7 @@ test "a refused entrance doesn't keep a deserted room open" with scenarios {
 test "help lists the commands for whoever asks" with scenarios {
   with_server(() => {
     expect receive("stranger").starts_with("THE NARROWEST ANSWER\n  host ROOM")
-    open_pub(["ann"])
+    _ = open_pub(["ann"])
     for client, verb in Map.of_pairs([("stranger", "join"), ("host", "next"), ("ann", "cut")]) {
       help = send(client, "help")
       expect ["join", "next", "cut"].filter(word => help.contains("\n  {word} ")) == [verb]
@@ -465,7 +503,7 @@ const sample_quiz: [u8] = embed "../quizzes/sample.txt"
 
 test "the sample quiz loads" with scenarios {
   with_server(() => {
-    open_pub([])
+    _ = open_pub([])
     replies = send("host", sample_quiz.utf8_lossy()).lines().map(line => line.starts_with("Loaded"))
     expect replies == List.filled(5, true)
   })
@@ -473,7 +511,7 @@ test "the sample quiz loads" with scenarios {
 
 test "a silent stranger is sent away after five minutes, and a silent member isn't" with scenarios {
   with_server(() => {
-    open_pub(["ann"])
+    _ = open_pub(["ann"])
     _ = receive("stranger")
     wait(6m)
     expect receive("stranger") == "You didn't enter a room in time. Goodbye.\n"
@@ -484,7 +522,7 @@ test "a silent stranger is sent away after five minutes, and a silent member isn
 test "a member who stops reading is dropped, while one who keeps up gets every line"
     with scenarios {
   with_server(() => {
-    open_pub(["ann", "bo"])
+    _ = open_pub(["ann", "bo"])
     round = "question {"x".repeat(1900)} | 1 9 | 5 | Odd\nnext\nskip\nnext\nnext\n"
 
     // Bo reads nothing, and each of the others is sent over 400 KB.
@@ -518,30 +556,9 @@ test "a shutdown doesn't wait for an idle client" with scenarios {
 
 // ## Who has a seat
 
-const regulars: List<Str> = ["host", "ann", "bo", "cy", "di"]
-
-// Ann, Bo and Cy play, Di watches, two questions are loaded, and nobody has anything to read.
-// Returns the line that gets each place back.
-fn fill_pub() -> Map<Text, Text> {
-  var resumes = Map<Text, Text>()
-  resumes["host"] = enter("host", "host pub")
-  for name in ["ann", "bo", "cy"] { resumes[name] = enter(name, "join pub {name}") }
-  resumes["di"] = enter("di", "watch pub di")
-  for _ in 0..2 {
-    _ = send("host", "question Bones? | 1 1000 | 206 | Even | Over 100")
-  }
-
-  catch_up()
-  resumes
-}
-
-fn catch_up() {
-  for name in regulars { _ = receive(name) }
-}
-
 test "a locked room lets in no newcomer, but its members can resume" with scenarios {
   with_server(() => {
-    resumes = fill_pub()
+    resumes = load_bones()
     for _ in 0..2 { expect send("host", "lock") == "The room is locked.\n" }
     _ = receive("eve")
     for line in ["join pub eve", "watch pub eve", "join pub ann"] {
@@ -562,7 +579,7 @@ test "a locked room lets in no newcomer, but its members can resume" with scenar
 test "a lock lasts as the quiz moves on and the host comes and goes, and is one room's alone"
     with scenarios {
   with_server(() => {
-    resumes = fill_pub()
+    resumes = load_bones()
     _ = send("host", "lock\nnext")
     close("host")
     _ = send("host", resumes["host"])
@@ -576,7 +593,7 @@ test "a lock lasts as the quiz moves on and the host comes and goes, and is one 
 
 test "only the host has the commands for seats, or sees them in `help`" with scenarios {
   with_server(() => {
-    _ = fill_pub()
+    _ = load_bones()
     (line, form) = each(("remove bo", "remove NAME"), ("lock", "lock"), ("unlock", "unlock"))
     expect send("host", "help").contains("\n  {form} ")
     for name in ["ann", "di"] {
@@ -596,7 +613,7 @@ fn standings() -> Text { send("host", "scores").words().list().join(" ") }
 test "a removed player is disconnected, everyone is told, and the quiz goes on without them"
     with scenarios {
   with_server(() => {
-    _ = fill_pub()
+    _ = load_bones()
     expect send("host", "remove BO") == "bo has been removed.\n"
     expect last_words("bo") == removed
     for name in ["ann", "cy", "di"] { expect receive(name) == "bo has been removed.\n" }
@@ -607,7 +624,7 @@ test "a removed player is disconnected, everyone is told, and the quiz goes on w
 
 test "whoever takes a removed player's name is a newcomer, in the last seat" with scenarios {
   with_server(() => {
-    resumes = fill_pub()
+    resumes = load_bones()
     _ = send("host", "remove bo")
     expect enter("new", "join pub bo") != resumes["bo"]
     expect send("thief", resumes["bo"]).contains("No: that key isn't for this room.\n")
@@ -625,7 +642,7 @@ test "whoever takes a removed player's name is a newcomer, in the last seat" wit
 
 test "removing someone who has hung up frees their seat" with scenarios {
   with_server(() => {
-    _ = fill_pub()
+    _ = load_bones()
     for ghost in 0..9 {
       _ = send("ghost", "join pub ghost-{ghost}")
       close("ghost")
@@ -639,7 +656,7 @@ test "removing someone who has hung up frees their seat" with scenarios {
 
 test "the host can't remove themselves, a stranger, or a player during a question" with scenarios {
   with_server(() => {
-    _ = fill_pub()
+    _ = load_bones()
     expect send("host", "remove host") == "No: the host can't be removed.\n"
     expect send("host", "remove zed") == "No: nobody in the room has that name.\n"
     expect send("host", "remove") == "No: write it as: remove NAME\n"
@@ -660,7 +677,7 @@ test "the host can't remove themselves, a stranger, or a player during a questio
 
 test "a spectator's guess goes with them, and only the host is told" with scenarios {
   with_server(() => {
-    _ = fill_pub()
+    _ = load_bones()
     _ = send("eve", "watch pub eve")
     _ = send("host", "next")
     _ = send("di", "guess 206")
@@ -681,8 +698,7 @@ test "a spectator's guess goes with them, and only the host is told" with scenar
 test "a player who is removed between questions leaves the others' coins, and the seats close up"
     with scenarios {
   with_server(() => {
-    _ = fill_pub()
-    _ = send("host", "next")
+    _ = ask_bones()
     for (player, range) in [("ann", "201 210"), ("bo", "206"), ("cy", "1 100")] {
       _ = send(player, "guess {range}")
     }
@@ -697,7 +713,7 @@ test "a player who is removed between questions leaves the others' coins, and th
     expect send("new", "join pub bo")
       .ends_with("No: the quiz has started, so you can only `watch`.\n")
 
-    _ = send("host", "next")
+    _ = send("host", "{bones}\nnext")
     for player in ["ann", "cy"] { _ = send(player, "guess 206") }
     expect send("host", "next\nnext").ends_with("\nIt's cy's turn.\n")
   })
@@ -710,7 +726,8 @@ test "a room with no player left asks no question, and still shows its board" wi
     (2, "THE END, unless the host loads more.\n"),
   )
   with_server(() => {
-    resumes = fill_pub()
+    resumes = load_bones()
+    _ = send("host", bones)
     _ = send("host", "next\nskip\nnext\nnext\nnext\n".repeat(asked))
     _ = send("host", "remove ann\nremove bo\nremove cy")
     expect send("host", "board") == board
@@ -725,7 +742,7 @@ test "a room with no player left asks no question, and still shows its board" wi
 
 test "a member who resumes just as they're removed is left with no connection" with scenarios {
   with_server(() => {
-    resumes = fill_pub()
+    resumes = load_bones()
     lines: List<(Text, Text)> = [("host", "remove bo"), ("new", resumes["bo"]), ("bo", "scores")]
     _ = simulate(only: [], () => tasks.map(lines, ((client, line)) => send(client, line)))
     for client in ["bo", "new"] {
@@ -739,7 +756,7 @@ test "a member who resumes just as they're removed is left with no connection" w
 
 test "of those who ask for a name just as the host frees it, one gets it" with scenarios {
   with_server(() => {
-    _ = fill_pub()
+    _ = load_bones()
     lines: List<(Text, Text)> = [
       ("host", "remove bo"),
       ("first", "join pub bo"),
@@ -754,23 +771,6 @@ test "of those who ask for a name just as the host frees it, one gets it" with s
 }
 
 // ## Bidding
-
-// Ann holds piece 1, Bo holds piece 2 and Cy holds none. No hint has been shown.
-fn show_ranges() -> Map<Text, Text> {
-  resumes = fill_pub()
-  _ = send("host", "next")
-  _ = send("ann", "guess 150 240")
-  _ = send("bo", "guess 190 230")
-  _ = send("host", "skip")
-  resumes
-}
-
-// The first hint is out, it's Ann's turn, and nobody has anything to read.
-fn start_bidding() {
-  _ = show_ranges()
-  _ = send("host", "next")
-  catch_up()
-}
 
 // Sends a line, and expects everyone to be sent just this news.
 fn expect_news(sender: Str, line: Str, news: Str) {
@@ -819,7 +819,7 @@ test "a player bids for another's piece, from the first hint until the answer" w
     expect_refusal("ann", "accept 2 500", :no_such_bid)
 
     // The next question's bids are numbered afresh, and no coins are still held.
-    _ = send("host", "next")
+    _ = send("host", "{bones}\nnext")
     _ = send("ann", "guess 206")
     _ = send("bo", "guess 206")
     _ = send("host", "skip\nnext")
@@ -829,7 +829,7 @@ test "a player bids for another's piece, from the first hint until the answer" w
 
 test "a bid for a whole piece is accepted in anyone's turn, and only once" with scenarios {
   with_server(() => {
-    start_bidding()
+    _ = start_trading()
     expect bid_number("cy", "bid 2 300") == 1
     expect_news("bo", "accept 1 300", "cy buys piece 2 (190 to 230, worth 568) from bo for 300.")
     expect standings().starts_with("Coins: 1. bo 800 2. ann 500 3. cy 200 ")
@@ -840,7 +840,7 @@ test "a bid for a whole piece is accepted in anyone's turn, and only once" with 
 
 test "an owner may accept a lower bid, which ends their offer and the other bids" with scenarios {
   with_server(() => {
-    start_bidding()
+    _ = start_trading()
     _ = send("ann", "offer 1 50")
     expect bid_number("cy", "bid 1 300") == 1 and bid_number("bo", "bid 1 0") == 2
     news = "bo buys piece 1 (150 to 240, worth 369) from ann for 0.\n"
@@ -853,7 +853,7 @@ test "an owner may accept a lower bid, which ends their offer and the other bids
 
 test "held coins can only be used for the piece that they're held for" with scenarios {
   with_server(() => {
-    start_bidding()
+    _ = start_trading()
     expect bid_number("cy", "bid 1 300") == 1
     expect_refusal("cy", "bid 2 201", :coins_are_held(300))
     expect bid_number("cy", "bid 2 200") == 2
@@ -879,7 +879,7 @@ test "held coins can only be used for the piece that they're held for" with scen
 
 test "a bid is replaced or taken back, by its bidder alone" with scenarios {
   with_server(() => {
-    start_bidding()
+    _ = start_trading()
     expect bid_number("cy", "bid 2 300") == 1
     expect_news(
       "cy",
@@ -900,7 +900,7 @@ test "a bid is replaced or taken back, by its bidder alone" with scenarios {
 
 test "a cut ends the bids for its piece, and each bidder alone is told" with scenarios {
   with_server(() => {
-    start_bidding()
+    _ = start_trading()
     expect bid_number("cy", "bid 1 10") == 1 and bid_number("bo", "bid 1 20") == 2
     expect bid_number("cy", "bid 2 30") == 3
     news = "ann cuts: piece 3 (150 to 200, worth 512) and piece 4 (201 to 240, worth 574).\n"
@@ -915,7 +915,7 @@ test "a cut ends the bids for its piece, and each bidder alone is told" with sce
 test "accepting a bid for a part cuts the piece and sells the part, and uses the turn's cut"
     with scenarios {
   with_server(() => {
-    start_bidding()
+    _ = start_trading()
     expect_news(
       "cy",
       "bid 1 150 201 240",
@@ -940,7 +940,7 @@ test "accepting a bid for a part cuts the piece and sells the part, and uses the
 
 test "numbers below zero are guessed, cut and paid for like any others" with scenarios {
   with_server(() => {
-    open_pub(["ann", "bo"])
+    _ = open_pub(["ann", "bo"])
     _ = send("host", "question Debt? | -20,000 19,999 | -10,000 | Round\nnext")
     expect send("host", "skip bo") == "No: write it as: skip\n"
     _ = receive("ann")
@@ -968,7 +968,7 @@ test "numbers below zero are guessed, cut and paid for like any others" with sce
 test "a player who had no piece at the hint gets a turn by buying one, with the coins that are left"
     with scenarios {
   with_server(() => {
-    start_bidding()
+    _ = start_trading()
     expect bid_number("cy", "bid 1 499") == 1
     expect send("cy", "board").contains("\nYou have 1 coin free.\n")
     _ = send("ann", "accept 1 499\ndone")
@@ -979,7 +979,7 @@ test "a player who had no piece at the hint gets a turn by buying one, with the 
 
 test "a bid for a part waits for the owner's turn, and ends with it" with scenarios {
   with_server(() => {
-    start_bidding()
+    _ = start_trading()
     expect bid_number("cy", "bid 2 100 190 to 210") == 1
     expect_refusal("bo", "accept 1 100", :part_needs_turn)
     _ = send("ann", "done")
@@ -1008,7 +1008,7 @@ test "a bid for a part waits for the owner's turn, and ends with it" with scenar
 
 test "a part includes one end of its piece, and all of the piece is no part" with scenarios {
   with_server(() => {
-    start_bidding()
+    _ = start_trading()
     for range in ["160 170", "140 200", "150 241", "149 240", "241"] {
       expect_refusal("cy", "bid 1 50 {range}", :bad_part(Range { low: 150, high: 240 }))
     }
@@ -1020,7 +1020,7 @@ test "a part includes one end of its piece, and all of the piece is no part" wit
 
 test "a cut also ends the bids for parts of the owner's other pieces" with scenarios {
   with_server(() => {
-    start_bidding()
+    _ = start_trading()
     expect bid_number("bo", "bid 1 0") == 1
     _ = send("ann", "accept 1 0\ndone")
     expect bid_number("cy", "bid 1 40 150 160") == 2 and bid_number("cy", "bid 2 60") == 3
@@ -1035,7 +1035,7 @@ test "a cut also ends the bids for parts of the owner's other pieces" with scena
 
 test "a player has 20 bids after each hint, and can still take one back" with scenarios {
   with_server(() => {
-    start_bidding()
+    _ = start_trading()
     expect_refusal("cy", "bid 1 501", :too_few_coins)
     for number in 1..=20 { expect bid_number("cy", "bid 1 10") == number }
     expect_refusal("cy", "bid 1 10", :too_many_bids(20))
@@ -1053,7 +1053,7 @@ test "a player has 20 bids after each hint, and can still take one back" with sc
 test "the board lists the standing bids, and tells a player how many coins are free"
     with scenarios {
   with_server(() => {
-    start_bidding()
+    _ = start_trading()
     expect bid_number("cy", "bid 2 300") == 1 and bid_number("bo", "bid 1 0") == 2
     expect send("cy", "board").ends_with("""
       bid  bidder  piece  range       worth  price
@@ -1077,8 +1077,7 @@ test "the board lists the standing bids, and tells a player how many coins are f
 test "a player is shown the bids for their pieces when their turn starts, or they resume in it"
     with scenarios {
   with_server(() => {
-    resumes = show_ranges()
-    _ = send("host", "next")
+    resumes = start_trading()
     expect bid_number("bo", "bid 1 70") == 1 and bid_number("cy", "bid 2 100") == 2
     _ = send("ann", "done")
     call = """
@@ -1104,7 +1103,7 @@ fn race(lines: [(Str, Str)]) -> List<Bool> {
 test "a bid that's accepted as it's taken back or replaced is sold whole or not at all"
     with scenarios {
   with_server(() => {
-    start_bidding()
+    _ = start_trading()
     expect bid_number("cy", "bid 1 150 201 240") == 1
     outcome = race([("ann", "accept 1 150"), ("cy", each("unbid 1", "bid 1 150 240"))])
     expect outcome[0] != outcome[1]
@@ -1121,7 +1120,7 @@ test "a bid that's accepted as it's taken back or replaced is sold whole or not 
 
 test "a piece that's bought just as a bid for it is accepted is sold once" with scenarios {
   with_server(() => {
-    start_bidding()
+    _ = start_trading()
     _ = send("ann", "offer 1 90")
     expect bid_number("cy", each("bid 1 150", "bid 1 150 201 240")) == 1
     outcome = race([("ann", "accept 1 150"), ("bo", "buy 1 90")])
@@ -1138,7 +1137,7 @@ test "a piece that's bought just as a bid for it is accepted is sold once" with 
 
 test "two owners who accept one player's bids at once are both paid" with scenarios {
   with_server(() => {
-    start_bidding()
+    _ = start_trading()
     expect bid_number("cy", "bid 1 300 150 200") == 1 and bid_number("cy", "bid 2 200") == 2
     expect race([("ann", "accept 1 300"), ("bo", "accept 2 200")]) == [true, true]
     expect standings().starts_with("Coins: 1. ann 800 2. bo 700 3. cy 0 ")
@@ -1147,7 +1146,7 @@ test "two owners who accept one player's bids at once are both paid" with scenar
 
 test "only the players' `help` lists the commands for bids" with scenarios {
   with_server(() => {
-    _ = fill_pub()
+    _ = load_bones()
     form = each("bid PIECE PRICE", "unbid BID", "accept BID PRICE")
     for name in ["host", "ann", "di", "stranger"] {
       expect send(name, "help").contains("\n  {form} ") == (name == "ann")
@@ -1176,7 +1175,7 @@ fn play_out() {
 
 test "a player undoes a slip, and cuts again" with scenarios {
   with_server(() => {
-    start_bidding()
+    _ = start_trading()
     _ = send("ann", "cut 1 210")
     catch_up()
     expect_news("ann", "undo", first_undo)
@@ -1194,7 +1193,7 @@ test "a player undoes a slip, and cuts again" with scenarios {
 
 test "an undo brings back no old number and no offer" with scenarios {
   with_server(() => {
-    start_bidding()
+    _ = start_trading()
     _ = send("ann", "offer 1 90\ncut 1 200\nundo")
     for line in ["cut 1 200", "cut 3 170"] { expect_refusal("ann", line, :no_such_piece) }
     expect_refusal("cy", "buy 1 90", :no_such_piece)
@@ -1206,7 +1205,7 @@ test "an undo brings back no old number and no offer" with scenarios {
 
 test "an undo ends the offers and the bids for the two parts, and no others" with scenarios {
   with_server(() => {
-    start_bidding()
+    _ = start_trading()
     _ = send("ann", "cut 1 200\noffer 4 100")
     expect bid_number("cy", "bid {each(3, 4)} 120") == 1 and bid_number("cy", "bid 2 50") == 2
     expect send("ann", "undo") == "{first_undo}\n"
@@ -1227,7 +1226,7 @@ test "an undo ends the offers and the bids for the two parts, and no others" wit
 test "after an undo, a bid that the cut ended stays ended, and a new one may be for a part"
     with scenarios {
   with_server(() => {
-    start_bidding()
+    _ = start_trading()
     expect bid_number("cy", "bid 1 150 201 240") == 1
     _ = send("ann", "cut 1 170\nundo")
     expect not send("host", "board").contains("bid")
@@ -1259,7 +1258,7 @@ test "only its maker undoes a cut, once, even after resuming" with scenarios {
 
 test "a cut from an earlier turn stays" with scenarios {
   with_server(() => {
-    start_bidding()
+    _ = start_trading()
     _ = send("ann", "cut 1 200")
     _ = if each(true, false) { send("ann", "done") } else { send("host", "skip ann") }
     expect_refusal("ann", "undo", :not_your_turn)
@@ -1286,7 +1285,7 @@ test "a cut can't be undone while another player holds a part, but can once it's
   ]
   (lines, sold) = sales[each(0..3)]
   with_server(() => {
-    start_bidding()
+    _ = start_trading()
     for (name, line) in lines { _ = send(name, line) }
     before = pieces_shown()
     expect_refusal("ann", "undo", :part_is_sold)
@@ -1304,7 +1303,7 @@ test "a cut can't be undone while another player holds a part, but can once it's
 
 test "a cut can't be undone once one buyer holds both parts" with scenarios {
   with_server(() => {
-    start_bidding()
+    _ = start_trading()
     _ = send("ann", "cut 1 200\noffer 3 10\noffer 4 10")
     _ = send("cy", "buy 3 10\nbuy 4 10")
     expect_refusal("ann", "undo", :part_is_sold)
@@ -1314,7 +1313,7 @@ test "a cut can't be undone once one buyer holds both parts" with scenarios {
 
 test "a player who gives both parts away can't undo the cut, and has no more turns" with scenarios {
   with_server(() => {
-    start_bidding()
+    _ = start_trading()
     _ = send("ann", "cut 1 205\noffer 3 0\noffer 4 0")
     _ = send("cy", "buy 3 0")
     _ = send("bo", "buy 4 0")
@@ -1337,7 +1336,7 @@ test "a player who gives both parts away can't undo the cut, and has no more tur
 test "a part that's bought just as its cut is undone is either paid for or rejoined"
     with scenarios {
   with_server(() => {
-    start_bidding()
+    _ = start_trading()
     _ = send("ann", "cut 1 200\noffer 4 90")
     outcome = race([("ann", "undo"), ("cy", "buy 4 90")])
     expect outcome[0] != outcome[1]
@@ -1354,7 +1353,7 @@ test "a part that's bought just as its cut is undone is either paid for or rejoi
 test "an undo that crosses with a bid and a skip holds no coins, and leaves the next player's cut"
     with scenarios {
   with_server(() => {
-    start_bidding()
+    _ = start_trading()
     _ = send("ann", "cut 1 200")
     outcome = race([("ann", "undo"), ("cy", "bid 4 90"), ("host", "skip ann")])
     expect outcome[2] and pieces_shown().size == if outcome[0] { 2 } else { 3 }
@@ -1366,7 +1365,7 @@ test "an undo that crosses with a bid and a skip holds no coins, and leaves the 
 
 test "only the players' `help` lists `undo`" with scenarios {
   with_server(() => {
-    _ = fill_pub()
+    _ = load_bones()
     for name in ["host", "ann", "di", "stranger"] {
       expect send(name, "help").contains("\n  undo ") == (name == "ann")
     }
@@ -1381,9 +1380,7 @@ test "a member partway through an over-long line still hears the room, and can b
     with scenarios {
   size = each(2002, 100_000)
   with_server(() => {
-    resumes = show_ranges()
-    _ = send("host", "next")
-    catch_up()
+    resumes = start_trading()
     for name in ["ann", "bo", "di"] { expect send_part(name, "x".repeat(size)) == "" }
 
     _ = send("host", "remove di")
@@ -1416,8 +1413,7 @@ test "however a member's lines arrive, they hear all the news, and each line get
   is_removed: Bool,
 ) with scenarios {
   with_server(() => {
-    open_pub([])
-    resume = enter("ann", "join pub ann")
+    resume = open_pub(["ann"])["ann"]
     var size = 0
     for at, step in steps {
       match step {
@@ -1449,7 +1445,7 @@ test "however a member's lines arrive, they hear all the news, and each line get
 test "an unfinished line neither keeps a silent stranger nor loses a silent member" with scenarios {
   size = each(1500, 2002)
   with_server(() => {
-    open_pub(["ann"])
+    _ = open_pub(["ann"])
     for name in ["ann", "stranger"] { _ = send_part(name, "x".repeat(size)) }
     wait(6m)
     expect receive("stranger") == "You didn't enter a room in time. Goodbye.\n"
