@@ -1,99 +1,22 @@
-// These tests run the real main on a simulated network and clock, so a wait takes no time and a
-// race can be repeated.
+// A scene runs the real main on a simulated network and clock, so a wait takes no time and a race
+// can be repeated. Those in scenes/ are by topic, and these are about the server as a whole.
 import tasks
-import server/scenarios { checkpoint, close, send_sigterm, wait, write_bytes }
+import server/scenarios { checkpoint, close, send_sigterm, wait }
 import ./ranges { Range }
 import ./refusals { Refusal }
+import ./scenes/helpers {
+  ask_bones, bid_number, bones, catch_up, enter, expect_news, expect_refusal, is_closed_by,
+  last_words, load_bones, open_pub, race, receive, regulars, removed, replaced, send, send_part,
+  show_ranges, standings, start_trading,
+}
 
-fn with_server(scenario: fn()) {
+with scenarios
+
+pub fn with_server(scenario: fn()) {
   scenarios.run(main, settings: ["--listen", "127.0.0.1:8090"], scenario)
 }
 
-// Sends text on the named connection, which stays open, and returns what has arrived on it.
-fn send_part(client: Str, text: Str) -> Text { write_bytes(client, text, 1s).bytes().utf8_lossy() }
-
-fn send(client: Str, line: Str) -> Text { send_part(client, "{line}\n") }
-
-fn receive(client: Str) -> Text { send_part(client, "") }
-
-// What has arrived on a connection that the server has closed. It's none if it's still open.
-fn last_words(client: Str, text: Str = "") -> Text? {
-  reply = write_bytes(client, text, 1s)
-  if reply.is_closed() { reply.bytes().utf8_lossy() } else { none }
-}
-
-const removed = "The host has removed you.\n"
-const replaced = "You've resumed on another connection.\n"
-
-fn is_closed_by(client: Str, line: Str) -> Bool { last_words(client, "{line}\n") is not none }
-
-// Enters a room, and returns the line that gets the place back.
-fn enter(client: Str, line: Str) -> Text {
-  rest = send(client, line).cut_text("If you're cut off, send: ").1 else panic("there's no key")
-  rest.cut('\n').0
-}
-
-// ## The usual start
-// Each of these setups goes one step further than the one before, in the room "pub". Everyone is on
-// a connection of their own name. Di watches, and the other guests play.
-
-const usual_guests: List<Str> = ["ann", "bo", "cy", "di"]
-const regulars: List<Str> = ["host", "ann", "bo", "cy", "di"]
-const bones = "question Bones? | 1 1000 | 206 | Even | Over 100"
-
-// The line that gets each member's place back, by their name.
-type Resumes = Map<Text, Text>
-
-// The guests enter in order.
-fn open_pub(guests: [Str] = usual_guests) -> Resumes {
-  var resumes = Resumes()
-  resumes["host"] = enter("host", "host pub")
-  for name in guests {
-    resumes[name] = enter(name, "{if name == "di" { "watch" } else { "join" }} pub {name}")
-  }
-
-  resumes
-}
-
-// Reads all that the host and the guests have been sent. The setups below end with this.
-fn catch_up(guests: [Str] = usual_guests) {
-  _ = receive("host")
-  for name in guests { _ = receive(name) }
-}
-
-fn load_bones(guests: [Str] = usual_guests) -> Resumes {
-  resumes = open_pub(guests)
-  _ = send("host", bones)
-  catch_up(guests)
-  resumes
-}
-
-fn ask_bones(guests: [Str] = usual_guests) -> Resumes {
-  resumes = load_bones(guests)
-  _ = send("host", "next")
-  catch_up(guests)
-  resumes
-}
-
-// Ann holds piece 1, Bo holds piece 2, and nobody else holds any.
-fn show_ranges(guests: [Str] = usual_guests) -> Resumes {
-  resumes = ask_bones(guests)
-  _ = send("ann", "guess 150 240")
-  _ = send("bo", "guess 190 230")
-  _ = send("host", "skip")
-  catch_up(guests)
-  resumes
-}
-
-// The first hint is out, and it's Ann's turn.
-fn start_trading(guests: [Str] = usual_guests) -> Resumes {
-  resumes = show_ranges(guests)
-  _ = send("host", "next")
-  catch_up(guests)
-  resumes
-}
-
-test "a room hears who comes and goes, and another room doesn't" with scenarios {
+test "a room hears who comes and goes, and another room doesn't" {
   with_server(() => {
     _ = send("other", "host club")
     _ = open_pub(["ann", "bo"])
@@ -105,7 +28,7 @@ test "a room hears who comes and goes, and another room doesn't" with scenarios 
   })
 }
 
-test "a refused entrance leaves the client outside" with scenarios {
+test "a refused entrance leaves the client outside" {
   with_server(() => {
     _ = open_pub(["ann"])
     expect send("cy", "join club cy").ends_with("No: there's no room with that name.\n")
@@ -116,7 +39,7 @@ test "a refused entrance leaves the client outside" with scenarios {
   })
 }
 
-test "nonsense closes a stranger's connection, but not a member's" with scenarios {
+test "nonsense closes a stranger's connection, but not a member's" {
   with_server(() => {
     _ = open_pub(["ann"])
     nonsense = each("dance", "x".repeat(3000), "help \u{1b}[2J")
@@ -126,7 +49,7 @@ test "nonsense closes a stranger's connection, but not a member's" with scenario
   })
 }
 
-test "a line may have 2,000 bytes, and no part of a longer one is obeyed" with scenarios {
+test "a line may have 2,000 bytes, and no part of a longer one is obeyed" {
   with_server(() => {
     _ = open_pub([])
     expect send("host", "scores".pad_start(2000)) == "Coins: nobody yet.\n"
@@ -135,8 +58,7 @@ test "a line may have 2,000 bytes, and no part of a longer one is obeyed" with s
   })
 }
 
-test "a line's CR and LF may arrive apart, and each over-long line of a batch is refused once"
-    with scenarios {
+test "a line's CR and LF may arrive apart, and each over-long line of a batch is refused once" {
   with_server(() => {
     _ = open_pub([])
     expect send_part("host", "{" ".repeat(1994)}scores\r") == ""
@@ -147,8 +69,7 @@ test "a line's CR and LF may arrive apart, and each over-long line of a batch is
   })
 }
 
-test "a stranger's over-long line is refused at its newline, and nothing after it is obeyed"
-    with scenarios {
+test "a stranger's over-long line is refused at its newline, and nothing after it is obeyed" {
   with_server(() => {
     _ = receive("stranger")
     expect send_part("stranger", "x".repeat(2002)) == ""
@@ -160,8 +81,7 @@ test "a stranger's over-long line is refused at its newline, and nothing after i
 
 const mark = "\u{feff}"
 
-test "a quiz file may begin with a byte-order mark, which counts toward its line's size"
-    with scenarios {
+test "a quiz file may begin with a byte-order mark, which counts toward its line's size" {
   with_server(() => {
     _ = open_pub([])
     expect send("host", "{mark}question Bones? | 1 1000 | 206 | Even\r")
@@ -178,7 +98,7 @@ test "a quiz file may begin with a byte-order mark, which counts toward its line
   })
 }
 
-test "a connection's first bytes may be a byte-order mark" with scenarios {
+test "a connection's first bytes may be a byte-order mark" {
   with_server(() => {
     expect send("host", "{mark}host pub").contains("You're the host.")
     expect send("ann", "{mark}join pub ann").contains("Welcome, ann.")
@@ -186,7 +106,7 @@ test "a connection's first bytes may be a byte-order mark" with scenarios {
   })
 }
 
-test "only the host loads questions, up to a hundred, and nobody else sees them" with scenarios {
+test "only the host loads questions, up to a hundred, and nobody else sees them" {
   with_server(() => {
     _ = open_pub(["ann"])
     replies = send("host", "# A file may have comments.\n\n" + "{bones}\n".repeat(101))
@@ -195,7 +115,7 @@ test "only the host loads questions, up to a hundred, and nobody else sees them"
   })
 }
 
-test "ranges are private until the host shows them together" with scenarios {
+test "ranges are private until the host shows them together" {
   with_server(() => {
     _ = ask_bones(["ann", "bo"])
     expect send("ann", "guess 151 250") == """
@@ -222,7 +142,7 @@ test "ranges are private until the host shows them together" with scenarios {
   })
 }
 
-test "only its sender hears of a refusal" with scenarios {
+test "only its sender hears of a refusal" {
   with_server(() => {
     _ = ask_bones(["ann", "bo"])
     for line in [
@@ -235,7 +155,7 @@ test "only its sender hears of a refusal" with scenarios {
   })
 }
 
-test "nobody but the host can end another player's turn" with scenarios {
+test "nobody but the host can end another player's turn" {
   with_server(() => {
     _ = start_trading()
     expect send(each("bo", "di"), "skip ann").ends_with("No: only the host can do that.\n")
@@ -244,8 +164,7 @@ test "nobody but the host can end another player's turn" with scenarios {
   })
 }
 
-test "a piece that isn't for sale may be withdrawn, and only `help` ignores an extra word"
-    with scenarios {
+test "a piece that isn't for sale may be withdrawn, and only `help` ignores an extra word" {
   with_server(() => {
     _ = start_trading()
     expect_news("ann", "withdraw 1", "ann takes piece 1 off sale.")
@@ -258,7 +177,7 @@ test "a piece that isn't for sale may be withdrawn, and only `help` ignores an e
   })
 }
 
-test "a piece is cut, sold and paid for" with scenarios {
+test "a piece is cut, sold and paid for" {
   with_server(() => {
     _ = ask_bones(["ann", "bo"])
     _ = send("ann", "guess 101 300")
@@ -289,7 +208,7 @@ test "a piece is cut, sold and paid for" with scenarios {
   })
 }
 
-test "rivals are told the prizes that they're paid, and can share first place" with scenarios {
+test "rivals are told the prizes that they're paid, and can share first place" {
   with_server(() => {
     _ = ask_bones(["ann", "bo", "cy"])
     _ = send("ann", "guess 197 206")
@@ -312,7 +231,7 @@ test "rivals are told the prizes that they're paid, and can share first place" w
   })
 }
 
-test "of the players who buy a piece at once, one gets it and only that one pays" with scenarios {
+test "of the players who buy a piece at once, one gets it and only that one pays" {
   with_server(() => {
     buyers: List<Str> = ["bo", "cy", "ed"]
     _ = start_trading(["ann", "bo", "cy", "ed"])
@@ -330,7 +249,7 @@ test "of the players who buy a piece at once, one gets it and only that one pays
   })
 }
 
-test "a latecomer watches, and guesses for points but can't trade" with scenarios {
+test "a latecomer watches, and guesses for points but can't trade" {
   with_server(() => {
     _ = ask_bones(["ann"])
     _ = send("ann", "guess 101 300")
@@ -353,7 +272,7 @@ test "a latecomer watches, and guesses for points but can't trade" with scenario
   })
 }
 
-test "the best three spectators are named, even if no player guessed" with scenarios {
+test "the best three spectators are named, even if no player guessed" {
   with_server(() => {
     _ = open_pub(["ann"])
     _ = send("host", "question Bones? | 1 1000 | 206 | Even\nnext")
@@ -378,7 +297,7 @@ test "the best three spectators are named, even if no player guessed" with scena
   })
 }
 
-test "a player who is cut off comes back to their pieces and their turn" with scenarios {
+test "a player who is cut off comes back to their pieces and their turn" {
   with_server(() => {
     resume = open_pub(["ann"])["ann"]
     _ = send("host", "{bones}\nnext")
@@ -393,7 +312,7 @@ test "a player who is cut off comes back to their pieces and their turn" with sc
   })
 }
 
-test "a key gets back its own place and role, and the old connection loses them" with scenarios {
+test "a key gets back its own place and role, and the old connection loses them" {
   with_server(() => {
     places: List<(Str, Str, Str)> = [
       ("host", "host pub", "next"),
@@ -412,7 +331,7 @@ test "a key gets back its own place and role, and the old connection loses them"
   })
 }
 
-test "a member can't use a key to take a second seat" with scenarios {
+test "a member can't use a key to take a second seat" {
   with_server(() => {
     resumes = [enter("host", "host pub"), enter("other", "host club"), enter("ann", "join pub ann")]
     expect send("ann", resumes[each(0..3)]) == "No: you're already in a room.\n"
@@ -421,7 +340,7 @@ test "a member can't use a key to take a second seat" with scenarios {
   })
 }
 
-test "a key is no good in part, in another room, or once its room has closed" with scenarios {
+test "a key is no good in part, in another room, or once its room has closed" {
   with_server(() => {
     stale = enter("host", "host pub")
     close("host")
@@ -438,7 +357,7 @@ test "a key is no good in part, in another room, or once its room has closed" wi
   })
 }
 
-test "of the connections that resume one place at once, only one stays" with scenarios {
+test "of the connections that resume one place at once, only one stays" {
   with_server(() => {
     resume = enter("host-0", "host pub")
     _ = simulate(only: [], () => tasks.map_index(2, i => send("host-{i + 1}", resume)))
@@ -447,7 +366,7 @@ test "of the connections that resume one place at once, only one stays" with sce
   })
 }
 
-test "a room stays open while any one member is connected" with scenarios {
+test "a room stays open while any one member is connected" {
   with_server(() => {
     _ = open_pub(["ann", "di"])
     members: List<Str> = ["host", "ann", "di"]
@@ -461,7 +380,7 @@ test "a room stays open while any one member is connected" with scenarios {
   })
 }
 
-test "a room closes an hour after its last client leaves, and no sooner" with scenarios {
+test "a room closes an hour after its last client leaves, and no sooner" {
   with_server(() => {
     resume = enter("host", "host pub")
     close("host")
@@ -476,7 +395,7 @@ test "a room closes an hour after its last client leaves, and no sooner" with sc
   })
 }
 
-test "a refused entrance doesn't keep a deserted room open" with scenarios {
+test "a refused entrance doesn't keep a deserted room open" {
   with_server(() => {
     _ = open_pub([])
     close("host")
@@ -488,7 +407,7 @@ test "a refused entrance doesn't keep a deserted room open" with scenarios {
   })
 }
 
-test "help lists the commands for whoever asks" with scenarios {
+test "help lists the commands for whoever asks" {
   with_server(() => {
     expect receive("stranger").starts_with("THE NARROWEST ANSWER\n  host ROOM")
     _ = open_pub(["ann"])
@@ -501,7 +420,7 @@ test "help lists the commands for whoever asks" with scenarios {
 
 const sample_quiz: [u8] = embed "../quizzes/sample.txt"
 
-test "the sample quiz loads" with scenarios {
+test "the sample quiz loads" {
   with_server(() => {
     _ = open_pub([])
     replies = send("host", sample_quiz.utf8_lossy()).lines().map(line => line.starts_with("Loaded"))
@@ -509,7 +428,7 @@ test "the sample quiz loads" with scenarios {
   })
 }
 
-test "a silent stranger is sent away after five minutes, and a silent member isn't" with scenarios {
+test "a silent stranger is sent away after five minutes, and a silent member isn't" {
   with_server(() => {
     _ = open_pub(["ann"])
     _ = receive("stranger")
@@ -519,8 +438,7 @@ test "a silent stranger is sent away after five minutes, and a silent member isn
   })
 }
 
-test "a member who stops reading is dropped, while one who keeps up gets every line"
-    with scenarios {
+test "a member who stops reading is dropped, while one who keeps up gets every line" {
   with_server(() => {
     _ = open_pub(["ann", "bo"])
     round = "question {"x".repeat(1900)} | 1 9 | 5 | Odd\nnext\nskip\nnext\nnext\n"
@@ -536,7 +454,7 @@ test "a member who stops reading is dropped, while one who keeps up gets every l
   })
 }
 
-test "of the hosts who open the same room at once, one gets it" with scenarios {
+test "of the hosts who open the same room at once, one gets it" {
   with_server(() => {
     replies = simulate(only: [], () => tasks.map_index(3, i => send("host-{i}", "host pub")))
     expect replies.count(reply => reply.contains("You're the host.")) == 1
@@ -544,7 +462,7 @@ test "of the hosts who open the same room at once, one gets it" with scenarios {
   })
 }
 
-test "a shutdown doesn't wait for an idle client" with scenarios {
+test "a shutdown doesn't wait for an idle client" {
   with_server(() => {
     _ = send("host", "host pub")
     since = checkpoint()
@@ -554,9 +472,7 @@ test "a shutdown doesn't wait for an idle client" with scenarios {
   })
 }
 
-// ## Who has a seat
-
-test "a locked room lets in no newcomer, but its members can resume" with scenarios {
+test "a locked room lets in no newcomer, but its members can resume" {
   with_server(() => {
     resumes = load_bones()
     for _ in 0..2 { expect send("host", "lock") == "The room is locked.\n" }
@@ -576,8 +492,7 @@ test "a locked room lets in no newcomer, but its members can resume" with scenar
   })
 }
 
-test "a lock lasts as the quiz moves on and the host comes and goes, and is one room's alone"
-    with scenarios {
+test "a lock lasts as the quiz moves on and the host comes and goes, and is one room's alone" {
   with_server(() => {
     resumes = load_bones()
     _ = send("host", "lock\nnext")
@@ -591,7 +506,7 @@ test "a lock lasts as the quiz moves on and the host comes and goes, and is one 
   })
 }
 
-test "only the host has the commands for seats, or sees them in `help`" with scenarios {
+test "only the host has the commands for seats, or sees them in `help`" {
   with_server(() => {
     _ = load_bones()
     (line, form) = each(("remove bo", "remove NAME"), ("lock", "lock"), ("unlock", "unlock"))
@@ -607,11 +522,7 @@ test "only the host has the commands for seats, or sees them in `help`" with sce
   })
 }
 
-// What `scores` says, without its padding.
-fn standings() -> Text { send("host", "scores").words().list().join(" ") }
-
-test "a removed player is disconnected, everyone is told, and the quiz goes on without them"
-    with scenarios {
+test "a removed player is disconnected, everyone is told, and the quiz goes on without them" {
   with_server(() => {
     _ = load_bones()
     expect send("host", "remove BO") == "bo has been removed.\n"
@@ -622,7 +533,7 @@ test "a removed player is disconnected, everyone is told, and the quiz goes on w
   })
 }
 
-test "whoever takes a removed player's name is a newcomer, in the last seat" with scenarios {
+test "whoever takes a removed player's name is a newcomer, in the last seat" {
   with_server(() => {
     resumes = load_bones()
     _ = send("host", "remove bo")
@@ -640,7 +551,7 @@ test "whoever takes a removed player's name is a newcomer, in the last seat" wit
   })
 }
 
-test "removing someone who has hung up frees their seat" with scenarios {
+test "removing someone who has hung up frees their seat" {
   with_server(() => {
     _ = load_bones()
     for ghost in 0..9 {
@@ -654,7 +565,7 @@ test "removing someone who has hung up frees their seat" with scenarios {
   })
 }
 
-test "the host can't remove themselves, a stranger, or a player during a question" with scenarios {
+test "the host can't remove themselves, a stranger, or a player during a question" {
   with_server(() => {
     _ = load_bones()
     expect send("host", "remove host") == "No: the host can't be removed.\n"
@@ -675,7 +586,7 @@ test "the host can't remove themselves, a stranger, or a player during a questio
   })
 }
 
-test "a spectator's guess goes with them, and only the host is told" with scenarios {
+test "a spectator's guess goes with them, and only the host is told" {
   with_server(() => {
     _ = load_bones()
     _ = send("eve", "watch pub eve")
@@ -695,8 +606,7 @@ test "a spectator's guess goes with them, and only the host is told" with scenar
   })
 }
 
-test "a player who is removed between questions leaves the others' coins, and the seats close up"
-    with scenarios {
+test "a player who is removed between questions leaves the others' coins, and the seats close up" {
   with_server(() => {
     _ = ask_bones()
     for (player, range) in [("ann", "201 210"), ("bo", "206"), ("cy", "1 100")] {
@@ -719,7 +629,7 @@ test "a player who is removed between questions leaves the others' coins, and th
   })
 }
 
-test "a room with no player left asks no question, and still shows its board" with scenarios {
+test "a room with no player left asks no question, and still shows its board" {
   (asked, board) = each(
     (0, "The host's `next` asks a question.\n"),
     (1, "The host's `next` asks a question.\n"),
@@ -740,7 +650,7 @@ test "a room with no player left asks no question, and still shows its board" wi
   })
 }
 
-test "a member who resumes just as they're removed is left with no connection" with scenarios {
+test "a member who resumes just as they're removed is left with no connection" {
   with_server(() => {
     resumes = load_bones()
     lines: List<(Text, Text)> = [("host", "remove bo"), ("new", resumes["bo"]), ("bo", "scores")]
@@ -754,7 +664,7 @@ test "a member who resumes just as they're removed is left with no connection" w
   })
 }
 
-test "of those who ask for a name just as the host frees it, one gets it" with scenarios {
+test "of those who ask for a name just as the host frees it, one gets it" {
   with_server(() => {
     _ = load_bones()
     lines: List<(Text, Text)> = [
@@ -770,32 +680,7 @@ test "of those who ask for a name just as the host frees it, one gets it" with s
   })
 }
 
-// ## Bidding
-
-// Sends a line, and expects everyone to be sent just this news.
-fn expect_news(sender: Str, line: Str, news: Str) {
-  reply = send(sender, line)
-  for name in regulars {
-    expect (if name == sender { reply } else { receive(name) }) == "{news}\n"
-  }
-}
-
-// Sends a line, and expects it to be refused with nobody else hearing of it.
-fn expect_refusal(sender: Str, line: Str, refusal: Refusal) {
-  catch_up()
-  expect send(sender, line) == "No: {refusal.explanation()}\n"
-  for name in regulars { expect receive(name) == "" }
-}
-
-// Sends a bid, and returns the number that it's announced with.
-fn bid_number(sender: Str, line: Str) -> Int? {
-  catch_up()
-  news = send(sender, line)
-  catch_up()
-  (try news.cut_text("`accept ").1).cut(' ').0.to_int()
-}
-
-test "a player bids for another's piece, from the first hint until the answer" with scenarios {
+test "a player bids for another's piece, from the first hint until the answer" {
   with_server(() => {
     _ = show_ranges()
     expect_refusal("cy", "bid 1 50", :no_hint_yet)
@@ -827,7 +712,7 @@ test "a player bids for another's piece, from the first hint until the answer" w
   })
 }
 
-test "a bid for a whole piece is accepted in anyone's turn, and only once" with scenarios {
+test "a bid for a whole piece is accepted in anyone's turn, and only once" {
   with_server(() => {
     _ = start_trading()
     expect bid_number("cy", "bid 2 300") == 1
@@ -838,7 +723,7 @@ test "a bid for a whole piece is accepted in anyone's turn, and only once" with 
   })
 }
 
-test "an owner may accept a lower bid, which ends their offer and the other bids" with scenarios {
+test "an owner may accept a lower bid, which ends their offer and the other bids" {
   with_server(() => {
     _ = start_trading()
     _ = send("ann", "offer 1 50")
@@ -851,7 +736,7 @@ test "an owner may accept a lower bid, which ends their offer and the other bids
   })
 }
 
-test "held coins can only be used for the piece that they're held for" with scenarios {
+test "held coins can only be used for the piece that they're held for" {
   with_server(() => {
     _ = start_trading()
     expect bid_number("cy", "bid 1 300") == 1
@@ -877,7 +762,7 @@ test "held coins can only be used for the piece that they're held for" with scen
   })
 }
 
-test "a bid is replaced or taken back, by its bidder alone" with scenarios {
+test "a bid is replaced or taken back, by its bidder alone" {
   with_server(() => {
     _ = start_trading()
     expect bid_number("cy", "bid 2 300") == 1
@@ -898,7 +783,7 @@ test "a bid is replaced or taken back, by its bidder alone" with scenarios {
   })
 }
 
-test "a cut ends the bids for its piece, and each bidder alone is told" with scenarios {
+test "a cut ends the bids for its piece, and each bidder alone is told" {
   with_server(() => {
     _ = start_trading()
     expect bid_number("cy", "bid 1 10") == 1 and bid_number("bo", "bid 1 20") == 2
@@ -912,8 +797,7 @@ test "a cut ends the bids for its piece, and each bidder alone is told" with sce
   })
 }
 
-test "accepting a bid for a part cuts the piece and sells the part, and uses the turn's cut"
-    with scenarios {
+test "accepting a bid for a part cuts the piece and sells the part, and uses the turn's cut" {
   with_server(() => {
     _ = start_trading()
     expect_news(
@@ -938,7 +822,7 @@ test "accepting a bid for a part cuts the piece and sells the part, and uses the
   })
 }
 
-test "numbers below zero are guessed, cut and paid for like any others" with scenarios {
+test "numbers below zero are guessed, cut and paid for like any others" {
   with_server(() => {
     _ = open_pub(["ann", "bo"])
     _ = send("host", "question Debt? | -20,000 19,999 | -10,000 | Round\nnext")
@@ -965,8 +849,7 @@ test "numbers below zero are guessed, cut and paid for like any others" with sce
   })
 }
 
-test "a player who had no piece at the hint gets a turn by buying one, with the coins that are left"
-    with scenarios {
+test "a player who had no piece at the hint gets a turn by buying one, with the coins that are left" {
   with_server(() => {
     _ = start_trading()
     expect bid_number("cy", "bid 1 499") == 1
@@ -977,7 +860,7 @@ test "a player who had no piece at the hint gets a turn by buying one, with the 
   })
 }
 
-test "a bid for a part waits for the owner's turn, and ends with it" with scenarios {
+test "a bid for a part waits for the owner's turn, and ends with it" {
   with_server(() => {
     _ = start_trading()
     expect bid_number("cy", "bid 2 100 190 to 210") == 1
@@ -1006,7 +889,7 @@ test "a bid for a part waits for the owner's turn, and ends with it" with scenar
   })
 }
 
-test "a part includes one end of its piece, and all of the piece is no part" with scenarios {
+test "a part includes one end of its piece, and all of the piece is no part" {
   with_server(() => {
     _ = start_trading()
     for range in ["160 170", "140 200", "150 241", "149 240", "241"] {
@@ -1018,7 +901,7 @@ test "a part includes one end of its piece, and all of the piece is no part" wit
   })
 }
 
-test "a cut also ends the bids for parts of the owner's other pieces" with scenarios {
+test "a cut also ends the bids for parts of the owner's other pieces" {
   with_server(() => {
     _ = start_trading()
     expect bid_number("bo", "bid 1 0") == 1
@@ -1033,7 +916,7 @@ test "a cut also ends the bids for parts of the owner's other pieces" with scena
   })
 }
 
-test "a player has 20 bids after each hint, and can still take one back" with scenarios {
+test "a player has 20 bids after each hint, and can still take one back" {
   with_server(() => {
     _ = start_trading()
     expect_refusal("cy", "bid 1 501", :too_few_coins)
@@ -1050,8 +933,7 @@ test "a player has 20 bids after each hint, and can still take one back" with sc
   })
 }
 
-test "the board lists the standing bids, and tells a player how many coins are free"
-    with scenarios {
+test "the board lists the standing bids, and tells a player how many coins are free" {
   with_server(() => {
     _ = start_trading()
     expect bid_number("cy", "bid 2 300") == 1 and bid_number("bo", "bid 1 0") == 2
@@ -1074,8 +956,7 @@ test "the board lists the standing bids, and tells a player how many coins are f
   })
 }
 
-test "a player is shown the bids for their pieces when their turn starts, or they resume in it"
-    with scenarios {
+test "a player is shown the bids for their pieces when their turn starts, or they resume in it" {
   with_server(() => {
     resumes = start_trading()
     expect bid_number("bo", "bid 1 70") == 1 and bid_number("cy", "bid 2 100") == 2
@@ -1092,16 +973,7 @@ test "a player is shown the bids for their pieces when their turn starts, or the
   })
 }
 
-// Sends the lines at the same time, and returns whether each was accepted.
-fn race(lines: [(Str, Str)]) -> List<Bool> {
-  catch_up()
-  replies = simulate(only: [], () => tasks.map(lines, ((client, line)) => send(client, line)))
-  catch_up()
-  replies.map(reply => not reply.contains("No: "))
-}
-
-test "a bid that's accepted as it's taken back or replaced is sold whole or not at all"
-    with scenarios {
+test "a bid that's accepted as it's taken back or replaced is sold whole or not at all" {
   with_server(() => {
     _ = start_trading()
     expect bid_number("cy", "bid 1 150 201 240") == 1
@@ -1118,7 +990,7 @@ test "a bid that's accepted as it's taken back or replaced is sold whole or not 
   })
 }
 
-test "a piece that's bought just as a bid for it is accepted is sold once" with scenarios {
+test "a piece that's bought just as a bid for it is accepted is sold once" {
   with_server(() => {
     _ = start_trading()
     _ = send("ann", "offer 1 90")
@@ -1135,7 +1007,7 @@ test "a piece that's bought just as a bid for it is accepted is sold once" with 
   })
 }
 
-test "two owners who accept one player's bids at once are both paid" with scenarios {
+test "two owners who accept one player's bids at once are both paid" {
   with_server(() => {
     _ = start_trading()
     expect bid_number("cy", "bid 1 300 150 200") == 1 and bid_number("cy", "bid 2 200") == 2
@@ -1144,7 +1016,7 @@ test "two owners who accept one player's bids at once are both paid" with scenar
   })
 }
 
-test "only the players' `help` lists the commands for bids" with scenarios {
+test "only the players' `help` lists the commands for bids" {
   with_server(() => {
     _ = load_bones()
     form = each("bid PIECE PRICE", "unbid BID", "accept BID PRICE")
@@ -1153,8 +1025,6 @@ test "only the players' `help` lists the commands for bids" with scenarios {
     }
   })
 }
-
-// ## Undoing a cut
 
 const first_undo = "ann undoes the cut: piece 5 (150 to 240, worth 369)."
 
@@ -1173,7 +1043,7 @@ fn play_out() {
   _ = send("host", "skip bo\nnext\nskip bo\nskip ann\nnext")
 }
 
-test "a player undoes a slip, and cuts again" with scenarios {
+test "a player undoes a slip, and cuts again" {
   with_server(() => {
     _ = start_trading()
     _ = send("ann", "cut 1 210")
@@ -1191,7 +1061,7 @@ test "a player undoes a slip, and cuts again" with scenarios {
   })
 }
 
-test "an undo brings back no old number and no offer" with scenarios {
+test "an undo brings back no old number and no offer" {
   with_server(() => {
     _ = start_trading()
     _ = send("ann", "offer 1 90\ncut 1 200\nundo")
@@ -1203,7 +1073,7 @@ test "an undo brings back no old number and no offer" with scenarios {
   })
 }
 
-test "an undo ends the offers and the bids for the two parts, and no others" with scenarios {
+test "an undo ends the offers and the bids for the two parts, and no others" {
   with_server(() => {
     _ = start_trading()
     _ = send("ann", "cut 1 200\noffer 4 100")
@@ -1223,8 +1093,7 @@ test "an undo ends the offers and the bids for the two parts, and no others" wit
   })
 }
 
-test "after an undo, a bid that the cut ended stays ended, and a new one may be for a part"
-    with scenarios {
+test "after an undo, a bid that the cut ended stays ended, and a new one may be for a part" {
   with_server(() => {
     _ = start_trading()
     expect bid_number("cy", "bid 1 150 201 240") == 1
@@ -1238,7 +1107,7 @@ test "after an undo, a bid that the cut ended stays ended, and a new one may be 
   })
 }
 
-test "only its maker undoes a cut, once, even after resuming" with scenarios {
+test "only its maker undoes a cut, once, even after resuming" {
   with_server(() => {
     resumes = show_ranges()
     expect_refusal("ann", "undo", :not_your_turn)
@@ -1256,7 +1125,7 @@ test "only its maker undoes a cut, once, even after resuming" with scenarios {
   })
 }
 
-test "a cut from an earlier turn stays" with scenarios {
+test "a cut from an earlier turn stays" {
   with_server(() => {
     _ = start_trading()
     _ = send("ann", "cut 1 200")
@@ -1276,8 +1145,7 @@ test "a cut from an earlier turn stays" with scenarios {
   })
 }
 
-test "a cut can't be undone while another player holds a part, but can once it's bought back"
-    with scenarios {
+test "a cut can't be undone while another player holds a part, but can once it's bought back" {
   sales: List<(List<(Str, Str)>, Int)> = [
     ([("ann", "cut 1 200\noffer 3 90"), ("cy", "buy 3 90")], 3),
     ([("ann", "cut 1 200"), ("cy", "bid 4 90"), ("ann", "accept 1 90")], 4),
@@ -1301,7 +1169,7 @@ test "a cut can't be undone while another player holds a part, but can once it's
   })
 }
 
-test "a cut can't be undone once one buyer holds both parts" with scenarios {
+test "a cut can't be undone once one buyer holds both parts" {
   with_server(() => {
     _ = start_trading()
     _ = send("ann", "cut 1 200\noffer 3 10\noffer 4 10")
@@ -1311,7 +1179,7 @@ test "a cut can't be undone once one buyer holds both parts" with scenarios {
   })
 }
 
-test "a player who gives both parts away can't undo the cut, and has no more turns" with scenarios {
+test "a player who gives both parts away can't undo the cut, and has no more turns" {
   with_server(() => {
     _ = start_trading()
     _ = send("ann", "cut 1 205\noffer 3 0\noffer 4 0")
@@ -1333,8 +1201,7 @@ test "a player who gives both parts away can't undo the cut, and has no more tur
   })
 }
 
-test "a part that's bought just as its cut is undone is either paid for or rejoined"
-    with scenarios {
+test "a part that's bought just as its cut is undone is either paid for or rejoined" {
   with_server(() => {
     _ = start_trading()
     _ = send("ann", "cut 1 200\noffer 4 90")
@@ -1350,8 +1217,7 @@ test "a part that's bought just as its cut is undone is either paid for or rejoi
   })
 }
 
-test "an undo that crosses with a bid and a skip holds no coins, and leaves the next player's cut"
-    with scenarios {
+test "an undo that crosses with a bid and a skip holds no coins, and leaves the next player's cut" {
   with_server(() => {
     _ = start_trading()
     _ = send("ann", "cut 1 200")
@@ -1363,7 +1229,7 @@ test "an undo that crosses with a bid and a skip holds no coins, and leaves the 
   })
 }
 
-test "only the players' `help` lists `undo`" with scenarios {
+test "only the players' `help` lists `undo`" {
   with_server(() => {
     _ = load_bones()
     for name in ["host", "ann", "di", "stranger"] {
@@ -1372,12 +1238,9 @@ test "only the players' `help` lists `undo`" with scenarios {
   })
 }
 
-// ## Unfinished lines
-
 const too_long = "No: that line is too long.\n"
 
-test "a member partway through an over-long line still hears the room, and can be disconnected"
-    with scenarios {
+test "a member partway through an over-long line still hears the room, and can be disconnected" {
   size = each(2002, 100_000)
   with_server(() => {
     resumes = start_trading()
@@ -1411,7 +1274,7 @@ type Typing = pad(Padding) | finish(has_cr: Bool)
 test "however a member's lines arrive, they hear all the news, and each line gets one reply" (
   steps: [Typing; 6],
   is_removed: Bool,
-) with scenarios {
+) {
   with_server(() => {
     resume = open_pub(["ann"])["ann"]
     var size = 0
@@ -1442,7 +1305,7 @@ test "however a member's lines arrive, they hear all the news, and each line get
   })
 }
 
-test "an unfinished line neither keeps a silent stranger nor loses a silent member" with scenarios {
+test "an unfinished line neither keeps a silent stranger nor loses a silent member" {
   size = each(1500, 2002)
   with_server(() => {
     _ = open_pub(["ann"])
@@ -1452,10 +1315,6 @@ test "an unfinished line neither keeps a silent stranger nor loses a silent memb
     expect send("ann", "\nscores").contains("Coins:")
   })
 }
-
-// ## Secrets
-// Two rooms play the same game, but for one secret. Until its time, nobody who doesn't already know
-// it may be sent a byte that differs.
 
 data Secrets {
   answer: Int = 206,
@@ -1550,8 +1409,7 @@ fn overhear(room: Str, secrets: Secrets, knower: Str) -> List<Text> {
   steps
 }
 
-test "nothing that anyone is sent depends on a secret, until the step that shows it"
-    with scenarios {
+test "nothing that anyone is sent depends on a secret, until the step that shows it" {
   (other, knower, shown_by) = each(
     (Secrets { anns_range: "900" }, "ann", "THE RANGES"),
     (Secrets { first_hint: "It's over 100." }, "", "HINT 1 of 2"),
