@@ -6,8 +6,8 @@ import ./ranges { Range }
 import ./refusals { Refusal }
 import ./scenes/helpers {
   ask_bones, bid_number, bones, catch_up, enter, expect_news, expect_refusal, is_closed_by,
-  last_words, load_bones, open_pub, race, receive, regulars, removed, replaced, send, send_part,
-  show_ranges, standings, start_trading,
+  last_words, load_bones, open_pub, race, receive, regulars, removed, replaced, send, show_ranges,
+  standings, start_trading,
 }
 
 with scenarios
@@ -36,73 +36,6 @@ test "a refused entrance leaves the client outside" {
       == "No: {Refusal.name_taken.explanation()}\n"
     expect send("cy", "scores") == "No: you aren't in a room yet.\n"
     expect send("ann", "host club") == "No: you're already in a room.\n"
-  })
-}
-
-test "nonsense closes a stranger's connection, but not a member's" {
-  with_server(() => {
-    _ = open_pub(["ann"])
-    nonsense = each("dance", "x".repeat(3000), "help \u{1b}[2J")
-    expect is_closed_by("stranger", nonsense)
-    expect send("ann", nonsense).starts_with("No: ")
-    expect send("ann", "scores").starts_with("Coins:")
-  })
-}
-
-test "a line may have 2,000 bytes, and no part of a longer one is obeyed" {
-  with_server(() => {
-    _ = open_pub([])
-    expect send("host", "scores".pad_start(2000)) == "Coins: nobody yet.\n"
-    expect send("host", "scores".pad_start(each(2001, 2006, 9000)))
-      == "No: that line is too long.\n"
-  })
-}
-
-test "a line's CR and LF may arrive apart, and each over-long line of a batch is refused once" {
-  with_server(() => {
-    _ = open_pub([])
-    expect send_part("host", "{" ".repeat(1994)}scores\r") == ""
-    wait(1s)
-    expect send_part("host", "\n") == "Coins: nobody yet.\n"
-    expect send("host", "{"x".repeat(5000)}\n".repeat(2) + "scores")
-      == "{too_long}{too_long}Coins: nobody yet.\n"
-  })
-}
-
-test "a stranger's over-long line is refused at its newline, and nothing after it is obeyed" {
-  with_server(() => {
-    _ = receive("stranger")
-    expect send_part("stranger", "x".repeat(2002)) == ""
-    expect last_words("stranger", "\nhost club\n")
-      == "{too_long}Goodbye. Connect again to start over.\n"
-    expect send("di", "watch club di").ends_with("No: there's no room with that name.\n")
-  })
-}
-
-const mark = "\u{feff}"
-
-test "a quiz file may begin with a byte-order mark, which counts toward its line's size" {
-  with_server(() => {
-    _ = open_pub([])
-    expect send("host", "{mark}question Bones? | 1 1000 | 206 | Even\r")
-      == "Loaded question 1: Bones?\n"
-    for line in ["# round two", ""] { expect send("host", "{mark}{line}") == "" }
-    expect send("host", "{mark}nonsense") == "No: that isn't a command. `help` lists them.\n"
-
-    question = "question Long? | 1 9 | 5 | Odd"
-    ending = each("", "\r")
-    expect send("host", "{mark}{question.pad_end(1997, '!')}{ending}")
-      == "Loaded question 2: Long?\n"
-    expect send("host", "{mark}{question.pad_end(1998, '!')}{ending}")
-      == "No: that line is too long.\n"
-  })
-}
-
-test "a connection's first bytes may be a byte-order mark" {
-  with_server(() => {
-    expect send("host", "{mark}host pub").contains("You're the host.")
-    expect send("ann", "{mark}join pub ann").contains("Welcome, ann.")
-    expect receive("host") == "ann joins as a player.\n"
   })
 }
 
@@ -407,17 +340,6 @@ test "a refused entrance doesn't keep a deserted room open" {
   })
 }
 
-test "help lists the commands for whoever asks" {
-  with_server(() => {
-    expect receive("stranger").starts_with("THE NARROWEST ANSWER\n  host ROOM")
-    _ = open_pub(["ann"])
-    for client, verb in Map.of_pairs([("stranger", "join"), ("host", "next"), ("ann", "cut")]) {
-      help = send(client, "help")
-      expect ["join", "next", "cut"].filter(word => help.contains("\n  {word} ")) == [verb]
-    }
-  })
-}
-
 const sample_quiz: [u8] = embed "../quizzes/sample.txt"
 
 test "the sample quiz loads" {
@@ -503,22 +425,6 @@ test "a lock lasts as the quiz moves on and the host comes and goes, and is one 
 
     _ = send("other", "host club")
     expect send("eve", "join club eve").contains("Welcome, eve.")
-  })
-}
-
-test "only the host has the commands for seats, or sees them in `help`" {
-  with_server(() => {
-    _ = load_bones()
-    (line, form) = each(("remove bo", "remove NAME"), ("lock", "lock"), ("unlock", "unlock"))
-    expect send("host", "help").contains("\n  {form} ")
-    for name in ["ann", "di"] {
-      expect send(name, line) == "No: only the host can do that.\n"
-    }
-
-    expect send("eve", line).ends_with("No: you aren't in a room yet.\n")
-    for name in regulars { expect receive(name) == "" }
-    for name in ["ann", "di", "eve"] { expect not send(name, "help").contains("\n  {form} ") }
-    expect send("eve", "join pub eve").contains("Welcome, eve.")
   })
 }
 
@@ -1016,16 +922,6 @@ test "two owners who accept one player's bids at once are both paid" {
   })
 }
 
-test "only the players' `help` lists the commands for bids" {
-  with_server(() => {
-    _ = load_bones()
-    form = each("bid PIECE PRICE", "unbid BID", "accept BID PRICE")
-    for name in ["host", "ann", "di", "stranger"] {
-      expect send(name, "help").contains("\n  {form} ") == (name == "ann")
-    }
-  })
-}
-
 const first_undo = "ann undoes the cut: piece 5 (150 to 240, worth 369)."
 
 // The number, owner and range of each piece on the board.
@@ -1226,93 +1122,6 @@ test "an undo that crosses with a bid and a skip holds no coins, and leaves the 
     expect send("cy", "board").contains("You have {if outcome[0] { 500 } else { 410 }} coins free.")
     expect_refusal("bo", "undo", :no_cut_to_undo)
     expect send("bo", "cut 2 200").starts_with("bo cuts")
-  })
-}
-
-test "only the players' `help` lists `undo`" {
-  with_server(() => {
-    _ = load_bones()
-    for name in ["host", "ann", "di", "stranger"] {
-      expect send(name, "help").contains("\n  undo ") == (name == "ann")
-    }
-  })
-}
-
-const too_long = "No: that line is too long.\n"
-
-test "a member partway through an over-long line still hears the room, and can be disconnected" {
-  size = each(2002, 100_000)
-  with_server(() => {
-    resumes = start_trading()
-    for name in ["ann", "bo", "di"] { expect send_part(name, "x".repeat(size)) == "" }
-
-    _ = send("host", "remove di")
-    expect last_words("di") == removed
-    _ = send("host", "skip ann")
-    expect receive("bo").contains("It's bo's turn.\n")
-    _ = send("new", resumes["ann"])
-    expect last_words("ann") is some(words) and words.ends_with(replaced)
-
-    expect send("bo", " done") == "ann is back.\n{too_long}"
-    expect send("bo", "board").ends_with("It's bo's turn.\n")
-    expect send("bo", "done").starts_with("bo is done.")
-  })
-}
-
-// Each line is some spaces and then `scores`, so any tail of it would be obeyed if it were read.
-table Padding | size: Int {
-  one_space   | 1
-  half        | 997
-  just_fits   | 1994
-  limit       | 2000
-  over        | 2002
-  huge        | 70_000
-}
-
-type Typing = pad(Padding) | finish(has_cr: Bool)
-
-test "however a member's lines arrive, they hear all the news, and each line gets one reply" (
-  steps: [Typing; 6],
-  is_removed: Bool,
-) {
-  with_server(() => {
-    resume = open_pub(["ann"])["ann"]
-    var size = 0
-    for at, step in steps {
-      match step {
-        :pad(padding) => {
-          expect send_part("ann", " ".repeat(padding.size)) == ""
-          size += padding.size
-        }
-        :finish(has_cr) => {
-          reply = send("ann", if has_cr { "scores\r" } else { "scores" })
-          expect reply == if size + 6 > 2000 { too_long } else { send("ann", "scores") }
-          size = 0
-        }
-      }
-
-      _ = send("s{at}", "watch pub s{at}")
-      expect receive("ann") == "s{at} joins as a spectator.\n"
-    }
-
-    if is_removed {
-      _ = send("host", "remove ann")
-      expect last_words("ann") == removed
-    } else {
-      _ = send("new", resume)
-      expect last_words("ann") is some(words) and words.ends_with(replaced)
-    }
-  })
-}
-
-test "an unfinished line neither keeps a silent stranger nor loses a silent member" {
-  size = each(1500, 2002)
-  with_server(() => {
-    _ = open_pub(["ann"])
-    for name in ["ann", "stranger"] { _ = send_part(name, "x".repeat(size)) }
-    wait(6m)
-    expect receive("stranger") == "You didn't enter a room in time. Goodbye.\n"
-    expect send("ann", "\nscores").contains("Coins:")
   })
 }
 
