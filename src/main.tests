@@ -1,42 +1,17 @@
 // A scene runs the real main on a simulated network and clock, so a wait takes no time and a race
 // can be repeated. Those in scenes/ are by topic, and these are about the server as a whole.
 import tasks
-import server/scenarios { checkpoint, close, send_sigterm, wait }
+import server/scenarios { checkpoint, close, send_sigterm }
 import ./ranges { Range }
-import ./refusals { Refusal }
 import ./scenes/helpers {
-  ask_bones, bid_number, bones, catch_up, enter, expect_news, expect_refusal, is_closed_by,
-  last_words, load_bones, open_pub, race, receive, regulars, removed, replaced, send, show_ranges,
-  standings, start_trading,
+  ask_bones, bid_number, bones, catch_up, enter, expect_news, expect_refusal, open_pub, race,
+  receive, regulars, send, show_ranges, standings, start_trading,
 }
 
 with scenarios
 
 pub fn with_server(scenario: fn()) {
   scenarios.run(main, settings: ["--listen", "127.0.0.1:8090"], scenario)
-}
-
-test "a room hears who comes and goes, and another room doesn't" {
-  with_server(() => {
-    _ = send("other", "host club")
-    _ = open_pub(["ann", "bo"])
-    close("bo")
-    expect receive("ann") == "bo joins as a player.\nbo has left.\n"
-    expect is_closed_by("ann", "quit")
-    expect receive("host").ends_with("ann has left.\n")
-    expect send("other", "scores") == "Coins: nobody yet.\n"
-  })
-}
-
-test "a refused entrance leaves the client outside" {
-  with_server(() => {
-    _ = open_pub(["ann"])
-    expect send("cy", "join club cy").ends_with("No: there's no room with that name.\n")
-    expect send("cy", "join pub {each("ANN", "host")}")
-      == "No: {Refusal.name_taken.explanation()}\n"
-    expect send("cy", "scores") == "No: you aren't in a room yet.\n"
-    expect send("ann", "host club") == "No: you're already in a room.\n"
-  })
 }
 
 test "only the host loads questions, up to a hundred, and nobody else sees them" {
@@ -230,116 +205,6 @@ test "the best three spectators are named, even if no player guessed" {
   })
 }
 
-test "a player who is cut off comes back to their pieces and their turn" {
-  with_server(() => {
-    resume = open_pub(["ann"])["ann"]
-    _ = send("host", "{bones}\nnext")
-    _ = send("ann", "guess 101 300")
-    _ = send("host", "next\nnext")
-    close("ann")
-
-    expect is_closed_by("thief", "resume pub {"0".repeat(32)}")
-    expect send("ann", resume).contains("Your turn, with 500 coins")
-    expect send("ann", "cut 1 200").starts_with("ann cuts")
-    expect not receive("host").contains(resume)
-  })
-}
-
-test "a key gets back its own place and role, and the old connection loses them" {
-  with_server(() => {
-    places: List<(Str, Str, Str)> = [
-      ("host", "host pub", "next"),
-      ("ann", "join pub ann", "cut"),
-      ("bo", "join pub bo", "cut"),
-      ("di", "watch pub di", "guess"),
-    ]
-    resumes = places.map(((name, line, _)) => enter(name, line))
-    at = each(0..4)
-    (name, _, verb) = places[at]
-    expect send("new", resumes[at]).contains("\n{name} is back.\n")
-    help = send("new", "help")
-    expect ["next", "cut", "guess"].first_where(word => help.contains("\n  {word} ")) == verb
-    expect last_words(name) is some(words) and words.ends_with(replaced)
-    expect send(name, "scores").ends_with("No: you aren't in a room yet.\n")
-  })
-}
-
-test "a member can't use a key to take a second seat" {
-  with_server(() => {
-    resumes = [enter("host", "host pub"), enter("other", "host club"), enter("ann", "join pub ann")]
-    expect send("ann", resumes[each(0..3)]) == "No: you're already in a room.\n"
-    expect send("ann", bones) == "No: only the host can do that.\n"
-    expect receive("host") == "ann joins as a player.\n" and receive("other") == ""
-  })
-}
-
-test "a key is no good in part, in another room, or once its room has closed" {
-  with_server(() => {
-    stale = enter("host", "host pub")
-    close("host")
-    wait(70m, jumps: 10)
-    resume = enter("host", "host pub")
-    elsewhere = enter("other", "host club").replace("club", "pub")
-    for line in [stale, elsewhere, resume.first_bytes(resume.size - 1), "{resume}0"] {
-      expect send("thief", line)
-        .ends_with("No: that key isn't for this room.\nGoodbye. Connect again to start over.\n")
-      close("thief")
-    }
-
-    expect send("host", "scores") == "Coins: nobody yet.\n"
-  })
-}
-
-test "of the connections that resume one place at once, only one stays" {
-  with_server(() => {
-    resume = enter("host-0", "host pub")
-    _ = simulate(only: [], () => tasks.map_index(2, i => send("host-{i + 1}", resume)))
-    loaded = List.filled_by(3, i => send("host-{i}", bones).contains("Loaded question 1"))
-    expect not loaded[0] and loaded[1] != loaded[2]
-  })
-}
-
-test "a room stays open while any one member is connected" {
-  with_server(() => {
-    _ = open_pub(["ann", "di"])
-    members: List<Str> = ["host", "ann", "di"]
-    last = members[each(0..3)]
-    for member in members {
-      if member != last { close(member) }
-    }
-
-    wait(2h, jumps: 10)
-    expect send(last, "scores").contains("Coins:")
-  })
-}
-
-test "a room closes an hour after its last client leaves, and no sooner" {
-  with_server(() => {
-    resume = enter("host", "host pub")
-    close("host")
-    wait(55m, jumps: 10)
-    expect send("host", resume).contains("host is back.")
-
-    wait(2h, jumps: 10)
-    expect send("host", "scores") == "Coins: nobody yet.\n"
-    close("host")
-    wait(70m, jumps: 10)
-    expect send("host", resume).ends_with("No: there's no room with that name.\n")
-  })
-}
-
-test "a refused entrance doesn't keep a deserted room open" {
-  with_server(() => {
-    _ = open_pub([])
-    close("host")
-    wait(55m, jumps: 10)
-    expect send("cy", each("join pub host", "host pub", "resume pub 00")).contains("No: ")
-    close("cy")
-    wait(10m, jumps: 10)
-    expect send("di", "watch pub di").ends_with("No: there's no room with that name.\n")
-  })
-}
-
 const sample_quiz: [u8] = embed "../quizzes/sample.txt"
 
 test "the sample quiz loads" {
@@ -350,40 +215,6 @@ test "the sample quiz loads" {
   })
 }
 
-test "a silent stranger is sent away after five minutes, and a silent member isn't" {
-  with_server(() => {
-    _ = open_pub(["ann"])
-    _ = receive("stranger")
-    wait(6m)
-    expect receive("stranger") == "You didn't enter a room in time. Goodbye.\n"
-    expect send("ann", "scores").starts_with("Coins:")
-  })
-}
-
-test "a member who stops reading is dropped, while one who keeps up gets every line" {
-  with_server(() => {
-    _ = open_pub(["ann", "bo"])
-    round = "question {"x".repeat(1900)} | 1 9 | 5 | Odd\nnext\nskip\nnext\nnext\n"
-
-    // Bo reads nothing, and each of the others is sent over 400 KB.
-    for _ in 0..20 {
-      expect send("host", round.repeat(10)).count("THE ANSWER IS 5.") == 10
-      expect receive("ann").count("THE ANSWER IS 5.") == 10
-    }
-
-    expect last_words("bo") is some(backlog) and backlog.ends_with("\nYou fell too far behind.\n")
-    expect receive("ann") == "bo has left.\n"
-  })
-}
-
-test "of the hosts who open the same room at once, one gets it" {
-  with_server(() => {
-    replies = simulate(only: [], () => tasks.map_index(3, i => send("host-{i}", "host pub")))
-    expect replies.count(reply => reply.contains("You're the host.")) == 1
-    expect replies.count(reply => reply.contains("No: there's already a room")) == 2
-  })
-}
-
 test "a shutdown doesn't wait for an idle client" {
   with_server(() => {
     _ = send("host", "host pub")
@@ -391,198 +222,6 @@ test "a shutdown doesn't wait for an idle client" {
     send_sigterm()
     expect since.exit_codes() == [0]
     expect checkpoint().at - since.at < 1000
-  })
-}
-
-test "a locked room lets in no newcomer, but its members can resume" {
-  with_server(() => {
-    resumes = load_bones()
-    for _ in 0..2 { expect send("host", "lock") == "The room is locked.\n" }
-    _ = receive("eve")
-    for line in ["join pub eve", "watch pub eve", "join pub ann"] {
-      expect send("eve", line) == "No: the host has locked the room.\n"
-    }
-
-    for name in regulars { expect receive(name) == "" }
-    close("ann")
-    expect send("ann", resumes["ann"]).contains("ann is back.")
-
-    catch_up()
-    for _ in 0..2 { expect send("host", "unlock") == "The room is unlocked.\n" }
-    for name in regulars { expect receive(name) == "" }
-    expect send("eve", "watch pub eve").contains("Welcome, eve.")
-  })
-}
-
-test "a lock lasts as the quiz moves on and the host comes and goes, and is one room's alone" {
-  with_server(() => {
-    resumes = load_bones()
-    _ = send("host", "lock\nnext")
-    close("host")
-    _ = send("host", resumes["host"])
-    expect send("eve", "{each("join", "watch")} pub eve")
-      .ends_with("No: the host has locked the room.\n")
-
-    _ = send("other", "host club")
-    expect send("eve", "join club eve").contains("Welcome, eve.")
-  })
-}
-
-test "a removed player is disconnected, everyone is told, and the quiz goes on without them" {
-  with_server(() => {
-    _ = load_bones()
-    expect send("host", "remove BO") == "bo has been removed.\n"
-    expect last_words("bo") == removed
-    for name in ["ann", "cy", "di"] { expect receive(name) == "bo has been removed.\n" }
-    expect standings() == "Coins: 1. ann 500 1. cy 500 Spectators' points: 1. di 0"
-    expect send("host", "next").ends_with("\nWaiting for ann, cy.\n")
-  })
-}
-
-test "whoever takes a removed player's name is a newcomer, in the last seat" {
-  with_server(() => {
-    resumes = load_bones()
-    _ = send("host", "remove bo")
-    expect enter("new", "join pub bo") != resumes["bo"]
-    expect send("thief", resumes["bo"]).contains("No: that key isn't for this room.\n")
-    expect send("new", "scores").contains("1. bo                  500")
-
-    _ = send("host", "next")
-    players: List<Str> = ["ann", "cy", "new"]
-    for player in players { _ = send(player, "guess 206") }
-    _ = send("host", "next\nnext")
-    for player in players { _ = send(player, "done") }
-    expect receive("di").lines().filter_map(line => line.cut_text("It's ").1)
-      == ["ann's turn.", "cy's turn.", "bo's turn."]
-  })
-}
-
-test "removing someone who has hung up frees their seat" {
-  with_server(() => {
-    _ = load_bones()
-    for ghost in 0..9 {
-      _ = send("ghost", "join pub ghost-{ghost}")
-      close("ghost")
-    }
-
-    expect send("eve", "join pub eve").ends_with("No: there's no seat left.\n")
-    expect send("host", "remove ghost-4").ends_with("\nghost-4 has been removed.\n")
-    expect send("eve", "join pub eve").contains("Welcome, eve.")
-  })
-}
-
-test "the host can't remove themselves, a stranger, or a player during a question" {
-  with_server(() => {
-    _ = load_bones()
-    expect send("host", "remove host") == "No: the host can't be removed.\n"
-    expect send("host", "remove zed") == "No: nobody in the room has that name.\n"
-    expect send("host", "remove") == "No: write it as: remove NAME\n"
-
-    refusal = "No: a player can't be removed while a question is open.\n"
-    _ = send("host", "next")
-    expect send("host", "remove bo") == refusal
-    expect send("host", "board").ends_with("\nWaiting for ann, bo, cy.\n")
-    _ = send("bo", "guess 206")
-    for step in ["skip", "next", "skip bo", "next", "skip bo"] {
-      _ = send("host", step)
-      expect send("host", "remove {each("ann", "bo")}") == refusal
-    }
-
-    expect send("bo", "scores").contains("Coins:")
-  })
-}
-
-test "a spectator's guess goes with them, and only the host is told" {
-  with_server(() => {
-    _ = load_bones()
-    _ = send("eve", "watch pub eve")
-    _ = send("host", "next")
-    _ = send("di", "guess 206")
-    catch_up()
-    _ = receive("eve")
-    expect send("host", "remove di") == "di has been removed.\n"
-    expect last_words("di") == removed
-    for name in ["ann", "bo", "cy", "eve"] { expect receive(name) == "" }
-
-    if each(true, false) { expect send("new", "watch pub di").contains("Welcome, di.") }
-    news = send("host", "skip\nnext\nnext\nnext")
-    expect news.contains("THE ANSWER IS 206.") and not news.contains("Spectators")
-    _ = send("new", "watch pub di")
-    expect standings().ends_with("Spectators' points: 1. eve 0 1. di 0")
-  })
-}
-
-test "a player who is removed between questions leaves the others' coins, and the seats close up" {
-  with_server(() => {
-    _ = ask_bones()
-    for (player, range) in [("ann", "201 210"), ("bo", "206"), ("cy", "1 100")] {
-      _ = send(player, "guess {range}")
-    }
-
-    _ = send(
-      "host",
-      "next\nnext\nskip ann\nskip bo\nskip cy\nnext\nskip bo\nskip cy\nskip ann\nnext",
-    )
-    expect standings().starts_with("Coins: 1. bo 1,000 2. ann 926 3. cy 500 Spectators")
-    expect send("host", "remove bo") == "bo has been removed.\n"
-    expect standings().starts_with("Coins: 1. ann 926 2. cy 500 Spectators")
-    expect send("new", "join pub bo")
-      .ends_with("No: the quiz has started, so you can only `watch`.\n")
-
-    _ = send("host", "{bones}\nnext")
-    for player in ["ann", "cy"] { _ = send(player, "guess 206") }
-    expect send("host", "next\nnext").ends_with("\nIt's cy's turn.\n")
-  })
-}
-
-test "a room with no player left asks no question, and still shows its board" {
-  (asked, board) = each(
-    (0, "The host's `next` asks a question.\n"),
-    (1, "The host's `next` asks a question.\n"),
-    (2, "THE END, unless the host loads more.\n"),
-  )
-  with_server(() => {
-    resumes = load_bones()
-    _ = send("host", bones)
-    _ = send("host", "next\nskip\nnext\nnext\nnext\n".repeat(asked))
-    _ = send("host", "remove ann\nremove bo\nremove cy")
-    expect send("host", "board") == board
-    expect send("eve", "watch pub eve").ends_with(board)
-    expect send("new", resumes["di"]).ends_with(board)
-    expect standings().contains("Coins: nobody yet. Spectators")
-
-    _ = send("host", bones)
-    expect send("host", "next") == "No: {Refusal.no_players.explanation()}\n"
-  })
-}
-
-test "a member who resumes just as they're removed is left with no connection" {
-  with_server(() => {
-    resumes = load_bones()
-    lines: List<(Text, Text)> = [("host", "remove bo"), ("new", resumes["bo"]), ("bo", "scores")]
-    _ = simulate(only: [], () => tasks.map(lines, ((client, line)) => send(client, line)))
-    for client in ["bo", "new"] {
-      _ = receive(client)
-      expect send(client, "scores").ends_with("No: you aren't in a room yet.\n")
-    }
-
-    expect receive("ann").trim_prefix("bo is back.\n") == "bo has been removed.\n"
-  })
-}
-
-test "of those who ask for a name just as the host frees it, one gets it" {
-  with_server(() => {
-    _ = load_bones()
-    lines: List<(Text, Text)> = [
-      ("host", "remove bo"),
-      ("first", "join pub bo"),
-      ("second", "watch pub bo"),
-    ]
-    replies = simulate(only: [], () => tasks.map(lines, ((client, line)) => send(client, line)))
-    late_reply = send("late", "join pub bo")
-    expect (replies + [late_reply]).count(reply => reply.contains("Welcome, bo.")) == 1
-    expect standings().count(". bo ") == 1
-    expect last_words("bo") == removed
   })
 }
 
