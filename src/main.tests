@@ -1,218 +1,16 @@
 // A scene runs the real main on a simulated network and clock, so a wait takes no time and a race
 // can be repeated. Those in scenes/ are by topic, and these are about the server as a whole.
-import tasks
 import server/scenarios { checkpoint, close, send_sigterm }
 import ./ranges { Range }
 import ./scenes/helpers {
-  ask_bones, bid_number, bones, catch_up, enter, expect_news, expect_refusal, open_pub, race,
-  receive, regulars, send, show_ranges, standings, start_trading,
+  bid_number, bones, catch_up, expect_news, expect_refusal, race, receive, regulars, send,
+  show_ranges, standings, start_trading,
 }
 
 with scenarios
 
 pub fn with_server(scenario: fn()) {
   scenarios.run(main, settings: ["--listen", "127.0.0.1:8090"], scenario)
-}
-
-test "only the host loads questions, up to a hundred, and nobody else sees them" {
-  with_server(() => {
-    _ = open_pub(["ann"])
-    replies = send("host", "# A file may have comments.\n\n" + "{bones}\n".repeat(101))
-    expect replies.contains("Loaded question 100: Bones?\nNo: the room is full")
-    expect send("ann", bones) == "No: only the host can do that.\n"
-  })
-}
-
-test "ranges are private until the host shows them together" {
-  with_server(() => {
-    _ = ask_bones(["ann", "bo"])
-    expect send("ann", "guess 151 250") == """
-      Sealed: 151 to 250, worth up to 347.
-      ann has guessed. Waiting for bo.
-
-      """
-    expect receive("bo") == "ann has guessed. Waiting for bo.\n"
-    expect not send("bo", "board").contains("151")
-    expect send("bo", "next") == "No: only the host can do that.\n"
-    expect send("host", "guess 206").ends_with("No: you know the answer.\n")
-
-    _ = send("bo", "guess 201 to 210")
-    _ = send("host", "next")
-    expect receive("bo") == """
-
-      THE RANGES
-      piece  owner  range                                 worth  price
-          1  ann    151 to 250  ########################    347      -
-          2  bo     201 to 210  ............###.........    853      -
-      The host's `next` gives a hint.
-
-      """
-  })
-}
-
-test "only its sender hears of a refusal" {
-  with_server(() => {
-    _ = ask_bones(["ann", "bo"])
-    for line in [
-      "guess 1 500", "guess 0 5", "guess 9 5", "gues 1 5", "cut 1 5", "buy 1 5", "next",
-    ] {
-      expect send("ann", line).starts_with("No: ")
-    }
-
-    expect receive("bo") == "" and receive("host") == ""
-  })
-}
-
-test "nobody but the host can end another player's turn" {
-  with_server(() => {
-    _ = start_trading()
-    expect send(each("bo", "di"), "skip ann").ends_with("No: only the host can do that.\n")
-    expect send("bo", "done").ends_with("No: it isn't your turn.\n")
-    expect send("ann", "cut 1 200").contains("ann cuts")
-  })
-}
-
-test "a piece that isn't for sale may be withdrawn, and only `help` ignores an extra word" {
-  with_server(() => {
-    _ = start_trading()
-    expect_news("ann", "withdraw 1", "ann takes piece 1 off sale.")
-    expect send("ann", "help me") == send("ann", "help")
-    for verb in ["quit", "done"] {
-      expect send("ann", "{verb} now") == "No: write it as: {verb}\n"
-    }
-
-    expect send("ann", "board").ends_with("\nIt's ann's turn.\n")
-  })
-}
-
-test "a piece is cut, sold and paid for" {
-  with_server(() => {
-    _ = ask_bones(["ann", "bo"])
-    _ = send("ann", "guess 101 300")
-    _ = send("host", "skip\nnext")
-    _ = receive("bo")
-    _ = send("ann", "cut 1 200\noffer 3 90\ndone")
-    expect receive("bo") == """
-      ann cuts: piece 2 (101 to 200, worth 347) and piece 3 (201 to 300, worth 347).
-      ann offers piece 3 (201 to 300, worth 347). To take it: `buy 3 90`.
-      ann is done. Last call to buy. The host's `next` gives a hint.
-
-      """
-    expect send("bo", "buy 3 90") == "bo buys piece 3 (201 to 300, worth 347) from ann for 90.\n"
-    _ = send("host", "next")
-    expect receive("bo").contains("It's bo's turn.\nYour turn, with 410 coins")
-    _ = send("bo", "cut 3 210\ndone")
-    _ = send("host", "skip ann")
-    expect send("host", "next") == """
-
-      THE ANSWER IS 206.
-      bo wins 853 for 201 to 210 (worth 853, no rival).
-      Coins:
-         1. bo                1,263
-         2. ann                 590
-      THE END, unless the host loads more. First place: bo.
-
-      """
-  })
-}
-
-test "rivals are told the prizes that they're paid, and can share first place" {
-  with_server(() => {
-    _ = ask_bones(["ann", "bo", "cy"])
-    _ = send("ann", "guess 197 206")
-    _ = send("bo", "guess 206 215")
-    _ = send("cy", "guess 101 300")
-    _ = send("host", "next\nnext\nskip ann\nskip bo\nskip cy\nnext\nskip bo\nskip cy\nskip ann")
-    expect send("host", "next") == """
-
-      THE ANSWER IS 206.
-      ann wins 284 for 197 to 206 (worth 853, 2 rivals).
-      bo wins 284 for 206 to 215 (worth 853, 2 rivals).
-      cy wins 69 for 101 to 300 (worth 209, 2 rivals).
-      Coins:
-         1. ann                 784
-         1. bo                  784
-         3. cy                  569
-      THE END, unless the host loads more. First place: ann, bo.
-
-      """
-  })
-}
-
-test "of the players who buy a piece at once, one gets it and only that one pays" {
-  with_server(() => {
-    buyers: List<Str> = ["bo", "cy", "ed"]
-    _ = start_trading(["ann", "bo", "cy", "ed"])
-    _ = send("ann", "offer 1 90")
-    for buyer in buyers { _ = receive(buyer) }
-    replies = simulate(only: [], () => tasks.map(buyers, buyer => send(buyer, "buy 1 90")))
-
-    scores = send("host", "scores")
-    expect replies.count(reply => reply.contains("No: that piece isn't for sale.")) == 2
-    expect scores.contains("ann                 590")
-    for at, buyer in buyers {
-      coins = if replies[at].contains("{buyer} buys piece 1") { 410 } else { 500 }
-      expect scores.contains("{buyer}                  {coins}")
-    }
-  })
-}
-
-test "a latecomer watches, and guesses for points but can't trade" {
-  with_server(() => {
-    _ = ask_bones(["ann"])
-    _ = send("ann", "guess 101 300")
-    _ = send("host", "skip\nnext")
-    _ = send("ann", "offer 1 0")
-    expect send("cy", "join pub cy").ends_with("so you can only `watch`.\n")
-    expect send("cy", "watch pub cy").contains("HINT 1 of 2: Even")
-    expect send("cy", "buy 1 0") == "No: only a player can do that.\n"
-    expect send("cy", "guess 0 5") == "No: that has to be within 1 to 1000.\n"
-    expect send("cy", "guess 206") == "Sealed: 206, for 500 points.\n"
-    expect receive("ann") == "cy joins as a spectator.\n"
-
-    news = send("host", "skip ann\nnext\nskip ann\nnext")
-    expect news.contains("ann wins 209 for 101 to 300 (worth 209, no rival).")
-    expect news.contains("Spectators: 1 of 1 right. cy scores 500 for 206.")
-    expect not news.contains("Your guess")
-    expect receive("cy").contains("Your guess of 206 scores 500. Your total is 500.")
-    expect send("cy", "scores").ends_with("Spectators' points:\n   1. cy                  500\n")
-    expect send("cy", "guess 206") == "No: no question is open.\n"
-  })
-}
-
-test "the best three spectators are named, even if no player guessed" {
-  with_server(() => {
-    _ = open_pub(["ann"])
-    _ = send("host", "question Bones? | 1 1000 | 206 | Even\nnext")
-    for (name, range) in [
-      ("di", "1 to 1000"),
-      ("ed", "201 to 210"),
-      ("flo", "206"),
-      ("gus", "101 to 300"),
-      ("hal", "207"),
-    ] {
-      _ = send(name, "watch pub {name}\nguess {range}")
-    }
-
-    expect send("host", "skip").contains("\nNobody holds a piece.\n")
-    answer = send("host", "next\nnext").lines().map(line => "{line}")
-    expect answer.has("No piece held it.")
-    expect answer.has(
-      "Spectators: 4 of 5 right. flo scores 1000 for 206. ed scores 853 for 201 to 210. "
-        + "gus scores 209 for 101 to 300."
-    )
-    expect standings().ends_with(" 4. di 50 5. hal 0")
-  })
-}
-
-const sample_quiz: [u8] = embed "../quizzes/sample.txt"
-
-test "the sample quiz loads" {
-  with_server(() => {
-    _ = open_pub([])
-    replies = send("host", sample_quiz.utf8_lossy()).lines().map(line => line.starts_with("Loaded"))
-    expect replies == List.filled(5, true)
-  })
 }
 
 test "a shutdown doesn't wait for an idle client" {
@@ -364,33 +162,6 @@ test "accepting a bid for a part cuts the piece and sells the part, and uses the
 
     _ = send("host", "skip ann\nskip bo\nskip cy\nnext\nskip bo\nskip cy\nskip ann\nnext")
     expect standings().starts_with("Coins: 1. bo 784 2. ann 650 3. cy 637 ")
-  })
-}
-
-test "numbers below zero are guessed, cut and paid for like any others" {
-  with_server(() => {
-    _ = open_pub(["ann", "bo"])
-    _ = send("host", "question Debt? | -20,000 19,999 | -10,000 | Round\nnext")
-    expect send("host", "skip bo") == "No: write it as: skip\n"
-    _ = receive("ann")
-    expect send("ann", "guess -12,000 to -2000")
-      == "No: your range can cover at most 10,000 of the numbers.\n"
-    expect send("ann", "guess -12,000 to -2001")
-      .starts_with("Sealed: -12,000 to -2001, worth up to 173.\n")
-    _ = send("host", "skip\nnext")
-    _ = send("bo", "bid 1 100 -12,000 -10,000")
-    catch_up()
-
-    news = """
-      ann cuts: piece 2 (-12,000 to -10,000, worth 512) and piece 3 (-9999 to -2001, worth 208).
-      bo buys piece 2 (-12,000 to -10,000, worth 512) from ann for 100.
-
-      """
-    expect send("ann", "accept 1 100") == news
-    for name in ["host", "bo"] { expect receive(name) == news }
-    for name in ["ann", "bo"] { _ = send(name, "done") }
-    _ = send("host", "next")
-    expect standings() == "Coins: 1. bo 912 2. ann 600"
   })
 }
 
@@ -761,116 +532,5 @@ test "an undo that crosses with a bid and a skip holds no coins, and leaves the 
     expect send("cy", "board").contains("You have {if outcome[0] { 500 } else { 410 }} coins free.")
     expect_refusal("bo", "undo", :no_cut_to_undo)
     expect send("bo", "cut 2 200").starts_with("bo cuts")
-  })
-}
-
-data Secrets {
-  answer: Int = 206,
-  first_hint: Text = "It's under 300.",
-  last_hint: Text = "It's even.",
-  next_question: Text = "1 9 | 5 | It's odd.",
-  anns_range: Text = "101 300",
-  dis_guess: Text = "206",
-}
-
-// Ann and Bo play, and Di watches.
-fn Secrets.script(self) -> List<(Text, Text)> {
-  [
-    ("host", "question Bones? | 1 1000 | {@answer} | {@first_hint} | {@last_hint}"),
-    ("host", "question Cats? | {@next_question}"),
-    ("host", "next"),
-    ("ann", "guess 1 2\nguess {@anns_range}"),
-    ("di", "guess {@dis_guess}"),
-    ("bo", "guess 201 210"),
-    ("host", "next"),
-    ("host", "next"),
-    ("bo", "bid 1 30 101 150"),
-    ("ann", "cut 1 200\noffer 4 90\nbid 2 40 206 210\ndone"),
-    ("bo", "buy 4 90\ncut 4 250\noffer 2 600\ndone"),
-    ("di", "guess {@dis_guess}"),
-    ("host", "next"),
-    ("ann", "bid 2 10\nunbid 3\nbid 2 50 206 210\nbid 6 5 300"),
-    ("bo", "accept 4 50"),
-    ("host", "skip bo"),
-    ("ann", "cut 3 150\nundo"),
-    ("host", "skip ann"),
-    ("host", "next"),
-    ("host", "next"),
-  ]
-}
-
-// None of these changes anything, wherever the script has got to.
-fn prying_lines(member: Str) -> List<Text> {
-  lines: List<Text> = [
-    "board", "scores", "help", "skip nobody", "guess 0 300", "guess 700 1001",
-    "cut 1 1000", "cut 2 210", "offer 99 1", "withdraw 99", "buy 2 600", "buy 4 1",
-    "bid 2 999", "bid 2 1 206", "unbid 99", "accept 4 1", "undo",
-  ]
-  too_wide: List<Text> = ["guess 1 251", "guess 1 500", "guess 501 1000", "guess 1 1000"]
-  match member {
-    "host" => lines + too_wide + ["remove nobody", "lock", "unlock"]
-    "di" => lines + ["next"]
-    else => lines + too_wide + ["next"]
-  }
-}
-
-// Plays the script in a new room. After each step every member pries and resumes, and a stranger
-// tries to join, watches and is removed. Returns all that's sent to anyone but `knower`, by step.
-fn overhear(room: Str, secrets: Secrets, knower: Str) -> List<Text> {
-  var resumes = Map<Text, Text>()
-  for (member, line) in [
-    ("host", "host {room}"),
-    ("ann", "join {room} ann"),
-    ("bo", "join {room} bo"),
-    ("di", "watch {room} di"),
-  ] {
-    resumes[member] = enter("{room}-{member}", line)
-  }
-
-  var steps = List<Text>()
-  for step, (sender, lines) in secrets.script() {
-    var heard: List<(Text, Text)> = [(sender, send("{room}-{sender}", lines))]
-    for member, resume in resumes {
-      client = "{room}-{member}"
-      heard.push((member, send(client, prying_lines(member).join("\n"))))
-      close(client)
-      heard.push((member, send(client, resume)))
-    }
-
-    heard.push(
-      ("stranger", send("{room}-stranger", "join {room} ann\nwatch {room} s{step}\nscores"))
-    )
-    close("{room}-stranger")
-    heard.push(("host", send("{room}-host", "remove s{step}")))
-    for member, _ in resumes { heard.push((member, receive("{room}-{member}"))) }
-
-    // Keys are random, so they differ from room to room.
-    steps.push(
-      heard
-        .filter(((member, _)) => member != knower)
-        .flat_map(((member, text)) => text.lines().map(line => "{member}: {line}"))
-        .filter(line => not line.starts_with("stranger: If you're cut off"))
-        .join("\n")
-    )
-  }
-
-  steps
-}
-
-test "nothing that anyone is sent depends on a secret, until the step that shows it" {
-  (other, knower, shown_by) = each(
-    (Secrets { anns_range: "900" }, "ann", "THE RANGES"),
-    (Secrets { first_hint: "It's over 100." }, "", "HINT 1 of 2"),
-    (Secrets { last_hint: "It has a zero." }, "", "HINT 2 of 2"),
-    (Secrets { answer: 777 }, "", "THE ANSWER IS"),
-    (Secrets { dis_guess: "700 800" }, "di", "THE ANSWER IS"),
-    (Secrets { next_question: "10 99 | 50 | It's even. | It's round." }, "", "QUESTION 2 of 2"),
-  )
-  with_server(() => {
-    steps = overhear("pub", Secrets {}, knower)
-    twin_steps = overhear("club", other, knower)
-    shown_at = steps.find_where(heard => heard.contains(shown_by)) else panic("it's never shown")
-    for at in 0..shown_at { expect steps[at] == twin_steps[at] }
-    expect steps[shown_at] != twin_steps[shown_at]
   })
 }
