@@ -1,7 +1,7 @@
 // What `help` lists, and for whom.
 import server/scenarios
 import ../main { with_server }
-import ./helpers { load_bones, open_pub, receive, regulars, send }
+import ./helpers { load_bones, open_pub, receive, regulars, send, start_trading }
 
 with scenarios
 
@@ -48,5 +48,17 @@ test "only the players' `help` lists `undo`" {
     for name in ["host", "ann", "di", "stranger"] {
       expect send(name, "help").contains("\n  undo ") == (name == "ann")
     }
+  })
+}
+
+test "`help` ignores an extra word, but `quit` and `done` refuse one" {
+  with_server(() => {
+    _ = start_trading()
+    expect send("ann", "help me") == send("ann", "help")
+    for verb in ["quit", "done"] {
+      expect send("ann", "{verb} now") == "No: write it as: {verb}\n"
+    }
+
+    expect send("ann", "board").ends_with("\nIt's ann's turn.\n")
   })
 }

@@ -80,16 +80,10 @@ test "nobody but the host can end another player's turn" {
   })
 }
 
-test "a piece that isn't for sale may be withdrawn, and only `help` ignores an extra word" {
+test "a piece that isn't for sale may be withdrawn" {
   with_server(() => {
     _ = start_trading()
     expect_news("ann", "withdraw 1", "ann takes piece 1 off sale.")
-    expect send("ann", "help me") == send("ann", "help")
-    for verb in ["quit", "done"] {
-      expect send("ann", "{verb} now") == "No: write it as: {verb}\n"
-    }
-
-    expect send("ann", "board").ends_with("\nIt's ann's turn.\n")
   })
 }
 
