@@ -3,52 +3,18 @@
 // cut in every turn and as many bids as can stand at once, and removes everyone. In the last hint's
 // turns, each player first uses all their undos.
 import exec
-import net
-import settings
 import unix
-import server/listener
+import ./support/harness { Client, enter }
 
 const questions_played = 3
 const limit = 1_000_000_000_000_000
 
-unique type Client { socket: net.Conn, connection: listener.Connection }
-
-fn Client.send(edit self, line: Str) {
-  @connection.send("{line}\n")
-  @connection.flush()
-}
-
-// Returns the next line that starts this way.
-fn Client.wait_for(edit self, start: Str) -> Text {
-  loop {
-    line = @connection.read_line(4000).utf8_lossy()
-    if line.starts_with("No:") { panic("a command was refused: {line}") }
-    if line.starts_with(start) { return line }
-  }
-}
-
-fn enter(port: net.Port, line: Str) -> Client {
-  socket = net.connect("127.0.0.1", port)
-  connection = listener.wrap_outgoing(socket.id(), 60s)
-  var client = Client { socket, connection }
-  client.send(line)
-  _ = client.wait_for("If you're cut off")
-  client
-}
-
 // Each player's range starts at the answer, which is 0. Each cut halves the piece that holds it.
 fn play_question(edit host: Client, edit players: [Client], edit spectators: [Client]) {
-  host.send("next")
-  _ = host.wait_for("QUESTION")
-  for edit spectator in spectators {
-    spectator.send("guess {-limit} {limit}")
-    _ = spectator.wait_for("Sealed")
-  }
+  _ = host.ask("next", "QUESTION")
+  for edit spectator in spectators { _ = spectator.ask("guess {-limit} {limit}", "Sealed") }
 
-  for edit player in players {
-    player.send("guess 0 {limit / 2}")
-    _ = player.wait_for("Sealed")
-  }
+  for edit player in players { _ = player.ask("guess 0 {limit / 2}", "Sealed") }
 
   host.send("next")
   var pieces = List.filled_by(12, seat => seat + 1), next_piece = 13
@@ -56,7 +22,7 @@ fn play_question(edit host: Client, edit players: [Client], edit spectators: [Cl
   for hint in 1..=8 {
     host.send("next")
     for _ in 0..12 {
-      turn = host.wait_for_turn()
+      turn = wait_for_turn(edit host)
       if hint == 8 {
         for _ in 0..20 {
           players[turn].send("cut {pieces[turn]} {limit >> 10}\nundo")
@@ -92,8 +58,7 @@ fn fill_bids(edit host: Client, edit players: [Client], owners: Map<Int, Int>) {
     }
   }
 
-  players[0].send("board")
-  _ = players[0].wait_for("bid  bidder")
+  _ = players[0].ask("board", "bid  bidder")
   for number in 1..=240 {
     row = players[0].wait_for("")
     if not row.trim().starts_with("{number} ") { panic("bid {number} is missing: {row}") }
@@ -101,9 +66,9 @@ fn fill_bids(edit host: Client, edit players: [Client], owners: Map<Int, Int>) {
 }
 
 // Returns the seat of the next player whose turn is announced.
-fn Client.wait_for_turn(edit self) -> Int {
+fn wait_for_turn(edit host: Client) -> Int {
   loop {
-    rest = copy @wait_for("").cut_text("It's p").1 else continue
+    rest = copy host.wait_for("").cut_text("It's p").1 else continue
     return rest.cut('\'').0.to_int() else panic("a player's name has their seat")
   }
 }
@@ -116,33 +81,28 @@ fn remove_all(edit host: Client, edit members: [Client], prefix: Str) {
     members[seat].send("# chatter\n".repeat(1000))
     _ = host.wait_for("{prefix}{seat} has been removed.")
     _ = members[seat].wait_for("The host has removed you.")
-    line = members[seat].connection.read_line(4000).utf8_lossy() catch :closed { continue }
+    line = members[seat].read_line() catch :closed { continue }
     panic("a removed member heard: {line}")
   }
 }
 
 fn main() {
-  program = Env.get("PROGRAM") else panic("PROGRAM isn't set")
-  port = settings.port("PORT") else panic("PORT isn't set")
-  command = exec.any_program(program, ["--listen", "127.0.0.1:{port}"])
-  :started(server) = exec.start(command, exec.Start { output: :pipe, error: :inherit })
-    else panic("the server didn't start")
-  if Exec.stream(server, :output)?.next() is none { panic("the server didn't start") }
-
-  var host = enter(port, "host pub"), players = List<Client>(), spectators = List<Client>()
-  for seat in 0..12 { players.push(enter(port, "join pub p{seat}")) }
-  for seat in 0..200 { spectators.push(enter(port, "watch pub s{seat}")) }
+  server = harness.start_server()
+  var host = enter("host pub"), players = List<Client>(), spectators = List<Client>()
+  for seat in 0..12 { players.push(enter("join pub p{seat}")) }
+  for seat in 0..200 { spectators.push(enter("watch pub s{seat}")) }
   for _ in 0..100 {
-    host.send("question Zero? | {-limit} {limit} | 0{" | hint".repeat(8)}".pad_end(2000, '!'))
-    _ = host.wait_for("Loaded")
+    _ = host.ask(
+      "question Zero? | {-limit} {limit} | 0{" | hint".repeat(8)}".pad_end(2000, '!'),
+      "Loaded",
+    )
   }
 
   for _ in 0..questions_played { play_question(edit host, edit players, edit spectators) }
 
   // Each correct piece ends as 1/1024 of the bounds, so it's worth 981, and has 11 rivals.
   coins = (500 + questions_played * (981 / 12)).with_commas()
-  players[0].send("scores")
-  _ = players[0].wait_for("Coins:")
+  _ = players[0].ask("scores", "Coins:")
   for _ in 0..12 {
     line = players[0].wait_for("")
     if not line.ends_with(" {coins}") { panic("wrong coins: {line}") }
@@ -151,8 +111,7 @@ fn main() {
   host.send("lock")
   remove_all(edit host, edit players, "p")
   remove_all(edit host, edit spectators, "s")
-  host.send("scores")
-  _ = host.wait_for("Coins: nobody yet.")
+  _ = host.ask("scores", "Coins: nobody yet.")
 
   // On Windows, :term is a kill.
   stopped = exec.stop(server, :term, 10s)
