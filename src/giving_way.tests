@@ -6,8 +6,7 @@ fn disconnect(id: ClientId) {
 
 // Returns why the line was refused, if it was.
 fn refusal_of(id: ClientId, line: Str, has_memory: fn() -> Bool) -> Refusal? {
-  command = commands.parse(line) else panic("it's a command")
-  run_and_give_way(id, command, has_memory) catch refusal { return refusal }
+  run_and_give_way(id, parsed(line), has_memory) catch refusal { return refusal }
   none
 }
 
@@ -17,8 +16,6 @@ fn send(id: ClientId, line: Str) { expect refusal_of(id, line, () => true) is no
 fn is_open(room: Str) -> Bool {
   refusal_of(connect(), "resume {room} 00", () => true) == :wrong_key
 }
-
-const question = "question One? | 1 9 | 1 | Odd"
 
 data Venue { has_started: Bool, is_deserted: Bool }
 
@@ -33,9 +30,9 @@ fn Venue.open(self, room: Str) -> Text {
     for line in [question, "next"] { send(host, line) }
   }
 
-  heard = shared_state.change(Shared, (shared, _) => shared.take_output(host)).text
+  resume = shared_state.change(Shared, (shared, _) => shared.take_resume_line(host))
   if @is_deserted { disconnect(host) }
-  heard.lines()[0].cut_text("send: ").1 else panic("there's no key")
+  resume
 }
 
 const rooms: [Str; 5] = ["r0", "r1", "r2", "r3", "r4"]

@@ -1,23 +1,49 @@
-fn State.open(edit self, room: Str) -> ClientId {
+// These tests drive the state directly, with no sockets. giving_way.tests shares their helpers.
+const question = "question One? | 1 9 | 1 | Odd"
+
+fn parsed(line: Str) -> Command { commands.parse(line) else panic("it's a command") }
+
+fn State.send(edit self, id: ClientId, line: Str) {
   var tx = Tx.for_test()
+  @run(edit tx, id, parsed(line))
+}
+
+// Returns false, and undoes the change as the server does, if the line is refused.
+fn State.accepts(edit self, id: ClientId, line: Str) -> Bool {
+  before = self
+  @send(id, line) catch _ {
+    self = before
+    return false
+  }
+
+  true
+}
+
+fn State.hang_up(edit self, id: ClientId) {
+  var tx = Tx.for_test()
+  @disconnect(edit tx, id)
+}
+
+// Enters a room, and returns the line that gets the place back.
+fn State.enter_by(edit self, id: ClientId, line: Str) -> Text {
+  @send(id, line)
+  @take_resume_line(id)
+}
+
+// It's the first line that a newcomer is sent.
+fn State.take_resume_line(edit self, id: ClientId) -> Text {
+  output = @take_output(id)
+  output.text.lines()[0].cut_text("send: ").1 else panic("there's no key")
+}
+
+// Returns the host's connection.
+fn State.open(edit self, room: Str) -> ClientId {
   id = @connect()
-  @run(edit tx, id, commands.parse("host {room}") else panic("it's a command"))
+  @send(id, "host {room}")
   id
 }
 
-test "a full server closes the room that has been deserted longest, but never one that's in use" {
-  var state = State {}, tx = Tx.for_test()
-  hosts = List.filled_by(1000, i => state.open("room-{i}"))
-  expect state.open("late") fails :server_full
-
-  for i in [7, 3] {
-    state.disconnect(edit tx, hosts[i])
-    _ = tasks.sleep(1s)
-  }
-
-  _ = state.open("late")
-  expect not state.rooms.has("room-7") and state.rooms.has("room-3")
-}
+// ## Output
 
 test "a client that stops reading is dropped, and its outbox stops growing" {
   var state = State {}, tx = Tx.for_test()
@@ -29,39 +55,22 @@ test "a client that stops reading is dropped, and its outbox stops growing" {
 }
 
 test "a client that has been sent away is no longer listened to" {
-  var state = State {}, tx = Tx.for_test()
+  var state = State {}
   host = state.open("pub")
   before = copy state.rooms.at("pub")
-  for line in ["quit", "question One? | 1 9 | 1 | Odd"] {
-    state.run(edit tx, host, commands.parse(line) else panic("it's a command"))
-  }
-
+  for line in ["quit", question] { state.send(host, line) }
   expect state.rooms.at("pub") == before
 }
 
-fn State.send(edit self, id: ClientId, line: Str) {
-  var tx = Tx.for_test()
-  @run(edit tx, id, commands.parse(line) else panic("it's a command"))
-}
-
-// Enters a room, and returns the line that gets the place back.
-fn State.enter_by(edit self, id: ClientId, line: Str) -> Text {
-  @send(id, line)
-  @take_resume_line(id)
-}
-
-fn State.take_resume_line(edit self, id: ClientId) -> Text {
-  rest = copy @take_output(id).text.cut_text("send: ").1 else panic("there's no key")
-  rest.cut('\n').0
-}
+// ## Flooding
 
 test "a member who comes and goes over and over can't get a slow reader dropped" {
-  var state = State {}, tx = Tx.for_test()
+  var state = State {}
   host = state.open("pub")
   var id = state.connect()
   resume = state.enter_by(id, "{each("join", "watch")} pub sixteen-letters_")
   for _ in 0..5000 {
-    state.disconnect(edit tx, id)
+    state.hang_up(id)
     id = state.connect()
     state.send(id, resume)
   }
@@ -69,14 +78,24 @@ test "a member who comes and goes over and over can't get a slow reader dropped"
   expect not state.take_output(host).is_last
 }
 
+data Rivals { host: ClientId, ann: ClientId, bo: ClientId }
+
+// It's Ann's turn. She holds piece 1, which is 1 to 2, and Bo holds none.
+fn State.start_trading(edit self) -> Rivals {
+  host = @open("pub")
+  ann = @connect()
+  bo = @connect()
+  @send(ann, "join pub ann")
+  @send(bo, "join pub bo")
+  for line in [question, "next"] { @send(host, line) }
+  @send(ann, "guess 1 2")
+  for line in ["skip", "next"] { @send(host, line) }
+  Rivals { host, ann, bo }
+}
+
 test "a rival who offers a piece over and over can't get a slow reader dropped" {
   var state = State {}
-  host = state.open("pub")
-  ann = state.connect()
-  state.send(ann, "join pub ann")
-  for line in ["question One? | 1 9 | 1 | Odd", "next"] { state.send(host, line) }
-  state.send(ann, "guess 1")
-  for _ in 0..2 { state.send(host, "next") }
+  Rivals { host, ann, .. } = state.start_trading()
   for price in 0..5000 {
     state.send(ann, "offer 1 {price}") catch _ {}
     _ = state.take_output(ann)
@@ -87,12 +106,8 @@ test "a rival who offers a piece over and over can't get a slow reader dropped" 
 
 test "two rivals who pass a piece back and forth by bids can't get a slow reader dropped" {
   var state = State {}
-  host = state.open("pub")
-  rivals = [state.connect(), state.connect()]
-  for at, id in rivals { state.send(id, "join pub p{at}") }
-  for line in ["question One? | 1 9 | 1 | Odd", "next"] { state.send(host, line) }
-  state.send(rivals[0], "guess 1")
-  for line in ["skip", "next"] { state.send(host, line) }
+  Rivals { host, ann, bo } = state.start_trading()
+  rivals = [ann, bo]
   for number in 1..=5000 {
     state.send(rivals[number % 2], "bid 1 0") catch _ {}
     state.send(rivals[1 - number % 2], "accept {number} 0") catch _ {}
@@ -105,12 +120,7 @@ test "two rivals who pass a piece back and forth by bids can't get a slow reader
 
 test "a rival who cuts and undoes over and over can't get a slow reader dropped" {
   var state = State {}
-  host = state.open("pub")
-  ann = state.connect()
-  state.send(ann, "join pub ann")
-  for line in ["question One? | 1 9 | 1 | Odd", "next"] { state.send(host, line) }
-  state.send(ann, "guess 1 2")
-  for _ in 0..2 { state.send(host, "next") }
+  Rivals { host, ann, .. } = state.start_trading()
   for attempt in 0..5000 {
     for line in ["cut {1 + 3 * attempt} 1", "undo"] {
       state.send(ann, line) catch _ {}
@@ -123,8 +133,6 @@ test "a rival who cuts and undoes over and over can't get a slow reader dropped"
   expect not output.is_last and output.text.count("ann undoes the cut") == 20
 }
 
-// ## Flooding
-
 // A member who may send anything. `id` is their latest connection.
 data Pest { name: Text, resume: Text, id: ClientId }
 
@@ -135,7 +143,7 @@ fn Pest.line(self, verb: commands.Verb, attempt: Int) -> Text {
     :host => "host pub"
     :join | :watch => "{verb.name} pub {@name}-{attempt}"
     :resume => @resume
-    :question => "question One? | 1 9 | 1 | Odd"
+    :question => question
     :remove => "remove bo"
     :guess => "guess {attempt % 40 + 1}"
     :cut => "cut {piece} 5"
@@ -150,14 +158,12 @@ fn Pest.line(self, verb: commands.Verb, attempt: Int) -> Text {
 
 // A resume comes on a new connection, and so does whatever follows a `quit`.
 fn State.pester(edit self, edit pest: Pest, verb: commands.Verb, attempt: Int) {
-  var tx = Tx.for_test()
   if verb is :resume or @take_output(pest.id).is_last {
-    @disconnect(edit tx, pest.id)
+    @hang_up(pest.id)
     pest.id = @connect()
   }
 
-  before = self
-  @send(pest.id, pest.line(verb, attempt)) catch _ { self = before }
+  _ = @accepts(pest.id, pest.line(verb, attempt))
 }
 
 type HostSteps = Int where 0 <= it <= 6
@@ -202,11 +208,11 @@ test "whatever the members keep sending, the room goes quiet until the host move
   }
 }
 
-// ## Removing
+// ## Seats
 
 // A connection that isn't being read can outlast its removal by a minute.
 test "a removed member's connection can't act, hear or leave in the name of its next owner" {
-  var state = State {}, tx = Tx.for_test()
+  var state = State {}
   host = state.open("pub")
   id = state.connect()
   pest = Pest { name: "bo", resume: state.enter_by(id, "{each("join", "watch")} pub bo"), id }
@@ -220,7 +226,7 @@ test "a removed member's connection can't act, hear or leave in the name of its 
   state.send(pest.id, pest.line(each(commands.Verb.all), 0))
   expect state.take_output(pest.id)
     == Output { text: "The host has removed you.\n", is_last: true, is_seated: false }
-  state.disconnect(edit tx, pest.id)
+  state.hang_up(pest.id)
   expect state.rooms.at("pub") == before
   expect not state.has_output(host) and not state.has_output(newcomer)
 }
@@ -248,27 +254,14 @@ data Seating {
   is_locked: Bool = false,
 }
 
-// Returns false, and undoes the change as the server does, if the line is refused.
-fn State.accepts(edit self, id: ClientId, line: Str) -> Bool {
-  before = self
-  @send(id, line) catch _ {
-    self = before
-    return false
-  }
-
-  true
-}
-
 fn Seating.follow(edit self, edit state: State, host: ClientId, event: Event) {
-  var tx = Tx.for_test()
   match event {
     :enter(guest, is_player) => {
       id = state.connect()
       is_accepted = state.accepts(id, "{if is_player { "join" } else { "watch" }} pub {guest.name}")
       expect is_accepted == (not @is_locked and not @places.has(guest))
       if not is_accepted { return }
-      resume =
-        copy state.take_output(id).text.lines()[0].cut_text("send: ").1 else panic("there's no key")
+      resume = state.take_resume_line(id)
       expect not @resumes.has(resume)
       @places[guest] = Place { is_player, resume, id }
       @resumes.push(resume)
@@ -284,7 +277,7 @@ fn Seating.follow(edit self, edit state: State, host: ClientId, event: Event) {
     }
     :hang_up(pick) => {
       id = @connections.reversed().get(pick) else return
-      state.disconnect(edit tx, id)
+      state.hang_up(id)
       @connections.retain(other => other != id)
       for guest in @places.keys() {
         if @places[guest].id == id { @places[guest].id = none }
@@ -337,15 +330,24 @@ fn State.visit(edit self, line: Str) -> Text {
   reply
 }
 
-fn State.hang_up(edit self, id: ClientId) {
-  var tx = Tx.for_test()
-  @disconnect(edit tx, id)
-}
-
 // The host asks a question of one player, who then hangs up.
 fn State.start_quiz(edit self, room: Str, host: ClientId) {
   _ = @visit("join {room} ann")
-  for line in ["question One? | 1 9 | 1 | Odd", "next"] { @send(host, line) }
+  for line in [question, "next"] { @send(host, line) }
+}
+
+test "a full server closes the room that has been deserted longest, but never one that's in use" {
+  var state = State {}
+  hosts = List.filled_by(1000, i => state.open("room-{i}"))
+  expect state.open("late") fails :server_full
+
+  for i in [7, 3] {
+    state.hang_up(hosts[i])
+    _ = tasks.sleep(1s)
+  }
+
+  _ = state.open("late")
+  expect not state.rooms.has("room-7") and state.rooms.has("room-3")
 }
 
 test "a paused game outlasts a stranger who opens and leaves 1,000 rooms" {
