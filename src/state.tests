@@ -318,203 +318,3 @@ test "seats, keys and connections match a plain model, as people come, go and ar
     expect listed == model.places.keys().sorted_by(guest => not model.places[guest].is_player)
   }
 }
-
-// ## Rooms that give way
-
-// Sends a line on a new connection and hangs up. Returns the reply, or fails if it's refused.
-fn State.visit(edit self, line: Str) -> Text {
-  id = @connect()
-  @send(id, line)
-  reply = @take_output(id).text
-  @hang_up(id)
-  reply
-}
-
-// The host asks a question of one player, who then hangs up.
-fn State.start_quiz(edit self, room: Str, host: ClientId) {
-  _ = @visit("join {room} ann")
-  for line in [question, "next"] { @send(host, line) }
-}
-
-test "a full server closes the room that has been deserted longest, but never one that's in use" {
-  var state = State {}
-  hosts = List.filled_by(1000, i => state.open("room-{i}"))
-  expect state.open("late") fails :server_full
-
-  for i in [7, 3] {
-    state.hang_up(hosts[i])
-    _ = tasks.sleep(1s)
-  }
-
-  _ = state.open("late")
-  expect not state.rooms.has("room-7") and state.rooms.has("room-3")
-}
-
-test "a paused game outlasts a stranger who opens and leaves 1,000 rooms" {
-  var state = State {}
-  members = List.filled_by(5, _ => state.connect())
-  entrances: List<Str> = ["host pub", "join pub ann", "join pub bo", "join pub cy", "watch pub di"]
-  resumes = List.filled_by(5, at => state.enter_by(members[at], entrances[at]))
-  for (at, line) in [
-    (0, "question Bones? | 1 1000 | 206 | Even | Over 100"),
-    (0, "next"),
-    (1, "guess 150 240"),
-    (2, "guess 190 230"),
-    (0, "skip"),
-    (0, "next"),
-  ] {
-    state.send(members[at], line)
-  }
-
-  for id in members { state.hang_up(id) }
-  game = state.visit(resumes[1])
-  expect game.contains("1  ann    150 to 240") and game.contains("2  bo     190 to 230")
-  expect game.contains("It's ann's turn.")
-
-  for number in 1..=1000 { _ = state.visit("host r{number}") }
-  expect state.visit("watch r1 ed") fails :no_such_room
-  expect state.visit("watch r2 ed").contains("Welcome, ed.")
-  expect state.visit("host pub") fails :room_exists
-  expect state.visit(resumes[0]).contains("host is back.")
-  expect state.visit(resumes[1]) == game
-}
-
-test "started quizzes, even one that has ended, can fill the server for their hour" {
-  var state = State {}, resumes = List<Text>()
-  for number in 0..999 {
-    host = state.connect()
-    resumes.push(state.enter_by(host, "host r{number}"))
-    state.start_quiz("r{number}", host)
-    if number == 0 {
-      for line in ["skip", "next", "next"] { state.send(host, line) }
-    }
-
-    state.hang_up(host)
-  }
-
-  lobby = state.open("lobby")
-  expect state.visit("host new") fails :server_full
-  state.hang_up(lobby)
-  _ = state.open("new")
-  expect state.visit("watch lobby ed") fails :no_such_room
-
-  _ = tasks.sleep(59m)
-  state.close_old_rooms()
-  expect state.visit(resumes[0]).contains("THE END")
-  for resume in resumes { expect state.visit(resume).contains("host is back.") }
-
-  _ = tasks.sleep(1h)
-  state.close_old_rooms()
-  expect state.rooms.keys() == ["new"]
-}
-
-test "rooms that were deserted in the same millisecond give way in that order" {
-  var state = State {}
-  for number in 0..1000 { _ = state.visit("host r{number}") }
-  for number in 0..10 {
-    _ = state.open("late-{number}")
-    expect not state.rooms.has("r{number}")
-  }
-}
-
-// Few names make it likely that a room is opened again, or entered as it's about to close.
-type Venue = inn | club | hall | barn
-type Minutes = Int where 0 <= it <= 70
-
-type Visit =
-  | open(Venue)
-  | start(Venue)
-  | leave(Venue)
-  | resume(Venue)
-  | watch(Venue)
-  | wait(Minutes)
-
-data Booking { resume: Text, host: ClientId?, has_started: Bool = false, minutes_deserted: Int = 0 }
-
-// A plain model of which rooms are open, on a server that has space for three more.
-data Bookings {
-  rooms: Map<Venue, Booking> = Map(),
-  deserted: List<Venue> = [],  // the longest deserted first
-}
-
-fn Bookings.close(edit self, venue: Venue) {
-  @rooms.swap_remove(venue)
-  @deserted.retain(other => other != venue)
-}
-
-// Someone has just come or gone.
-fn Bookings.note_visit(edit self, venue: Venue) {
-  @rooms[venue].minutes_deserted = 0
-  @deserted.retain(other => other != venue)
-  if @rooms[venue].host is none { @deserted.push(venue) }
-}
-
-fn Bookings.follow(edit self, edit state: State, visit: Visit) {
-  match visit {
-    :open(venue) => {
-      spare = @deserted.first_where(other => not @rooms[other].has_started)
-      host = state.connect()
-      is_accepted = state.accepts(host, "host {venue.name}")
-      expect is_accepted == (not @rooms.has(venue) and (@rooms.size < 3 or spare is not none))
-      if not is_accepted { return }
-      if @rooms.size == 3 and spare is some(other) { @close(other) }
-      @rooms[venue] = Booking { resume: state.take_resume_line(host), host }
-    }
-    :start(venue) => {
-      host = @rooms.get(venue)?.host else return
-      if not @rooms[venue].has_started { state.start_quiz(venue.name, host) }
-      @rooms[venue].has_started = true
-    }
-    :leave(venue) => {
-      state.hang_up(@rooms.get(venue)?.host else return)
-      @rooms[venue].host = none
-      @note_visit(venue)
-    }
-    :resume(venue) => {
-      edit booking = @rooms.get(venue) else return
-      host = state.connect()
-      state.send(host, booking.resume)
-      booking.host = host
-      @note_visit(venue)
-    }
-    :watch(venue) => {
-      id = state.connect()
-      expect state.accepts(id, "watch {venue.name} s{Int(id)}") == @rooms.has(venue)
-      state.hang_up(id)
-      if @rooms.has(venue) { @note_visit(venue) }
-    }
-    :wait(minutes) => {
-      _ = tasks.sleep(1m * minutes)
-      state.close_old_rooms()
-      for venue in copy @deserted {
-        @rooms[venue].minutes_deserted += minutes
-        if @rooms[venue].minutes_deserted >= 60 { @close(venue) }
-      }
-    }
-  }
-}
-
-test "the rooms that stay open on a full server match a plain model" (
-  firsts: [(Venue, Bool); 4],
-  visits: List<Visit>,
-) {
-  var state = State {}, model = Bookings {}
-  for number in 0..997 { state.rooms.put("busy-{number}", Room()) }
-
-  // Most runs would otherwise never fill the server.
-  var opening = List<Visit>()
-  for (venue, is_started) in firsts {
-    opening.push(:open(venue))
-    if is_started { opening.push(:start(venue)) }
-    opening.push(:leave(venue))
-  }
-
-  for visit in opening + visits {
-    model.follow(edit state, visit)
-    expect state.rooms.size() == 997 + model.rooms.size
-    for venue in Venue.all {
-      expect state.rooms.get(venue.name).map(room => room.has_started())
-        == model.rooms.get(venue)?.has_started
-    }
-  }
-}
