@@ -131,12 +131,12 @@ fn Bookings.note_visit(edit self, room: RoomName) {
 fn Bookings.follow(edit self, edit state: State, visit: Visit) {
   match visit {
     :open(room) => {
-      spare = @deserted.first_where(other => not @rooms[other].has_started)
+      oldest = @deserted.first_where(other => not @rooms[other].has_started)
       host = state.connect()
       is_accepted = state.accepts(host, "host {room.name}")
-      expect is_accepted == (not @rooms.has(room) and (@rooms.size < 3 or spare is not none))
+      expect is_accepted == (not @rooms.has(room) and (@rooms.size < 3 or oldest is not none))
       if not is_accepted { return }
-      if @rooms.size == 3 and spare is some(other) { @close(other) }
+      if @rooms.size == 3 and oldest is some(other) { @close(other) }
       @rooms[room] = Booking { resume: state.take_resume_line(host), host }
     }
     :start(room) => {
@@ -298,15 +298,15 @@ test "when memory is short, the fewest rooms give way, in order, and only for a 
     :scores => (sender, line) = (host, "scores")
   }
 
-  spares = [0, 1, 2, 3, 4].filter(
+  may_give_way = [0, 1, 2, 3, 4].filter(
     at => conditions[at].is_deserted and not conditions[at].has_started and named != at
   )
   excess = if request is :resume(_) | :scores { 0 } else { 5 - capacity }
-  if excess > 0 and spares.is_empty() and request is not :ask | :guess | :offer {
+  if excess > 0 and may_give_way.is_empty() and request is not :ask | :guess | :offer {
     fault = :server_full
   }
 
-  closed = spares.first_items(if fault is none { excess } else { 0 })
+  closed = may_give_way.first_items(if fault is none { excess } else { 0 })
 
   expect refusal_of(sender, line, () => rooms.count(room => is_open(room)) <= capacity) == fault
   for at, room in rooms { expect is_open(room) == not closed.has(at) }
