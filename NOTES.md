@@ -40,6 +40,7 @@ These are the rules that neither SPEC.md nor README.md gives.
 ### Questions and scores
 - A room holds 100 questions that have yet to be asked. The host may load more at any time, even
   after the last answer. A question's text and hints can't contain `|`.
+- Between questions, `next` is refused unless there's a question to ask and a player to answer it.
 - The quarter of the numbers that a player's range may cover is rounded up.
 - A player with several correct pieces is paid for each, and counts as one rival to the others.
 - A spectator's guess counts from when it was last replaced.
@@ -48,11 +49,12 @@ These are the rules that neither SPEC.md nor README.md gives.
 ### Turns
 - At hint H of question Q, the first turn is Q + H − 2 seats after the first seat. A player who
   holds no piece when their turn comes is passed over. One who didn't guess may still buy and bid.
-- A turn has up to 120 offers and withdrawals, and up to 20 undos. Refused ones don't count, and a
-  cut after the last undo stands.
+- A turn has up to 120 offers and withdrawals, and up to 20 undos. Refused ones don't count, the
+  two limits are separate, and a cut after the last undo stands.
 - A price may be 0. Cutting a piece ends its offer, and gives both parts new numbers.
-- The piece that `undo` makes has the next new number, and isn't for sale. A player who has sold a
-  part, by an offer or a bid, can undo the cut again if they buy that part back in the same turn.
+- The piece that `undo` makes has the next new number, and isn't for sale. No offer or bid that the
+  cut ended comes back. A player who has sold a part, by an offer or a bid, can still undo the cut
+  if they buy that part back in the same turn.
 
 ### Bids
 - A player may make 20 bids after each hint. Refused ones don't count, and `unbid` is never limited.
