@@ -60,7 +60,9 @@ pub fn acting_keeps_secrets(
     :host(:next) => check_refused_next(edit room, edit twin, name, action)
     :host(:skip(_)) => check_skip(edit room, edit twin, name, action)
     :host(_) => check_load_or_seats(edit room, edit twin, name, action)
-    :play(move) => check_move(edit room, edit twin, name, move)
+    :play(move) if room.members.get(name)?.role is some(:player) =>
+      check_move(edit room, edit twin, name, move)
+    :play(move) => check_refused_move(edit room, edit twin, name, move)
     :guess(_) => check_guess(edit room, edit twin, name, action)
     :board | :scores => check_board_or_scores(edit room, edit twin, name, action)
   }

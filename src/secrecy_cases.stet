@@ -87,9 +87,11 @@ fn check_load_or_seats(
 
 // ## The other actions
 
-// The move is first compared on the games alone, which leaves only what the rooms say about it.
+// A player's move is first compared on the games alone, which leaves only what the rooms say about
+// it. Anyone else's could panic in the game, and a claim says nothing about a call that panics.
 fn check_move(edit room: Room, edit twin: Room, name: Str, move: Move) -> ProofOnly<Bool> {
   proved require room.looks_like(twin)
+  proved require room.members.get(name)?.role is some(:player)
   claim result
 
   one = room.game.after_move(name, move)
@@ -102,6 +104,15 @@ fn check_move(edit room: Room, edit twin: Room, name: Str, move: Move) -> ProofO
   prove room.looks_like(twin)
   prove agreed by { cases move }
   agreed
+}
+
+// A move from the host or a spectator, which never reaches the game.
+fn check_refused_move(edit room: Room, edit twin: Room, name: Str, move: Move) -> ProofOnly<Bool> {
+  proved require room.looks_like(twin)
+  proved require room.members.get(name)?.role is not some(:player)
+  claim result
+
+  compare(edit room, edit twin, name, :play(move))
 }
 
 // A guess changes a secret, so the prover needs to be led to what stays the same.
